@@ -1,0 +1,19 @@
+# Notes
+
+## Open questions about the spec
+- **When has the workspace filled?** It's sized in stretches, and counts as filled when it holds that
+  many and a split needs one more. That can happen partway through marking even though the finished
+  list would fit, since a later survivor may close a gap. The collector doesn't switch back.
+- **Is padding part of an object?** Yes. An object is its header, its references and its data, rounded
+  up to 8 bytes, and none of that is free while the object is reachable.
+- **Does the fixed workspace cover the rest of the collector?** No, only the stretches. The marking
+  stack, the bitmap and the finished free list take what they need, outside the heap.
+
+## Rules that must always hold
+1. An object that I can still reach is never freed, moved or changed by a collection.
+2. After a collection, every byte outside the objects that I can reach is free.
+3. No two free stretches touch, so a gap is never too broken up for an object that would fit in it.
+4. A dead object is never read.
+5. The collector switches to the bitmap only when the workspace fills.
+6. I get the identical free list whether or not it switched.
+7. A new object never overlaps one that's in use, and is refused only if no free stretch can hold it.
