@@ -1,0 +1,10 @@
+// A stretch of the heap's bytes.
+
+// The bytes from start up to end, which is left out.
+pub data Stretch { start: Size, end: Size } where start <= end
+
+pub const no_bytes = Stretch { start: 0, end: 0 }
+
+pub fn Stretch.size(self) -> Size { @end - @start }
+
+pub fn Stretch.has(self, address: Int) -> Bool { @start <= address < @end }

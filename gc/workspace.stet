@@ -1,0 +1,152 @@
+// The free stretches while marking is under way, in a B+ tree that's ordered by address.
+//
+// The stretches double as the marks: an object is marked once no stretch covers it. A cursor stays
+// on the stretch that was carved last, so a survivor's neighbor is found with no search at all, and
+// one that's nearby with a search of one leaf.
+
+import ./node { Node }
+import ./stretch { Stretch, no_bytes }
+
+pub type Workspace {
+  heap: Stretch,
+  nodes: List<Node>,
+  root: Size = 0,
+  // How many levels of branches are above the leaves.
+  height: Size = 0,
+  // The cursor. Unless it's empty, `current` is a copy of the stretch in that slot of that leaf.
+  leaf: Size = 0,
+  slot: Size = 0,
+  current: Stretch = no_bytes,
+}
+
+pub fn Workspace.new(heap_size: Size) -> Workspace {
+  var workspace = Workspace { heap: Stretch { start: 0, end: heap_size }, nodes: [] }
+  workspace.reset()
+  workspace
+}
+
+// Starts again from one stretch that covers the whole heap.
+pub fn Workspace.reset(edit self) {
+  @clear()
+  if @heap.size() > 0 { @insert(@heap) }
+}
+
+// Says whether an address is still free, and if it is, moves the cursor to its stretch. Otherwise
+// the cursor stays, so a reference to a shared object doesn't interrupt a run of neighbors.
+pub fn Workspace.seek(edit self, address: Size) -> Bool {
+  if @current.has(address) { return true }
+
+  leaf = if @nodes[@leaf].range.has(address) { @leaf } else { @find_leaf(address) }
+  slot = @nodes[leaf].rank(address) - 1
+  if slot < 0 or address >= @nodes[leaf].values[slot] { return false }
+  @move_cursor(leaf, slot)
+  true
+}
+
+// Takes a survivor out of the stretch that `seek` found for it.
+pub fn Workspace.carve(edit self, survivor: Stretch) {
+  require @current.start <= survivor.start < survivor.end <= @current.end
+
+  below = Stretch { start: @current.start, end: survivor.start }
+  above = Stretch { start: survivor.end, end: @current.end }
+  match (below.size() > 0, above.size() > 0) {
+    (false, true) => @replace_current(above)
+    (true, false) => @replace_current(below)
+    (false, false) => {
+      @nodes[@leaf].remove(@slot)
+      @current = no_bytes
+    }
+    (true, true) => {
+      @replace_current(below)
+      @insert_after_current(above)
+    }
+  }
+}
+
+// Visits the stretches in order of address.
+pub fn Workspace.each(self, visit: fn(Stretch)) {
+  var address: Size = 0
+  while address < @heap.end {
+    leaf = @nodes[@find_leaf(address)]
+    for slot in 0..leaf.count { visit(leaf.stretch(slot)) }
+    address = leaf.range.end
+  }
+}
+
+fn Workspace.clear(edit self) {
+  @nodes.clear()
+  @root = @add_node(Node.new(@heap))
+  @height = 0
+  @leaf = @root
+  @current = no_bytes
+}
+
+fn Workspace.find_leaf(self, address: Size) -> Size {
+  var at = @root
+  for _ in 0..@height { at = @child(at, address) }
+  at
+}
+
+fn Workspace.child(self, branch: Size, address: Size) -> Size {
+  @nodes[branch].values[@nodes[branch].rank(address) - 1]
+}
+
+fn Workspace.move_cursor(edit self, leaf: Size, slot: Size) {
+  @leaf = leaf
+  @slot = slot
+  @current = @nodes[leaf].stretch(slot)
+}
+
+fn Workspace.replace_current(edit self, stretch: Stretch) {
+  edit leaf = @nodes[@leaf]
+  leaf.keys[@slot] = stretch.start
+  leaf.values[@slot] = stretch.end
+  @current = stretch
+}
+
+fn Workspace.insert_after_current(edit self, stretch: Stretch) {
+  if @nodes[@leaf].is_full() {
+    @insert(stretch)
+  } else {
+    @nodes[@leaf].insert(@slot + 1, stretch.start, stretch.end)
+    @move_cursor(@leaf, @slot + 1)
+  }
+}
+
+// Adds a stretch and leaves the cursor on it. Each full node is split on the way down, so its
+// parent always has room for the new half.
+fn Workspace.insert(edit self, stretch: Stretch) {
+  if @nodes[@root].is_full() { @add_level() }
+
+  var at = @root
+  for _ in 0..@height {
+    if @nodes[@child(at, stretch.start)].is_full() { @split_child(at, stretch.start) }
+    at = @child(at, stretch.start)
+  }
+
+  slot = @nodes[at].rank(stretch.start)
+  @nodes[at].insert(slot, stretch.start, stretch.end)
+  @move_cursor(at, slot)
+}
+
+fn Workspace.add_level(edit self) {
+  var root = Node.new(@heap)
+  root.insert(0, @heap.start, @root)
+  @root = @add_node(root)
+  @height += 1
+}
+
+// Splits the child of a branch that an address leads to.
+fn Workspace.split_child(edit self, branch: Size, address: Size) {
+  child = @child(branch, address)
+  upper = @nodes[child].split_off()
+  boundary = upper.range.start
+  index = @add_node(upper)
+  slot = @nodes[branch].rank(boundary)
+  @nodes[branch].insert(slot, boundary, index)
+}
+
+fn Workspace.add_node(edit self, take node: Node) -> Size {
+  @nodes.push(node)
+  @nodes.size - 1
+}
