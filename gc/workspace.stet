@@ -2,14 +2,22 @@
 //
 // The stretches double as the marks: an object is marked once no stretch covers it. A cursor stays
 // on the stretch that was carved last, so a survivor's neighbor is found with no search at all, and
-// one that's nearby with a search of one leaf.
+// one that's nearby with a search of one leaf. All the memory is set aside at the start.
 
 import ./node { Node }
 import ./stretch { Stretch, no_bytes }
 
+// The most stretches that a workspace holds. Marking starts with one.
+pub type Capacity = Size where it >= 1
+
 pub type Workspace {
   heap: Stretch,
+  pub readonly capacity: Capacity,
+  pub readonly count: Size = 0,
   nodes: List<Node>,
+  nodes_used: Size = 0,
+  // Holds the stretches while the tree is rebuilt.
+  scratch: List<Stretch>,
   root: Size = 0,
   // How many levels of branches are above the leaves.
   height: Size = 0,
@@ -19,8 +27,17 @@ pub type Workspace {
   current: Stretch = no_bytes,
 }
 
-pub fn Workspace.new(heap_size: Size) -> Workspace {
-  var workspace = Workspace { heap: Stretch { start: 0, end: heap_size }, nodes: [] }
+pub fn Workspace.new(heap_size: Size, capacity: Capacity) -> Workspace {
+  // A rebuilt tree's nodes are at least half full, so it needs about one for every 7 stretches. The
+  // rest keep rebuilds far apart, and the 32 cover the root and one insertion at any height.
+  node_count = capacity / 5 + 32
+  var workspace = Workspace {
+    heap: Stretch { start: 0, end: heap_size },
+    capacity,
+    nodes: List.filled(node_count, Node.new(no_bytes)),
+    scratch: List.filled(capacity, no_bytes),
+  }
+
   workspace.reset()
   workspace
 }
@@ -28,7 +45,8 @@ pub fn Workspace.new(heap_size: Size) -> Workspace {
 // Starts again from one stretch that covers the whole heap.
 pub fn Workspace.reset(edit self) {
   @clear()
-  if @heap.size() > 0 { @insert(@heap) }
+  @count = Int(@heap.size() > 0)
+  if @count > 0 { @insert(@heap) }
 }
 
 // Says whether an address is still free, and if it is, moves the cursor to its stretch. Otherwise
@@ -43,9 +61,15 @@ pub fn Workspace.seek(edit self, address: Size) -> Bool {
   true
 }
 
-// Takes a survivor out of the stretch that `seek` found for it.
-pub fn Workspace.carve(edit self, survivor: Stretch) {
+// Takes a survivor out of the stretch that `seek` found for it. If that needs one more stretch
+// than there's room for, it changes nothing and returns false.
+pub fn Workspace.carve(edit self, survivor: Stretch) -> Bool {
   require @current.start <= survivor.start < survivor.end <= @current.end
+
+  spec splits = old @current.start < survivor.start and survivor.end < old @current.end
+  claim result == not (splits and old @count == @capacity)
+  claim result or identical(self, old self)
+  claim never allocates
 
   below = Stretch { start: @current.start, end: survivor.start }
   above = Stretch { start: survivor.end, end: @current.end }
@@ -55,12 +79,17 @@ pub fn Workspace.carve(edit self, survivor: Stretch) {
     (false, false) => {
       @nodes[@leaf].remove(@slot)
       @current = no_bytes
+      @count -= 1
     }
     (true, true) => {
+      if @count == @capacity { return false }
       @replace_current(below)
       @insert_after_current(above)
+      @count += 1
     }
   }
+
+  true
 }
 
 // Visits the stretches in order of address.
@@ -74,7 +103,7 @@ pub fn Workspace.each(self, visit: fn(Stretch)) {
 }
 
 fn Workspace.clear(edit self) {
-  @nodes.clear()
+  @nodes_used = 0
   @root = @add_node(Node.new(@heap))
   @height = 0
   @leaf = @root
@@ -106,11 +135,27 @@ fn Workspace.replace_current(edit self, stretch: Stretch) {
 
 fn Workspace.insert_after_current(edit self, stretch: Stretch) {
   if @nodes[@leaf].is_full() {
+    // An insertion may split a node at each level, and add a root.
+    if @nodes.size - @nodes_used < @height + 2 { @rebuild() }
     @insert(stretch)
   } else {
     @nodes[@leaf].insert(@slot + 1, stretch.start, stretch.end)
     @move_cursor(@leaf, @slot + 1)
   }
+}
+
+// Nodes aren't merged as they empty, so they can run out while there's still room for stretches.
+// This gets them back.
+fn Workspace.rebuild(edit self) {
+  var scratch = @scratch.take(), saved = 0
+  @each(stretch => {
+    scratch[saved] = stretch
+    saved += 1
+  })
+
+  @clear()
+  for stretch in scratch[..saved] { @insert(stretch) }
+  @scratch = scratch
 }
 
 // Adds a stretch and leaves the cursor on it. Each full node is split on the way down, so its
@@ -147,6 +192,7 @@ fn Workspace.split_child(edit self, branch: Size, address: Size) {
 }
 
 fn Workspace.add_node(edit self, take node: Node) -> Size {
-  @nodes.push(node)
-  @nodes.size - 1
+  @nodes[@nodes_used] = node
+  @nodes_used += 1
+  @nodes_used - 1
 }
