@@ -1,5 +1,8 @@
 // A stretch of the heap's bytes.
 
+// Every object starts and ends on a multiple of this many bytes.
+pub const word_size = 8
+
 // The bytes from start up to end, which is left out.
 pub data Stretch { start: Size, end: Size } where start <= end
 

@@ -11,7 +11,7 @@ import ./stretch { Stretch, no_bytes }
 pub type Capacity = Size where it >= 1
 
 pub type Workspace {
-  heap: Stretch,
+  pub readonly heap: Stretch,
   pub readonly capacity: Capacity,
   pub readonly count: Size = 0,
   nodes: List<Node>,
