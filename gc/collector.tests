@@ -1,0 +1,159 @@
+import random
+import ./plain { stretches, unused_runs }
+
+// An object in a test's own terms. Each target is an index in the list of objects.
+data Placed { address: Int, targets: List<Int?> = [], data_size: Int = 0 }
+
+fn Placed.end(self) -> Int { @address + 8 + 8 * @targets.size + (@data_size + 7) / 8 * 8 }
+
+fn reachable(objects: [Placed], roots: [Int]) -> List<Placed> {
+  var seen = Set<Int>(), queue = roots.list()
+  while queue.pop() is some(index) {
+    if seen.has(index) { continue }
+    seen.add(index)
+    queue.extend(objects[index].targets.filter_map(target => target))
+  }
+
+  seen.keys().map(index => objects[index])
+}
+
+// Has only the headers and references of live objects, so any other read fails the test.
+type LiveWords { words: Map<Int, u64> = Map(), reads: List<Int> = [] }
+
+LiveWords is Memory {
+  fn load(edit self, address: Size) -> u64 {
+    @reads.push(address)
+    @words.get(address) else panic("read {address}, which no survivor's header or reference is at")
+  }
+}
+
+data Outcome { free: List<Stretch>, report: Report, reads: List<Int> }
+
+fn run(objects: [Placed], roots: [Int], heap_size: Int, capacity: Int) -> Outcome {
+  var memory = LiveWords {}
+  for object in reachable(objects, roots) {
+    memory.words[object.address] = u64(object.targets.size + (object.data_size << 32))
+    for i, target in object.targets {
+      word = if target is some(index) { objects[index].address + 1 } else { 0 }
+      memory.words[object.address + 8 + 8 * i] = u64(word)
+    }
+  }
+
+  var workspace = Workspace.new(heap_size, capacity), free = List<Stretch>()
+  addresses = roots.map(root => Size(objects[root].address))
+  report = collect(edit memory, addresses, edit workspace, stretch => free.push(stretch))
+  Outcome { free, report, reads: memory.reads }
+}
+
+test "a collection, worked by hand" {
+  objects = [
+    Placed { address: 0, targets: [2] },  // This is dead, though it refers to a survivor.
+    Placed { address: 16, targets: [2, none, 3] },
+    Placed { address: 48, data_size: 3 },
+    Placed { address: 96, targets: [1, 3] },
+  ]
+
+  expect run(objects, [], 200, 1).free == stretches([(0, 200)])
+  for (capacity, method) in [(3, Method.splitting), (2, :bitmap), (1, :bitmap)] {
+    outcome = run(objects, [1, 1], 200, capacity)
+    expect outcome.free == stretches([(0, 16), (64, 96), (120, 200)])
+    expect outcome.report == Report { method, survivors: 3 }
+  }
+}
+
+test "the work depends on the survivors, and not on the heap, which here is a petabyte" {
+  size = 1 << 50
+  objects = [Placed { address: size - 16, targets: [1] }, Placed { address: 1 << 40 }]
+  outcome = run(objects, [0], size, 2)
+  expect outcome.free == stretches([(0, 1 << 40), ((1 << 40) + 8, size - 16)])
+  expect outcome.reads == [size - 16, size - 8, 1 << 40]
+}
+
+// Makes objects that often touch, with cycles, shared targets, and a few that are wide or large.
+fn random_objects(edit rng: random.Rng, count: Int) -> List<Placed> {
+  var objects = List<Placed>(), address = 0
+  for _ in 0..count {
+    if rng.below(4) == 0 { address += 8 * rng.below(4) }
+    width = if rng.below(25) == 0 { rng.below(40) } else { rng.below(3) }
+    targets =
+      List.filled_by(width, _ => if rng.below(4) == 0 { none } else { some(rng.below(count)) })
+    object = Placed {
+      address,
+      targets,
+      data_size: rng.below(if rng.below(25) == 0 { 1200 } else { 12 }),
+    }
+
+    address = object.end()
+    objects.push(object)
+  }
+
+  objects
+}
+
+// Takes the survivors out of a flag for each word, in the order that their headers were read.
+// Returns the stretches that are left, and the most that there ever were.
+fn replay(survivors: [Placed], reads: [Int], heap_size: Int) -> (List<Stretch>, Int) {
+  var waiting = Map.of(survivors, object => (object.address, object.end()))
+  var is_used = List.filled(heap_size / 8, false), count = 1, most = 1
+  for address in reads {
+    end = waiting.swap_remove(address) else continue
+    is_used[address / 8..end / 8].fill(true)
+    count += Int(is_used.get(address / 8 - 1) == false) + Int(is_used.get(end / 8) == false) - 1
+    most = max(most, count)
+  }
+
+  expect waiting.is_empty()
+  (unused_runs(is_used, 8), most)
+}
+
+test "any workspace gives the exact free list, and only one that fills gives way" (seed: u32) {
+  var rng = random.new(seed)
+  objects = random_objects(edit rng, 1 + rng.below(if seed % 4 == 0 { 600 } else { 40 }))
+  roots = List.filled_by(rng.below(2 + objects.size / 8), _ => rng.below(objects.size))
+  heap_size = objects[objects.size - 1].end() + 8 * rng.below(3)
+  survivors = reachable(objects, roots)
+  (expected, most) = replay(survivors, run(objects, roots, heap_size, 1000).reads, heap_size)
+
+  for capacity in [1, 1 + rng.below(most), most - 1, most, most + 1] {
+    if capacity == 0 { continue }
+    outcome = run(objects, roots, heap_size, capacity)
+    method: Method = if capacity < most { :bitmap } else { :splitting }
+    expect outcome.free == expected
+    expect outcome.report == Report { method, survivors: survivors.size }
+
+    // The switch keeps its progress. It reads again just the one reference and header that it was
+    // on.
+    extra_reads = outcome.reads.size - survivors.sum(object => 1 + object.targets.size)
+    expect if method is :bitmap { 1 <= extra_reads <= 2 } else { extra_reads == 0 }
+  }
+}
+
+test "a packed list needs only a small workspace, whichever way it runs and its fields lie" {
+  (count, step, is_next_first) = (200, each(1, -1), each(true, false))
+
+  // Each cell refers to the next cell, and to a record beside it that has a part of its own.
+  var objects = List<Placed>()
+  for i in 0..count {
+    next: Int? = if 0 <= i + step < count { 3 * (i + step) } else { none }
+    record: Int? = 3 * i + 1
+    targets = if is_next_first { [next, record] } else { [record, next] }
+    objects.push(Placed { address: 48 * i, targets: targets.list() })
+    objects.push(Placed { address: 48 * i + 24, targets: [3 * i + 2] })
+    objects.push(Placed { address: 48 * i + 40 })
+  }
+
+  outcome = run(objects, [if step > 0 { 0 } else { 3 * (count - 1) }], 48 * count, 4)
+  expect outcome.free.is_empty() and outcome.report.method == :splitting
+}
+
+test "a packed array of records with parts needs only a small workspace" {
+  count = 500
+  var objects = [Placed { address: 0, targets: List.filled_by(count, i => some(1 + 2 * i)) }].list()
+  for i in 0..count {
+    objects.push(Placed { address: objects[2 * i].end(), targets: [2 + 2 * i] })
+    objects.push(Placed { address: objects[2 * i + 1].end() })
+  }
+
+  outcome = run(objects, [0], objects[2 * count].end(), 16)
+  expect outcome.free.is_empty() and outcome.report.method == :splitting
+}

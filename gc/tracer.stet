@@ -1,0 +1,115 @@
+// Finds the reachable objects. It can stop when one way of marking runs out of room, and carry on
+// from the same place with another.
+//
+// The order matters, because each survivor that's put off leaves a gap, and gaps fill the
+// workspace. So the tracer follows a few references at a time, and goes on with the nearest of
+// their objects. That crosses a list or a tree roughly in order of address, however its fields are
+// arranged.
+
+import ./bitmap { Bitmap }
+import ./layout { Shape, decode_reference }
+import ./stretch { Stretch, word_size }
+import ./workspace { Workspace }
+
+// The most references that are followed before the tracer turns to the objects that they led to.
+const batch_size = 16
+
+// The collector's only way to the heap, which lets a test watch every read.
+pub trait Memory { load(edit self, address: Size) -> u64 }
+
+pub trait Marks {
+  is_new(edit self, address: Size) -> Bool
+
+  // Marks the object that `is_new` just accepted, or returns false if there's no room.
+  add(edit self, survivor: Stretch) -> Bool
+}
+
+pub Workspace is Marks {
+  fn is_new(edit self, address: Size) -> Bool { @seek(address) }
+  fn add(edit self, survivor: Stretch) -> Bool { @carve(survivor) }
+}
+
+pub Bitmap is Marks {
+  fn is_new(edit self, address: Size) -> Bool { not @is_marked(address) }
+
+  fn add(edit self, survivor: Stretch) -> Bool {
+    @mark(survivor)
+    true
+  }
+}
+
+pub type Tracer {
+  // The slots of marked objects whose references haven't been followed yet.
+  pending: List<Stretch> = [],
+  roots_done: Size = 0,
+  pub readonly survivors: Size = 0,
+}
+
+pub fn Tracer.new() -> Tracer { Tracer {} }
+
+// Marks all that the roots reach. If it returns false, the marks ran out of room, and another call
+// with the same roots will do the rest.
+pub fn Tracer.run(
+  edit self,
+  edit memory: any Memory,
+  roots: [Size],
+  edit marks: any Marks,
+) -> Bool {
+  loop {
+    while @pending.pop() is some(slots) {
+      if not @follow(edit memory, slots, edit marks) { return false }
+    }
+
+    root = roots.get(@roots_done) else return true
+    if not @visit(edit memory, root, edit marks) { return false }
+    @roots_done += 1
+  }
+}
+
+// Follows the first batch of the references in some slots, and leaves the rest pending.
+fn Tracer.follow(
+  edit self,
+  edit memory: any Memory,
+  slots: Stretch,
+  edit marks: any Marks,
+) -> Bool {
+  end = min(slots.end, slots.start + batch_size * word_size)
+  if end < slots.end { @pending.push(Stretch { start: end, end: slots.end }) }
+
+  first_found = @pending.size
+  for slot in slots.start..end by word_size {
+    target = decode_reference(memory.load(slot)) else continue
+    if not @visit(edit memory, target, edit marks) {
+      @pending.push(Stretch { start: slot, end })
+      return false
+    }
+  }
+
+  put_nearest_last(edit @pending[first_found..], slots.start)
+  true
+}
+
+// Marks an object unless it's marked already. Returns false if there's no room to.
+fn Tracer.visit(edit self, edit memory: any Memory, address: Size, edit marks: any Marks) -> Bool {
+  if not marks.is_new(address) { return true }
+  shape = Shape.from_header(memory.load(address))
+  if not marks.add(Stretch { start: address, end: address + shape.size() }) { return false }
+  @survivors += 1
+  if shape.references > 0 { @pending.push(shape.slots(address)) }
+  true
+}
+
+// An insertion sort, since there are seldom more than two.
+fn put_nearest_last(edit found: [Stretch], address: Size) {
+  for i in 1..found.size {
+    slots = found[i]
+    distance = (slots.start - address).abs()
+    var at = i
+    while at > 0 and (found[at - 1].start - address).abs() < distance {
+      found[at] = found[at - 1]
+      at -= 1
+    }
+
+    found[at] = slots
+  }
+}
