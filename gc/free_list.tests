@@ -1,0 +1,28 @@
+import ./plain { stretches }
+
+fn free_list(pairs: [(Int, Int)]) -> FreeList {
+  var free = FreeList.new()
+  for stretch in stretches(pairs) { free.push(stretch) }
+  free
+}
+
+test "objects follow each other, and a stretch that was passed over is still used" {
+  var free = free_list([(0, 16), (24, 72), (80, 88)])
+  expect free.allocate(24) == 24
+  expect free.allocate(8) == 48
+  expect free.allocate(24) is none
+  expect free.list() == stretches([(0, 16), (56, 72), (80, 88)]) and free.bytes == 40
+  expect free.allocate(16) == 56
+  expect free.allocate(16) == 0
+  expect free.allocate(8) == 80
+  expect free.list().is_empty() and free.bytes == 0 and free.allocate(8) is none
+}
+
+test "clearing it forgets the stretches and the cursor" {
+  var free = free_list([(0, 8), (16, 48)])
+  expect free.allocate(16) == 16
+  free.clear()
+  expect free.allocate(8) is none and free.bytes == 0
+  for stretch in stretches([(0, 8), (16, 48)]) { free.push(stretch) }
+  expect free.allocate(8) == 0
+}
