@@ -1,0 +1,94 @@
+// Times collections of a heap that has been filled to the top. Its argument is the heap's size in
+// MiB. A workspace of one stretch switches at once, so that column times a plain bitmap and sweep.
+
+import marksplit { Object, ObjectHeap, Report, default_workspace }
+import random
+
+// Each object has two references, and takes 64 bytes.
+const data_size = 40
+const object_size = 64
+
+type Links = list | random_tree
+
+// The survivors come in evenly spaced runs of neighbors.
+data Workload { name: Text, runs: Int, run_size: Int, links: Links }
+
+// Fills the heap, and returns the root.
+fn fill(edit heap: ObjectHeap, workload: Workload) -> Object {
+  count = heap.free_bytes() / object_size
+  period = count / workload.runs
+  var kept = List<Object>()
+  for i in 0..count {
+    object = heap.allocate(2, data_size)
+    if i % period < workload.run_size and i / period < workload.runs { kept.push(object) }
+  }
+
+  match workload.links {
+    :list => for i in 1..kept.size { heap.set_reference(kept[i - 1], 0, kept[i]) }
+    :random_tree => {
+      var rng = random.new(1)
+      rng.shuffle(edit kept)
+      for i in 1..kept.size { heap.set_reference(kept[(i - 1) / 2], (i - 1) % 2, kept[i]) }
+    }
+  }
+
+  kept[0]
+}
+
+// Returns the best of several collections.
+fn time(workload: Workload, heap_size: Int, workspace: Int) -> (Duration, Report) {
+  var heap = ObjectHeap.new(heap_size, workspace)
+  var roots = [fill(edit heap, workload)], runs = List<(Duration, Report)>()
+  for _ in 0..5 {
+    start = Clock.monotonic()
+    report = heap.collect(edit roots)
+    runs.push((Clock.monotonic() - start, report))
+  }
+
+  runs.min_by(run => run.0) else panic("there were five runs")
+}
+
+fn in_ms(duration: Duration) -> Text { "{(duration.float_seconds() * 1000.0).to_fixed(3)} ms" }
+
+fn parse_size() -> Int? {
+  [arg] = Env.args() else return none
+  mib = try arg.to_int()
+  if 256 <= mib <= 1 << 36 { mib } else { none }
+}
+
+fn main() -> u8 {
+  mib = parse_size() else {
+    Log.line("give the heap's size in MiB, from 256 up, such as 4096")
+    return 2
+  }
+
+  workloads = [
+    Workload { name: "1,000 scattered, in a list", runs: 1000, run_size: 1, links: :list },
+    Workload { name: "50,000 scattered, in a list", runs: 50_000, run_size: 1, links: :list },
+    Workload {
+      name: "50,000 scattered, at random",
+      runs: 50_000,
+      run_size: 1,
+      links: :random_tree,
+    },
+    Workload { name: "1,000,000 neighbors, in a list", runs: 10, run_size: 100_000, links: :list },
+    Workload {
+      name: "1,000,000 scattered, at random",
+      runs: 1_000_000,
+      run_size: 1,
+      links: :random_tree,
+    },
+  ]
+
+  Console.print(
+    "{"survivors".pad_end(32)}{"bitmap only".pad_start(12)}{"mark-split".pad_start(12)}"
+  )
+  for workload in workloads {
+    (swept, _) = time(workload, mib << 20, 1)
+    (split, report) = time(workload, mib << 20, default_workspace)
+    times = in_ms(swept).pad_start(12) + in_ms(split).pad_start(12)
+    Console.print("{workload.name.pad_end(32)}{times}  by {report.method}")
+  }
+
+  0
+}
