@@ -133,4 +133,5 @@ type HeapMemory { bytes: [u8] }
 
 HeapMemory is Memory {
   fn load(edit self, address: Size) -> u64 { @bytes.load_le64(address) }
+  fn prefetch(self, address: Size) { @bytes.prefetch(address) }
 }

@@ -30,6 +30,8 @@ pub fn Bitmap.is_marked(self, address: Size) -> Bool {
   (@blocks[word / 64] >> (word % 64)) & 1 == 1
 }
 
+pub fn Bitmap.prefetch_mark(self, address: Size) { @blocks.prefetch(address / word_size / 64) }
+
 pub fn Bitmap.mark(edit self, survivor: Stretch) {
   if survivor.size() == 0 { return }
   first = survivor.start / word_size

@@ -25,6 +25,10 @@ LiveWords is Memory {
     @reads.push(address)
     @words.get(address) else panic("read {address}, which no survivor's header or reference is at")
   }
+
+  fn prefetch(self, address: Size) {
+    if not @words.has(address) { panic("prefetched {address}, which isn't in a survivor") }
+  }
 }
 
 data Outcome { free: List<Stretch>, report: Report, reads: List<Int> }
@@ -66,7 +70,7 @@ test "the work depends on the survivors, and not on the heap, which here is a pe
   objects = [Placed { address: size - 16, targets: [1] }, Placed { address: 1 << 40 }]
   outcome = run(objects, [0], size, 2)
   expect outcome.free == stretches([(0, 1 << 40), ((1 << 40) + 8, size - 16)])
-  expect outcome.reads == [size - 16, size - 8, 1 << 40]
+  expect outcome.reads == [size - 16, size - 8, size - 8, 1 << 40]
 }
 
 // Makes objects that often touch, with cycles, shared targets, and a few that are wide or large.
@@ -112,6 +116,7 @@ test "any workspace gives the exact free list, and only one that fills gives way
   roots = List.filled_by(rng.below(2 + objects.size / 8), _ => rng.below(objects.size))
   heap_size = objects[objects.size - 1].end() + 8 * rng.below(3)
   survivors = reachable(objects, roots)
+  headers = Set.of(survivors.map(object => object.address))
   (expected, most) = replay(survivors, run(objects, roots, heap_size, 1000).reads, heap_size)
 
   for capacity in [1, 1 + rng.below(most), most - 1, most, most + 1] {
@@ -121,10 +126,12 @@ test "any workspace gives the exact free list, and only one that fills gives way
     expect outcome.free == expected
     expect outcome.report == Report { method, survivors: survivors.size }
 
-    // The switch keeps its progress. It reads again just the one reference and header that it was
-    // on.
-    extra_reads = outcome.reads.size - survivors.sum(object => 1 + object.targets.size)
-    expect if method is :bitmap { 1 <= extra_reads <= 2 } else { extra_reads == 0 }
+    // The switch keeps its progress, and reads again just the header that it had no room for. Each
+    // reference is read to prefetch it and to follow it, and the switch repeats one of those.
+    header_reads = outcome.reads.count(address => headers.has(address))
+    repeats = outcome.reads.size - header_reads - 2 * survivors.sum(object => object.targets.size)
+    expect header_reads == survivors.size + Int(method is :bitmap)
+    expect 0 <= repeats <= Int(method is :bitmap)
   }
 }
 

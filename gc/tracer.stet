@@ -15,18 +15,26 @@ import ./workspace { Workspace }
 const batch_size = 16
 
 // The collector's only way to the heap, which lets a test watch every read.
-pub trait Memory { load(edit self, address: Size) -> u64 }
+pub trait Memory {
+  load(edit self, address: Size) -> u64
+  prefetch(self, address: Size)
+}
 
 pub trait Marks {
   is_new(edit self, address: Size) -> Bool
 
   // Marks the object that `is_new` just accepted, or returns false if there's no room.
   add(edit self, survivor: Stretch) -> Bool
+
+  prefetch(self, address: Size)
 }
 
 pub Workspace is Marks {
   fn is_new(edit self, address: Size) -> Bool { @seek(address) }
   fn add(edit self, survivor: Stretch) -> Bool { @carve(survivor) }
+
+  // The tree is small enough to stay in the cache.
+  fn prefetch(self, _address: Size) {}
 }
 
 pub Bitmap is Marks {
@@ -36,6 +44,8 @@ pub Bitmap is Marks {
     @mark(survivor)
     true
   }
+
+  fn prefetch(self, address: Size) { @prefetch_mark(address) }
 }
 
 pub type Tracer {
@@ -73,8 +83,10 @@ fn Tracer.follow(
   slots: Stretch,
   edit marks: any Marks,
 ) -> Bool {
-  end = min(slots.end, slots.start + batch_size * word_size)
-  if end < slots.end { @pending.push(Stretch { start: end, end: slots.end }) }
+  end = end_of_batch(slots)
+  if end < slots.end {
+    @put_off(edit memory, Stretch { start: end, end: slots.end }, marks)
+  }
 
   first_found = @pending.size
   for slot in slots.start..end by word_size {
@@ -90,14 +102,33 @@ fn Tracer.follow(
 }
 
 // Marks an object unless it's marked already. Returns false if there's no room to.
-fn Tracer.visit(edit self, edit memory: any Memory, address: Size, edit marks: any Marks) -> Bool {
+inline fn Tracer.visit(
+  edit self,
+  edit memory: any Memory,
+  address: Size,
+  edit marks: any Marks,
+) -> Bool {
   if not marks.is_new(address) { return true }
   shape = Shape.from_header(memory.load(address))
   if not marks.add(Stretch { start: address, end: address + shape.size() }) { return false }
   @survivors += 1
-  if shape.references > 0 { @pending.push(shape.slots(address)) }
+  if shape.references > 0 { @put_off(edit memory, shape.slots(address), marks) }
   true
 }
+
+// Leaves some slots for later, and starts to fetch their first targets, since most of the time goes
+// on waiting for memory. Those are all survivors. Fetching the bytes after an object would speed up
+// a run of neighbors, but they may be dead.
+inline fn Tracer.put_off(edit self, edit memory: any Memory, slots: Stretch, marks: any Marks) {
+  @pending.push(slots)
+  for slot in slots.start..end_of_batch(slots) by word_size {
+    target = decode_reference(memory.load(slot)) else continue
+    memory.prefetch(target)
+    marks.prefetch(target)
+  }
+}
+
+fn end_of_batch(slots: Stretch) -> Size { min(slots.end, slots.start + batch_size * word_size) }
 
 // An insertion sort, since there are seldom more than two.
 fn put_nearest_last(edit found: [Stretch], address: Size) {
