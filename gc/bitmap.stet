@@ -73,4 +73,12 @@ fn bits_between(first: Bit, last: Bit) -> u64 {
 }
 
 // Returns the bits of a block that differ from the one before them.
-fn edges_in(block: u64, previous_bit: u64) -> u64 { block ^ ((block <<% 1) | previous_bit) }
+fn edges_in(block: u64, previous_bit: u64) -> u64 {
+  require previous_bit <= 1
+  claim result & 1 == (block & 1) ^ previous_bit by bits
+  claim every bit in 1..64 {
+    (result >> bit) & 1 == ((block >> bit) ^ (block >> (bit - 1))) & 1
+  } by bits
+
+  block ^ ((block <<% 1) | previous_bit)
+}

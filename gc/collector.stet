@@ -17,6 +17,8 @@ pub fn collect(
   edit workspace: Workspace,
   found_free: fn(Stretch),
 ) -> Report {
+  claim before Bitmap.from_workspace(full) { full.count == full.capacity }
+
   var tracer = Tracer.new()
   workspace.reset()
   if tracer.run(edit memory, roots, edit workspace) {
