@@ -89,7 +89,8 @@ test "it holds exactly its capacity, and refuses only a survivor that would spli
 }
 
 test "emptied nodes are reused, however long a nearly full workspace churns" {
-  capacity = each(20, 100, 1000)
+  // With this many sizes, the nodes sometimes run low just as a branch has to split too.
+  capacity = 20 * each(1..=50)
   size = 40 * capacity + 2000
   var workspace = Workspace.new(size, capacity), is_used = List.filled(size, false), rebuilds = 0
 
