@@ -17,3 +17,11 @@
 5. The collector switches to the bitmap only when the workspace fills.
 6. I get the identical free list whether or not it switched.
 7. A new object never overlaps one that's in use, and is refused only if no free stretch can hold it.
+
+## Other rules
+- An object has fewer than 2^32 references and fewer than 2^32 bytes of data, which is what its
+  header can hold.
+- A new object goes in the stretch that the last one came from if it fits, and otherwise in the next
+  that's large enough, going up and then around. After a collection that starts from the lowest.
+- A list, a tree or an array whose objects were allocated together is marked roughly in order of
+  address, so it needs little workspace. Roots are marked in the order that they're given.

@@ -21,7 +21,7 @@ pub type HeapSize = Size where it % 8 == 0
 // An object's header has 32 bits for its number of references, and 32 for its bytes of data.
 pub type Count = Int where 0 <= it < 1 << 32
 
-// This many stretches take under 5 MB.
+// This many stretches take about 5 MB.
 pub const default_workspace = 65_536
 
 // Refers to an object until the next collection, which renews the ones that it's given as roots.
