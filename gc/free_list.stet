@@ -1,11 +1,11 @@
-// The free stretches between collections, and the next-fit allocator that hands them out.
+// The free stretches between collections, which are handed out by next fit.
 
 import ./stretch { Stretch }
 
 pub type FreeList {
   // These are in order of address. One that's used up stays in the list, empty.
   stretches: List<Stretch> = [],
-  // The stretch that the last object came from. Using it again makes new objects neighbors.
+  // The stretch that was last borrowed from. Using it again makes new objects neighbors.
   cursor: Size = 0,
   pub readonly bytes: Size = 0,
 }
@@ -25,35 +25,46 @@ pub fn FreeList.push(edit self, stretch: Stretch) {
   @bytes += stretch.size()
 }
 
-pub fn FreeList.list(self) -> List<Stretch> { @stretches.filter(stretch => stretch.size() > 0) }
+// Returns the stretches as they'd be if some bytes were given back.
+pub fn FreeList.list(self, unused: Size) -> List<Stretch> {
+  var free = copy self
+  free.give_back(unused)
+  (take free.stretches).into_filtered(stretch => stretch.size() > 0)
+}
 
-// Takes some bytes from the start of a stretch, and returns their address.
-pub fn FreeList.allocate(edit self, size: Size) -> Size? {
+// Takes `size` bytes from the start of the next stretch that has so many, and up to `extra` more.
+pub fn FreeList.borrow(edit self, size: Size, extra: Size) -> Stretch? {
   spec before = old @stretches
 
   // It refuses only if no stretch is large enough, and then nothing changes.
-  claim (result is none) == before.all(stretch => stretch.size() < size)
-  claim if result is none { identical(self, old self) }
+  tested claim (result is none) == before.all(stretch => stretch.size() < size)
+  tested claim if result is none { identical(self, old self) }
 
   // The bytes were free and no longer are, and all the other free bytes still are.
-  claim if result is some(address) {
+  tested claim if result is some(taken) {
     @stretches.size == before.size
       and @cursor < before.size
-      and before[@cursor].start == address
-      and address + size <= before[@cursor].end
-      and @stretches[@cursor].start == address + size
+      and before[@cursor].start == taken.start
+      and taken.start + size <= taken.end <= before[@cursor].end
+      and @stretches[@cursor].start == taken.end
       and @stretches[@cursor].end == before[@cursor].end
       and every i in 0..before.size { i == @cursor or @stretches[i] == before[i] }
   }
 
-  if not (@stretches.get(@cursor) is some(current) and current.size() >= size) {
-    @cursor = try @next_fit(size)
-  }
-
+  @cursor = try @next_fit(size)
   stretch = @stretches[@cursor]
-  @stretches[@cursor] = Stretch { start: stretch.start + size, end: stretch.end }
-  @bytes -= size
-  stretch.start
+  taken = Stretch { start: stretch.start, end: min(stretch.end, stretch.start + size + extra) }
+  @stretches[@cursor] = Stretch { start: taken.end, end: stretch.end }
+  @bytes -= taken.size()
+  taken
+}
+
+// Puts back the last few of the bytes that were just borrowed.
+pub fn FreeList.give_back(edit self, count: Size) {
+  if count == 0 { return }
+  stretch = @stretches[@cursor]
+  @stretches[@cursor] = Stretch { start: stretch.start - count, end: stretch.end }
+  @bytes += count
 }
 
 // Looks above the cursor for a stretch that's large enough, and then from the bottom of the heap.

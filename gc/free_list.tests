@@ -6,16 +6,18 @@ fn free_list(pairs: [(Int, Int)]) -> FreeList {
   free
 }
 
+fn FreeList.allocate(edit self, size: Size) -> Size? { @borrow(size, 0)?.start }
+
 test "objects follow each other, and a stretch that was passed over is still used" {
   var free = free_list([(0, 16), (24, 72), (80, 88)])
   expect free.allocate(24) == 24
   expect free.allocate(8) == 48
   expect free.allocate(24) is none
-  expect free.list() == stretches([(0, 16), (56, 72), (80, 88)]) and free.bytes == 40
+  expect free.list(0) == stretches([(0, 16), (56, 72), (80, 88)]) and free.bytes == 40
   expect free.allocate(16) == 56
   expect free.allocate(16) == 0
   expect free.allocate(8) == 80
-  expect free.list().is_empty() and free.bytes == 0 and free.allocate(8) is none
+  expect free.list(0).is_empty() and free.bytes == 0 and free.allocate(8) is none
 }
 
 test "clearing it forgets the stretches and the cursor" {
@@ -25,4 +27,13 @@ test "clearing it forgets the stretches and the cursor" {
   expect free.allocate(8) is none and free.bytes == 0
   for stretch in stretches([(0, 8), (16, 48)]) { free.push(stretch) }
   expect free.allocate(8) == 0
+}
+
+test "it lends what a stretch has of the extra bytes, and takes back those that weren't used" {
+  var free = free_list([(0, 8), (16, 96)])
+  expect free.borrow(16, 32) == Stretch { start: 16, end: 64 } and free.bytes == 40
+  expect free.list(24) == stretches([(0, 8), (40, 96)])
+  free.give_back(24)
+  expect free.borrow(32, 32) == Stretch { start: 40, end: 96 } and free.bytes == 8
+  expect free.list(0) == stretches([(0, 8)]) and free.list(8) == stretches([(0, 8), (88, 96)])
 }

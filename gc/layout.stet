@@ -22,7 +22,10 @@ pub fn Shape.header(self) -> u64 {
 
 // Returns how many bytes an object of this shape takes up.
 pub fn Shape.size(self) -> Size {
-  word_size * (1 + Int(@references) + Int(@data_size).ceil_div(word_size))
+  claim result == word_size * (1 + Int(@references) + Int(@data_size).ceil_div(word_size))
+
+  header_and_data = (word_size + Int(@data_size) + word_size - 1) & ~(word_size - 1)
+  header_and_data + word_size * Int(@references)
 }
 
 // Returns where the references of an object at this address are.

@@ -1,5 +1,4 @@
-// The plain version that the tests compare with. It keeps a flag for each byte or word, and shares
-// no logic with the package.
+// The plain versions that the tests compare with. They share no logic with the package.
 
 import ./stretch { Stretch }
 
@@ -18,3 +17,22 @@ pub fn unused_runs(is_used: [Bool], unit: Int) -> List<Stretch> {
 
   List.filled_by(starts.size, i => Stretch { start: starts[i] * unit, end: ends[i] * unit })
 }
+
+// Hands out one object at a time, from the first stretch at or after the last one that can hold it.
+pub data NextFit { free: List<Stretch>, cursor: Int = 0 }
+
+pub fn NextFit.allocate(edit self, size: Int) -> Int? {
+  for step in 0..@free.size {
+    at = (@cursor + step) % @free.size
+    Stretch { start, end } = @free[at]
+    if end - start >= size {
+      @free[at] = Stretch { start: start + size, end }
+      @cursor = at
+      return start
+    }
+  }
+
+  none
+}
+
+pub fn NextFit.list(self) -> List<Stretch> { @free.filter(stretch => stretch.start < stretch.end) }

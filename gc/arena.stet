@@ -1,0 +1,109 @@
+// The heap's bytes, and the allocator that hands them out.
+//
+// Objects come from a buffer of zeroed bytes, which is borrowed from the start of a free stretch,
+// so most take one comparison and one addition. What's left of a buffer goes back before the next
+// is borrowed, so each object lands just where next fit would put it.
+
+import hint
+import ./collector { Report }
+import ./free_list { FreeList }
+import ./layout { Shape }
+import ./stretch { Stretch }
+import ./tracer { Memory }
+import ./workspace { Workspace }
+
+// A buffer is small enough to be in the first-level cache still when its objects are written.
+const buffer_size = 8 << 10
+
+// Each object prefetches a few lines of the buffer after next, which keeps the memory busy while
+// the caller works. Prefetching them all at a refill would make the two take turns.
+const prefetch_distance = 2 * buffer_size
+const lines_prefetched = 3
+const cache_line = 64
+
+// The system has to find and clear each page at its first use, which can take as long as ten
+// fillings do. Past the first `mapping_step` bytes, all the cores do that a step at a time.
+const mapping_step = 16 << 20
+const page = 4 << 10
+const huge_page = 2 << 20
+
+pub type Arena {
+  pub memory: List<u8>,
+  free: FreeList,
+  // What's left of the buffer.
+  next: Size = 0,
+  limit: Size = 0,
+  // No byte from here up has been used yet.
+  mapped: Size = mapping_step,
+} where next <= limit <= memory.size
+
+pub fn Arena.new(size: Size) -> Arena {
+  var free = FreeList.new()
+  free.push(Stretch { start: 0, end: size })
+  Arena { memory: List.filled(size, u8(0)), free }
+}
+
+// Returns the address of a new object, which is all zeros after its header.
+pub inline fn Arena.allocate(edit self, shape: Shape) -> Size? {
+  size = shape.size()
+
+  // One refill is enough, but with a loop the compiler knows that too, and drops its guards.
+  while @next + size > @limit {
+    hint.cold_path()
+    if not @refill(size) { return none }
+  }
+
+  address = @next
+  @next = address + size
+  for line in 0..lines_prefetched {
+    @memory.prefetch(address + prefetch_distance + line * cache_line)
+  }
+
+  @memory.store_le64(address, shape.header())
+  address
+}
+
+pub fn Arena.free_list(self) -> List<Stretch> { @free.list(@limit - @next) }
+
+pub fn Arena.free_bytes(self) -> Size { @free.bytes + (@limit - @next) }
+
+// Makes the free list anew, from all that the roots don't reach.
+pub fn Arena.collect(edit self, roots: [Size], edit workspace: Workspace) -> Report {
+  @limit = @next
+  var memory = HeapMemory { bytes: @memory }, free = replace(edit @free, FreeList.new())
+  free.clear()
+  report = collector.collect(edit memory, roots, edit workspace, found => free.push(found))
+  @free = free
+  report
+}
+
+// Gets a buffer of at least `size` bytes, or returns false if no stretch is that large.
+fn Arena.refill(edit self, size: Size) -> Bool {
+  hint.no_inline()
+  unused = @limit - @next
+  @free.give_back(unused)
+  @limit = @next
+  buffer = @free.borrow(size, buffer_size) else return false
+  if buffer.end > @mapped { @map_pages(buffer.end) }
+  already_zero = if buffer.start == @next { unused } else { 0 }
+  @memory[buffer.start + already_zero..buffer.end].fill(0)
+  (@next, @limit) = (buffer.start, buffer.end)
+  true
+}
+
+// Touches each new page up to an address, and on to the end of that step.
+fn Arena.map_pages(edit self, end: Size) {
+  hint.no_inline()
+  start = @mapped
+  @mapped = min(end.round_up(mapping_step), @memory.size)
+  @memory[start..@mapped].parallel_chunks(huge_page, (_, edit chunk) => {
+    for at in 0..chunk.size by page { chunk[at] = 0 }
+  })
+}
+
+type HeapMemory { bytes: [u8] }
+
+HeapMemory is Memory {
+  fn load(edit self, address: Size) -> u64 { @bytes.load_le64(address) }
+  fn prefetch(self, address: Size) { @bytes.prefetch(address) }
+}

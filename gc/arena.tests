@@ -1,0 +1,49 @@
+import random
+import ./plain { NextFit }
+
+// Allocates in both, checks that the object is zeroed, and then dirties it.
+fn allocate_in_both(edit arena: Arena, edit plain: NextFit, data_size: Int) -> Size? {
+  shape = Shape { references: 0, data_size: u32(data_size) }
+  found = arena.allocate(shape)
+  expect found == plain.allocate(8 + data_size)
+  expect arena.free_list() == plain.list()
+  expect arena.free_bytes() == plain.free.sum(stretch => stretch.size())
+
+  address = try found
+  edit bytes = arena.memory[address + 8..address + 8 + data_size]
+  expect bytes == List.filled(data_size, u8(0))
+  bytes.fill(0xff)
+  address
+}
+
+test "objects go where plain next fit puts them, whatever buffers they cross" (seed: u32) {
+  var rng = random.new(seed), kept = List<(Size, Int)>()
+  size = 8 * rng.below(12 * buffer_size / 8)
+  var arena = Arena.new(size), workspace = Workspace.new(size, 4)
+  for _ in 0..4 {
+    kept.retain(_ => rng.below(2) == 0)
+    _ = arena.collect(kept.map(object => object.0), edit workspace)
+    var plain = NextFit { free: arena.free_list() }
+    for _ in 0..rng.below(120) {
+      data_size = 8 * rng.below(if rng.below(8) == 0 { buffer_size / 4 } else { 40 })
+      address = allocate_in_both(edit arena, edit plain, data_size) else continue
+      if rng.below(4) == 0 { kept.push((address, data_size)) }
+    }
+
+    for (address, data_size) in kept {
+      expect arena.memory[address + 8..][..data_size] == List.filled(data_size, u8(0xff))
+    }
+  }
+}
+
+test "mapping new pages leaves the objects below them alone" {
+  size = 3 * mapping_step + 40
+  var arena = Arena.new(size), plain = NextFit { free: [Stretch { start: 0, end: size }] }
+  for data_size in [mapping_step - buffer_size, buffer_size, 2 * mapping_step - 16, 24] {
+    _ = try allocate_in_both(edit arena, edit plain, data_size)
+  }
+
+  // No header starts a page, so each page still starts with a dirty byte.
+  expect arena.free_bytes() == 0 and arena.mapped == size
+  for at in page..size by page { expect arena.memory[at] == 0xff }
+}
