@@ -67,8 +67,8 @@ pub inline fn ObjectHeap.allocate(edit self, references: Count, data_size: Count
 
 // Frees everything that the roots don't reach, and renews the roots. Every other Object expires.
 pub fn ObjectHeap.collect(edit self, edit roots: [Object]) -> Report {
-  addresses = roots.map(root => @address_of(root))
-  report = @arena.collect(addresses, edit @workspace)
+  references = roots.map(root => @reference_to(root))
+  report = @arena.collect(references, edit @workspace)
 
   @collections += 1
   for edit root in roots { root.collections = @collections }
@@ -91,7 +91,7 @@ pub fn ObjectHeap.reference(self, object: Object, index: Int) -> Object? {
 }
 
 pub fn ObjectHeap.set_reference(edit self, object: Object, index: Int, target: Object?) {
-  word = encode_reference(target.map(found => @address_of(found)))
+  word = if target is some(found) { @reference_to(found) } else { 0 }
   @arena.memory.store_le64(@slot(object, index), word)
 }
 
@@ -115,6 +115,10 @@ fn ObjectHeap.check(self, object: Object) {
 fn ObjectHeap.address_of(self, object: Object) -> Size {
   @check(object)
   object.address
+}
+
+fn ObjectHeap.reference_to(self, object: Object) -> u64 {
+  encode_reference(@address_of(object), object.shape.references)
 }
 
 // Returns the address of one of an object's references.

@@ -8,8 +8,8 @@ import hint
 import ./collector { Report }
 import ./free_list { FreeList }
 import ./layout { Shape }
+import ./memory { HeapMemory }
 import ./stretch { Stretch }
-import ./tracer { Memory }
 import ./workspace { Workspace }
 
 // A buffer is small enough to be in the first-level cache still when its objects are written.
@@ -68,7 +68,7 @@ pub fn Arena.free_list(self) -> List<Stretch> { @free.list(@limit - @next) }
 pub fn Arena.free_bytes(self) -> Size { @free.bytes + (@limit - @next) }
 
 // Makes the free list anew, from all that the roots don't reach.
-pub fn Arena.collect(edit self, roots: [Size], edit workspace: Workspace) -> Report {
+pub fn Arena.collect(edit self, roots: [u64], edit workspace: Workspace) -> Report {
   @limit = @next
   var memory = HeapMemory { bytes: @memory }, free = replace(edit @free, FreeList.new())
   free.clear()
@@ -99,11 +99,4 @@ fn Arena.map_pages(edit self, end: Size) {
   @memory[start..@mapped].parallel_chunks(huge_page, (_, edit chunk) => {
     for at in 0..chunk.size by page { chunk[at] = 0 }
   })
-}
-
-type HeapMemory { bytes: [u8] }
-
-HeapMemory is Memory {
-  fn load(edit self, address: Size) -> u64 { @bytes.load_le64(address) }
-  fn prefetch(self, address: Size) { @bytes.prefetch(address) }
 }

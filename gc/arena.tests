@@ -1,4 +1,5 @@
 import random
+import ./layout { encode_reference }
 import ./plain { NextFit }
 
 // Allocates in both, checks that the object is zeroed, and then dirties it.
@@ -22,7 +23,7 @@ test "objects go where plain next fit puts them, whatever buffers they cross" (s
   var arena = Arena.new(size), workspace = Workspace.new(size, 4)
   for _ in 0..4 {
     kept.retain(_ => rng.below(2) == 0)
-    _ = arena.collect(kept.map(object => object.0), edit workspace)
+    _ = arena.collect(kept.map(object => encode_reference(object.0, 0)), edit workspace)
     var plain = NextFit { free: arena.free_list() }
     for _ in 0..rng.below(120) {
       data_size = 8 * rng.below(if rng.below(8) == 0 { buffer_size / 4 } else { 40 })

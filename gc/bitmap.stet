@@ -36,8 +36,11 @@ pub fn Bitmap.mark(edit self, survivor: Stretch) {
   if survivor.size() == 0 { return }
   first = survivor.start / word_size
   last = (survivor.end - 1) / word_size
-  if first / 64 == last / 64 {
-    @blocks[first / 64] |= bits_between(first % 64, last % 64)
+  if last - first < 64 {
+    // Whether it crosses into a second block is too hard to predict, so this always marks twice.
+    bits = bits_between(0, last - first)
+    @blocks[first / 64] |= bits <<% (first % 64)
+    @blocks[last / 64] |= (bits >> 1) >> (63 - first % 64)
   } else {
     @blocks[first / 64] |= bits_between(first % 64, 63)
     @blocks[first / 64 + 1..last / 64].fill(all_bits)

@@ -2,7 +2,8 @@
 
 import ./bitmap { Bitmap }
 import ./stretch { Stretch }
-import ./tracer { Memory, Tracer }
+import ./memory { Memory }
+import ./tracer { Tracer }
 import ./workspace { Workspace }
 
 // How a collection finished. It's `bitmap` if the workspace filled.
@@ -10,10 +11,11 @@ pub type Method = splitting | bitmap
 
 pub data Report { method: Method, survivors: Size }
 
-// Calls found_free, in order of address, with each stretch that's outside all reachable objects.
+// The roots are references. Calls found_free, in order of address, with each stretch that's outside
+// all reachable objects.
 pub fn collect(
   edit memory: any Memory,
-  roots: [Size],
+  roots: [u64],
   edit workspace: Workspace,
   found_free: fn(Stretch),
 ) -> Report {
@@ -27,7 +29,8 @@ pub fn collect(
   }
 
   var bitmap = Bitmap.from_workspace(workspace)
-  if not tracer.run(edit memory, roots, edit bitmap) { panic("a bitmap never runs out of room") }
+  var rest = tracer.rest(roots)
+  rest.run(edit memory, edit bitmap)
   bitmap.sweep(found_free)
-  Report { method: :bitmap, survivors: tracer.survivors }
+  Report { method: :bitmap, survivors: rest.survivors }
 }

@@ -1,4 +1,5 @@
 import random
+import ./layout { Shape, encode_reference }
 import ./plain { stretches, unused_runs }
 
 // An object in a test's own terms. Each target is an index in the list of objects.
@@ -18,35 +19,44 @@ fn reachable(objects: [Placed], roots: [Int]) -> List<Placed> {
 }
 
 // Has only the headers and references of live objects, so any other read fails the test.
-type LiveWords { words: Map<Int, u64> = Map(), reads: List<Int> = [] }
+type LiveWords { words: Map<Int, u64> = Map(), headers_read: List<Int> = [], loads: Int = 0 }
 
-LiveWords is Memory {
-  fn load(edit self, address: Size) -> u64 {
-    @reads.push(address)
-    @words.get(address) else panic("read {address}, which no survivor's header or reference is at")
-  }
-
-  fn prefetch(self, address: Size) {
-    if not @words.has(address) { panic("prefetched {address}, which isn't in a survivor") }
-  }
+fn LiveWords.word(self, address: Int) -> u64 {
+  @words.get(address) else panic("touched {address}, where no survivor has a header or a reference")
 }
 
-data Outcome { free: List<Stretch>, report: Report, reads: List<Int> }
+LiveWords is Memory {
+  fn header(edit self, address: Size) -> Shape {
+    @headers_read.push(address)
+    Shape.from_header(@word(address))
+  }
+
+  fn load(edit self, address: Int) -> u64 {
+    @loads += 1
+    @word(address)
+  }
+
+  fn prefetch(self, address: Int) { _ = @word(address - address % 8) }
+}
+
+fn Placed.reference(self) -> u64 { encode_reference(@address, u32(@targets.size)) }
+
+data Outcome { free: List<Stretch>, report: Report, headers_read: List<Int>, loads: Int }
 
 fn run(objects: [Placed], roots: [Int], heap_size: Int, capacity: Int) -> Outcome {
   var memory = LiveWords {}
   for object in reachable(objects, roots) {
     memory.words[object.address] = u64(object.targets.size + (object.data_size << 32))
     for i, target in object.targets {
-      word = if target is some(index) { objects[index].address + 1 } else { 0 }
-      memory.words[object.address + 8 + 8 * i] = u64(word)
+      word = if target is some(index) { objects[index].reference() } else { 0 }
+      memory.words[object.address + 8 + 8 * i] = word
     }
   }
 
   var workspace = Workspace.new(heap_size, capacity), free = List<Stretch>()
-  addresses = roots.map(root => Size(objects[root].address))
-  report = collect(edit memory, addresses, edit workspace, stretch => free.push(stretch))
-  Outcome { free, report, reads: memory.reads }
+  references = roots.map(root => objects[root].reference())
+  report = collect(edit memory, references, edit workspace, stretch => free.push(stretch))
+  Outcome { free, report, headers_read: memory.headers_read, loads: memory.loads }
 }
 
 test "a collection, worked by hand" {
@@ -70,7 +80,7 @@ test "the work depends on the survivors, and not on the heap, which here is a pe
   objects = [Placed { address: size - 16, targets: [1] }, Placed { address: 1 << 40 }]
   outcome = run(objects, [0], size, 2)
   expect outcome.free == stretches([(0, 1 << 40), ((1 << 40) + 8, size - 16)])
-  expect outcome.reads == [size - 16, size - 8, size - 8, 1 << 40]
+  expect outcome.headers_read == [size - 16, 1 << 40] and outcome.loads == 2
 }
 
 // Makes objects that often touch, with cycles, shared targets, and a few that are wide or large.
@@ -94,19 +104,42 @@ fn random_objects(edit rng: random.Rng, count: Int) -> List<Placed> {
   objects
 }
 
-// Takes the survivors out of a flag for each word, in the order that their headers were read.
-// Returns the stretches that are left, and the most that there ever were.
-fn replay(survivors: [Placed], reads: [Int], heap_size: Int) -> (List<Stretch>, Int) {
-  var waiting = Map.of(survivors, object => (object.address, object.end()))
+// Returns the survivors in the order that decides whether a workspace fills. Each root goes in
+// turn. Sixteen references are followed at a time, and the nearest of their new objects goes on
+// first.
+fn plain_order(objects: [Placed], roots: [Int]) -> List<Placed> {
+  var marked = Set<Int>(), pending = List<(Int, Int)>()
+  for root in roots {
+    if not marked.has(root) { pending.push((root, 0)) }
+    marked.add(root)
+    while pending.pop() is some((index, first)) {
+      object = objects[index]
+      if object.targets.size > first + 16 { pending.push((index, first + 16)) }
+      var found = List<(Int, Int)>()
+      for target in object.targets[first..].first_items(16).filter_map(it => it) {
+        if not marked.has(target) { found.push((target, 0)) }
+        marked.add(target)
+      }
+
+      found.sort_by(it => -(objects[it.0].address - object.address - 8 * first).abs())
+      pending.append(found)
+    }
+  }
+
+  marked.keys().map(index => objects[index])
+}
+
+// Takes the survivors out of a flag for each word, in order. Returns the stretches that are left,
+// and the most that there ever were.
+fn replay(survivors: [Placed], heap_size: Int) -> (List<Stretch>, Int) {
   var is_used = List.filled(heap_size / 8, false), count = 1, most = 1
-  for address in reads {
-    end = waiting.swap_remove(address) else continue
-    is_used[address / 8..end / 8].fill(true)
-    count += Int(is_used.get(address / 8 - 1) == false) + Int(is_used.get(end / 8) == false) - 1
+  for object in survivors {
+    (first, end) = (object.address / 8, object.end() / 8)
+    is_used[first..end].fill(true)
+    count += Int(is_used.get(first - 1) == false) + Int(is_used.get(end) == false) - 1
     most = max(most, count)
   }
 
-  expect waiting.is_empty()
   (unused_runs(is_used, 8), most)
 }
 
@@ -115,9 +148,10 @@ test "any workspace gives the exact free list, and only one that fills gives way
   objects = random_objects(edit rng, 1 + rng.below(if seed % 4 == 0 { 600 } else { 40 }))
   roots = List.filled_by(rng.below(2 + objects.size / 8), _ => rng.below(objects.size))
   heap_size = objects[objects.size - 1].end() + 8 * rng.below(3)
-  survivors = reachable(objects, roots)
-  headers = Set.of(survivors.map(object => object.address))
-  (expected, most) = replay(survivors, run(objects, roots, heap_size, 1000).reads, heap_size)
+  survivors = plain_order(objects, roots)
+  (expected, most) = replay(survivors, heap_size)
+  expect survivors.size == reachable(objects, roots).size
+  expect run(objects, roots, heap_size, most).headers_read == survivors.map(it => it.address)
 
   for capacity in [1, 1 + rng.below(most), most - 1, most, most + 1] {
     if capacity == 0 { continue }
@@ -127,11 +161,10 @@ test "any workspace gives the exact free list, and only one that fills gives way
     expect outcome.report == Report { method, survivors: survivors.size }
 
     // The switch keeps its progress, and reads again just the header that it had no room for. Each
-    // reference is read to prefetch it and to follow it, and the switch repeats one of those.
-    header_reads = outcome.reads.count(address => headers.has(address))
-    repeats = outcome.reads.size - header_reads - 2 * survivors.sum(object => object.targets.size)
-    expect header_reads == survivors.size + Int(method is :bitmap)
-    expect 0 <= repeats <= Int(method is :bitmap)
+    // reference is read at most twice, apart from four loads for each object, and one at the
+    // switch.
+    expect outcome.headers_read.size == survivors.size + Int(method is :bitmap)
+    expect outcome.loads <= survivors.sum(object => 4 + 2 * object.targets.size) + 1
   }
 }
 

@@ -1,12 +1,15 @@
 // How an object lies in the heap, in little-endian words:
 //
 //   the header      its number of references in the low 32 bits, and of data bytes in the high 32
-//   its references  one word each, which is 0 for none, or else the target's address plus 1
+//   its references  one word each, which is 0 for none
 //   its data        which the collector never looks at, padded to a whole word
 //
 // There's no mark bit, so a collection writes nothing to the heap.
 
 import ./stretch { Stretch, word_size }
+
+// Most objects have no more references than this.
+pub const early_slots = 4
 
 pub data Shape { references: u32, data_size: u32 }
 
@@ -34,12 +37,22 @@ pub fn Shape.slots(self, address: Size) -> Stretch {
   Stretch { start, end: start + word_size * Int(@references) }
 }
 
-pub fn encode_reference(target: Size?) -> u64 {
-  claim decode_reference(result) == target
+// A reference has its target's address in its high 56 bits. Its low 8 say how long the target's
+// header and first few slots are, so that a tracer can prefetch those and nothing beyond the
+// object.
+pub fn encode_reference(address: Size, references: u32) -> u64 {
+  require address < 1 << 56
 
-  if target is some(address) { u64(address) + 1 } else { 0 }
+  claim result != 0 and target_of(result) == address
+  claim early_slots_end(result) == address + word_size * (1 + min(Int(references), early_slots))
+
+  u64(address) * 256 + u64(word_size * (1 + min(Int(references), early_slots)))
 }
 
+pub fn target_of(reference: u64) -> Size { Int(reference / 256) }
+
+pub fn early_slots_end(reference: u64) -> Int { target_of(reference) + Int(reference % 256) }
+
 pub fn decode_reference(word: u64) -> Size? {
-  if word == 0 { none } else { Int(word - 1) }
+  if word == 0 { none } else { target_of(word) }
 }

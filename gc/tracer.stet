@@ -1,52 +1,18 @@
-// Finds the reachable objects. It can stop when one way of marking runs out of room, and carry on
-// from the same place with another.
+// Finds the reachable objects and carves them out of the workspace, until that fills.
 //
 // The order matters, because each survivor that's put off leaves a gap, and gaps fill the
 // workspace. So the tracer follows a few references at a time, and goes on with the nearest of
 // their objects. That crosses a list or a tree roughly in order of address, however its fields are
 // arranged.
 
-import ./bitmap { Bitmap }
-import ./layout { Shape, decode_reference }
+import ./memory { Memory }
+import ./wide_tracer { WideTracer }
+import ./layout { decode_reference, target_of }
 import ./stretch { Stretch, word_size }
 import ./workspace { Workspace }
 
 // The most references that are followed before the tracer turns to the objects that they led to.
 const batch_size = 16
-
-// The collector's only way to the heap, which lets a test watch every read.
-pub trait Memory {
-  load(edit self, address: Size) -> u64
-  prefetch(self, address: Size)
-}
-
-pub trait Marks {
-  is_new(edit self, address: Size) -> Bool
-
-  // Marks the object that `is_new` just accepted, or returns false if there's no room.
-  add(edit self, survivor: Stretch) -> Bool
-
-  prefetch(self, address: Size)
-}
-
-pub Workspace is Marks {
-  fn is_new(edit self, address: Size) -> Bool { @seek(address) }
-  fn add(edit self, survivor: Stretch) -> Bool { @carve(survivor) }
-
-  // The tree is small enough to stay in the cache.
-  fn prefetch(self, _address: Size) {}
-}
-
-pub Bitmap is Marks {
-  fn is_new(edit self, address: Size) -> Bool { not @is_marked(address) }
-
-  fn add(edit self, survivor: Stretch) -> Bool {
-    @mark(survivor)
-    true
-  }
-
-  fn prefetch(self, address: Size) { @prefetch_mark(address) }
-}
 
 pub type Tracer {
   // The slots of marked objects whose references haven't been followed yet.
@@ -57,21 +23,20 @@ pub type Tracer {
 
 pub fn Tracer.new() -> Tracer { Tracer {} }
 
-// Marks all that the roots reach. If it returns false, the marks ran out of room, and another call
-// with the same roots will do the rest.
+// Marks all that the roots reach. If it returns false, the workspace filled first.
 pub fn Tracer.run(
   edit self,
   edit memory: any Memory,
-  roots: [Size],
-  edit marks: any Marks,
+  roots: [u64],
+  edit workspace: Workspace,
 ) -> Bool {
   loop {
     while @pending.pop() is some(slots) {
-      if not @follow(edit memory, slots, edit marks) { return false }
+      if not @follow(edit memory, slots, edit workspace) { return false }
     }
 
     root = roots.get(@roots_done) else return true
-    if not @visit(edit memory, root, edit marks) { return false }
+    if not @visit(edit memory, target_of(root), edit workspace) { return false }
     @roots_done += 1
   }
 }
@@ -81,17 +46,17 @@ fn Tracer.follow(
   edit self,
   edit memory: any Memory,
   slots: Stretch,
-  edit marks: any Marks,
+  edit workspace: Workspace,
 ) -> Bool {
   end = end_of_batch(slots)
   if end < slots.end {
-    @put_off(edit memory, Stretch { start: end, end: slots.end }, marks)
+    @put_off(edit memory, Stretch { start: end, end: slots.end }, workspace)
   }
 
   first_found = @pending.size
   for slot in slots.start..end by word_size {
     target = decode_reference(memory.load(slot)) else continue
-    if not @visit(edit memory, target, edit marks) {
+    if not @visit(edit memory, target, edit workspace) {
       @pending.push(Stretch { start: slot, end })
       return false
     }
@@ -106,25 +71,24 @@ inline fn Tracer.visit(
   edit self,
   edit memory: any Memory,
   address: Size,
-  edit marks: any Marks,
+  edit workspace: Workspace,
 ) -> Bool {
-  if not marks.is_new(address) { return true }
-  shape = Shape.from_header(memory.load(address))
-  if not marks.add(Stretch { start: address, end: address + shape.size() }) { return false }
+  if not workspace.seek(address) { return true }
+  shape = memory.header(address)
+  if not workspace.carve(Stretch { start: address, end: address + shape.size() }) { return false }
   @survivors += 1
-  if shape.references > 0 { @put_off(edit memory, shape.slots(address), marks) }
+  if shape.references > 0 { @put_off(edit memory, shape.slots(address), workspace) }
   true
 }
 
 // Leaves some slots for later, and starts to fetch their first targets, since most of the time goes
 // on waiting for memory. Those are all survivors. Fetching the bytes after an object would speed up
 // a run of neighbors, but they may be dead.
-inline fn Tracer.put_off(edit self, edit memory: any Memory, slots: Stretch, marks: any Marks) {
+inline fn Tracer.put_off(edit self, edit memory: any Memory, slots: Stretch, workspace: Workspace) {
   @pending.push(slots)
   for slot in slots.start..end_of_batch(slots) by word_size {
     target = decode_reference(memory.load(slot)) else continue
     memory.prefetch(target)
-    marks.prefetch(target)
   }
 }
 
@@ -143,4 +107,9 @@ fn put_nearest_last(edit found: [Stretch], address: Size) {
 
     found[at] = slots
   }
+}
+
+// Returns a tracer for the work that's left after the workspace has filled.
+pub fn Tracer.rest(take self, roots: [u64]) -> WideTracer {
+  WideTracer.new(roots[@roots_done..].list(), @pending, @survivors)
 }

@@ -1,0 +1,138 @@
+// Finds the reachable objects where their order doesn't matter.
+//
+// A scattered survivor is a cache miss, and thirty of those take little longer than one if they're
+// asked for together. So this follows many paths side by side, each in a lane. In every round it
+// prefetches all the lanes' objects, and then visits them. An object's lane goes to one of its own
+// targets if it has any, so a long list never waits its turn behind a tree or an array.
+
+import ./bitmap { Bitmap }
+import ./layout { early_slots, early_slots_end, target_of }
+import ./memory { Memory }
+import ./stretch { Stretch, word_size }
+
+const lane_count = 32
+
+// An object with more references than this has them read a batch at a time.
+const batch_size = 32
+
+pub type WideTracer {
+  // A stack of the references that are waiting for a lane, in `waiting[..top]`.
+  waiting: List<u64>,
+  top: Size,
+  // The slots of marked objects that haven't been read yet.
+  unread: List<Stretch>,
+  pub readonly survivors: Size,
+}
+
+// Starts from some references and some slots, with a count of the objects that are marked already.
+pub fn WideTracer.new(
+  take references: List<u64>,
+  take unread: List<Stretch>,
+  survivors: Size,
+) -> WideTracer {
+  WideTracer { top: references.size, waiting: references, unread, survivors }
+}
+
+// Marks all that's reachable.
+pub fn WideTracer.run(edit self, edit memory: any Memory, edit marks: Bitmap) {
+  var lanes = [u64(0); lane_count], busy = 0
+  loop {
+    busy += @fill_lanes(edit memory, edit lanes[busy..])
+    if busy == 0 { return }
+
+    // A prefetch holds up the instructions after it while its page is looked up, so they only
+    // overlap in a loop of their own.
+    for reference in lanes[..busy] {
+      memory.prefetch(target_of(reference))
+      memory.prefetch(early_slots_end(reference) - 1)
+      marks.prefetch_mark(target_of(reference))
+    }
+
+    @reserve(busy * batch_size)
+    busy = @visit(edit memory, edit lanes[..busy], edit marks)
+  }
+}
+
+// Gives references to as many of some idle lanes as it can, and returns how many.
+inline fn WideTracer.fill_lanes(edit self, edit memory: any Memory, edit lanes: [u64]) -> Int {
+  var filled = 0
+  while filled < lanes.size {
+    if @top > 0 {
+      @top -= 1
+      lanes[filled] = @waiting[@top]
+      filled += 1
+    } else {
+      slots = @unread.pop() else break
+      @reserve(batch_size)
+      @top = read_batch(edit memory, slots, edit @waiting, @top, edit @unread)
+    }
+  }
+
+  filled
+}
+
+// Visits each lane's object, and gives the lane the top reference. Returns how many lanes got one,
+// which it moves to the front.
+inline fn WideTracer.visit(
+  edit self,
+  edit memory: any Memory,
+  edit lanes: [u64],
+  edit marks: Bitmap,
+) -> Int {
+  edit waiting = @waiting[..]
+  var top: Int = @top, survivors: Int = @survivors, busy = 0
+  for lane in 0..lanes.size {
+    address = target_of(lanes[lane])
+    if not marks.is_marked(address) {
+      shape = memory.header(address)
+      marks.mark(Stretch { start: address, end: address + shape.size() })
+      survivors += 1
+      if shape.references <= early_slots {
+        // A branch on the number of references would often be mispredicted. So this reads the last
+        // slot again, or the header, in place of one that the object doesn't have.
+        last = address + word_size * Int(shape.references)
+        for i in 1..=early_slots {
+          slot = address + word_size * i
+          reference = memory.load(min(slot, last))
+          waiting[top] = reference
+          top += Int((reference != 0) & (slot <= last))
+        }
+      } else {
+        top = read_batch(edit memory, shape.slots(address), edit waiting, top, edit @unread)
+      }
+    }
+
+    taken = Int(top > 0)
+    top -= taken
+    lanes[busy] = waiting[top]
+    busy += taken
+  }
+
+  (@top, @survivors) = (top, survivors)
+  busy
+}
+
+fn WideTracer.reserve(edit self, count: Size) {
+  if @waiting.size < @top + count { @waiting.grow_to(@top + count, 0) }
+}
+
+// Stacks the first batch of the references in some slots, and returns the new top.
+fn read_batch(
+  edit memory: any Memory,
+  slots: Stretch,
+  edit waiting: [u64],
+  top: Int,
+  edit unread: List<Stretch>,
+) -> Int {
+  end = min(slots.end, slots.start + batch_size * word_size)
+  if end < slots.end { unread.push(Stretch { start: end, end: slots.end }) }
+
+  var at = top
+  for slot in slots.start..end by word_size {
+    reference = memory.load(slot)
+    waiting[at] = reference
+    at += Int(reference != 0)
+  }
+
+  at
+}
