@@ -2,10 +2,20 @@
 // survivor covers that word. Every word of a survivor is marked, and not just its first, so the
 // sweep needs no sizes and doesn't read the heap.
 
+import masks
 import ./stretch { Stretch, word_size }
 import ./workspace { Workspace }
 
 const all_bits = u64.max_value()
+
+// A block covers this many bytes of the heap, and the sweep takes a group of blocks at a time.
+const block_bytes = 64 * word_size
+const group_size = 64
+
+// A core sweeps this many blocks at a time. Tests pass fewer.
+type PartSize = Size where it > 0 and it % group_size == 0
+const default_part_size = 16 << 10
+const parts_at_once = 8
 
 type Bit = Int where 0 <= it < 64
 
@@ -14,7 +24,8 @@ pub type Bitmap { heap_size: Size, blocks: List<u64> }
 // Marks everything that has been carved out of a workspace so far.
 pub fn Bitmap.from_workspace(workspace: Workspace) -> Bitmap {
   heap_size = workspace.heap.end
-  var bitmap = Bitmap { heap_size, blocks: List.filled(heap_size.ceil_div(64 * word_size), u64(0)) }
+  block_count = heap_size.ceil_div(block_bytes).round_up(group_size)
+  var bitmap = Bitmap { heap_size, blocks: List.filled(block_count, u64(0)) }
   var previous_end: Size = 0
   workspace.each(free => {
     bitmap.mark(Stretch { start: previous_end, end: free.start })
@@ -48,24 +59,75 @@ pub fn Bitmap.mark(edit self, survivor: Stretch) {
   }
 }
 
-// Visits each longest run of unmarked words, in order of address.
-pub fn Bitmap.sweep(self, visit: fn(Stretch)) {
-  // The word before the heap counts as marked, so a free stretch can start at 0.
-  var previous_bit = u64(1), start: Size = 0
-  for index, block in @blocks {
-    var edges = edges_in(block, previous_bit)
-    while edges != 0 {
-      bit = edges.trailing_zeros()
-      address = (index * 64 + bit) * word_size
-      if (block >> bit) & 1 == 1 { visit(Stretch { start, end: address }) } else { start = address }
-      edges &= edges - 1
-    }
+// Visits each longest run of unmarked words, in order of address. The cores each find the edges in
+// a part of the bitmap, and those alternately start and end a stretch.
+pub fn Bitmap.sweep(self, visit: fn(Stretch), part_size: PartSize = default_part_size) {
+  part_count = @blocks.size.ceil_div(part_size)
+  var parts = List.filled(min(part_count, parts_at_once), Edges {}), open: Size? = none
+  for first in 0..part_count by parts_at_once {
+    parts.truncate(part_count - first)
+    parts.parallel_each((i, edit edges) => {
+      start = (first + i) * part_size
+      edges.find(@blocks, start, min(start + part_size, @blocks.size))
+    })
 
-    previous_bit = block >> 63
+    for part in parts {
+      var edges = part.addresses[..part.count]
+      if edges.is_empty() { continue }
+      if open is some(start) {
+        visit(Stretch { start, end: edges[0] })
+        edges = edges[1..]
+      }
+
+      for i in 0..edges.size / 2 {
+        visit(Stretch { start: edges[2 * i], end: edges[2 * i + 1] })
+      }
+
+      open = if edges.size % 2 == 1 { edges[edges.size - 1] } else { none }
+    }
   }
 
-  // The last block's spare bits are unmarked, and mustn't count as free space.
-  if previous_bit == 0 and start < @heap_size { visit(Stretch { start, end: @heap_size }) }
+  // The spare bits after the heap are unmarked, and mustn't count as free space.
+  if open is some(start) and start < @heap_size { visit(Stretch { start, end: @heap_size }) }
+}
+
+// The addresses where a marked word meets an unmarked one. Those past the count are scratch.
+type Edges { addresses: List<Size> = [], count: Int = 0 }
+
+// Finds the edges in some whole groups of blocks. Survivors are too irregular to branch on, so it
+// picks out a group's blocks that have edges with a mask, and writes their edges four at a time.
+simd fn Edges.find(edit self, blocks: [u64], start: Size, end: Size) {
+  // The word before the heap counts as marked, so a free stretch can start at 0.
+  var previous_bit = if start == 0 { u64(1) } else { blocks[start - 1] >> 63 }, count = 0
+  for first in start..end by group_size {
+    group = blocks[first..first + group_size]
+    var bits = [u64(0); group_size]
+    bits[0] = edges_in(group[0], previous_bit)
+    for i in 1..group_size { bits[i] = edges_in(group[i], group[i - 1] >> 63) }
+    previous_bit = group[group_size - 1] >> 63
+
+    var with_edges = masks.bitmask_x64(i => bits[i] != 0)
+    if with_edges == 0 { continue }
+    @addresses.grow_to(count + 64 * with_edges.count_ones(), 0)
+    edit addresses = @addresses[..]
+    while with_edges != 0 {
+      i = with_edges.trailing_zeros()
+      with_edges = masks.clear_first_set_bit(with_edges)
+      var left = bits[i], at = count
+      count += left.count_ones()
+      loop {
+        for edit address in addresses[at..at + 4] {
+          address = (first + i) * block_bytes + left.trailing_zeros() * word_size
+          left = masks.clear_first_set_bit(left)
+        }
+
+        if left == 0 { break }
+        at += 4
+      }
+    }
+  }
+
+  @count = count
 }
 
 // Returns a block with the bits from first to last set, including both.

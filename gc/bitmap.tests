@@ -1,8 +1,9 @@
+import random
 import ./plain { stretches, unused_runs }
 
-fn Bitmap.list(self) -> List<Stretch> {
+fn Bitmap.list(self, part_size: PartSize = default_part_size) -> List<Stretch> {
   var all = List<Stretch>()
-  @sweep(stretch => all.push(stretch))
+  @sweep(stretch => all.push(stretch), part_size)
   all
 }
 
@@ -50,4 +51,35 @@ test "it agrees with a flag for each word" (survivors: List<(u8, u8)>, spare_wor
 
   expect bitmap.list() == unused_runs(is_used, word_size)
   for word, used in is_used { expect bitmap.is_marked(word * word_size) == used }
+}
+
+test "stretches and survivors can cross groups and parts, or be packed in one" (seed: u32) {
+  group_words = 64 * group_size
+  var rng = random.new(seed)
+  words = group_words * (1 + rng.below(20)) - rng.below(3)
+  var bitmap = unmarked(words), is_used = List.filled(words, false), at = 0, used = seed % 2 == 0
+  while at < words {
+    size = match rng.below(12) {
+      0 => group_words - at % group_words
+      1 => 1 + rng.below(3 * group_words)
+      2..=5 => 1 + rng.below(130)
+      else => 1
+    }
+
+    end = min(at + size, words)
+    if used { bitmap.mark(of_words(at, end)) }
+    is_used[at..end].fill(used)
+    (at, used) = (end, not used)
+  }
+
+  expected = unused_runs(is_used, word_size)
+  for groups in [1, 2, 32] { expect bitmap.list(groups * group_size) == expected }
+}
+
+test "every word can be an edge" {
+  words = 3 * 64 * group_size
+  first = each(0, 1)
+  var bitmap = unmarked(words)
+  for word in first..words by 2 { bitmap.mark(of_words(word, word + 1)) }
+  expect bitmap.list(group_size) == unused_runs(List.filled_by(words, i => i % 2 == first), 8)
 }
