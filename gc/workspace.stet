@@ -2,13 +2,16 @@
 //
 // The stretches double as the marks: an object is marked once no stretch covers it. A cursor stays
 // on the stretch that was carved last, so a survivor's neighbor is found with no search at all, and
-// one that's nearby with a search of one leaf. All the memory is set aside at the start.
+// one that's near any recent one with a search of one leaf. All the memory is set aside at the
+// start.
 
 import ./node { Node }
 import ./stretch { Stretch, no_bytes }
 
 // The most stretches that a workspace holds. Marking starts with one.
 pub type Capacity = Size where it >= 1
+
+type Shift = Int where 0 <= it < 64
 
 pub type Workspace {
   pub readonly heap: Stretch,
@@ -18,6 +21,10 @@ pub type Workspace {
   nodes_used: Size = 0,
   // Holds the stretches while the tree is rebuilt.
   scratch: List<Stretch>,
+  // For each part of the heap, the leaf that was last found for an address there. It may have split
+  // since, but it's always a leaf: they start as node 0, which is the lowest.
+  hints: List<Size>,
+  hint_shift: Shift,
   root: Size = 0,
   // How many levels of branches are above the leaves.
   height: Size = 0,
@@ -31,11 +38,16 @@ pub fn Workspace.new(heap_size: Size, capacity: Capacity) -> Workspace {
   // A rebuilt tree's nodes are at least half full, so it needs about one for every 7 stretches. The
   // rest keep rebuilds far apart, and the 32 cover the root and one insertion at any height.
   node_count = capacity / 5 + 32
+
+  // There's about one hint for each leaf, but a small heap gets few, since a reset clears them all.
+  hint_shift = max(heap_size / (capacity / 8 + 1), 1 << 15).bit_width()
   var workspace = Workspace {
     heap: Stretch { start: 0, end: heap_size },
     capacity,
     nodes: List.filled(node_count, Node.new(no_bytes)),
     scratch: List.filled(capacity, no_bytes),
+    hints: List.filled((heap_size >> hint_shift) + 1, 0),
+    hint_shift,
   }
 
   workspace.reset()
@@ -54,7 +66,9 @@ pub fn Workspace.reset(edit self) {
 pub fn Workspace.seek(edit self, address: Size) -> Bool {
   if @current.has(address) { return true }
 
-  leaf = if @nodes[@leaf].range.has(address) { @leaf } else { @find_leaf(address) }
+  part = address >> @hint_shift
+  if not @nodes[@hints[part]].range.has(address) { @hints[part] = @find_leaf(address) }
+  leaf = @hints[part]
   slot = @nodes[leaf].rank(address) - 1
   if slot < 0 or address >= @nodes[leaf].values[slot] { return false }
   @move_cursor(leaf, slot)
@@ -106,6 +120,7 @@ fn Workspace.clear(edit self) {
   @nodes_used = 0
   @root = @add_node(Node.new(@heap))
   @height = 0
+  @hints.fill(0)
   @leaf = @root
   @current = no_bytes
 }

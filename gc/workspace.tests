@@ -116,3 +116,23 @@ test "emptied nodes are reused, however long a nearly full workspace churns" {
   // A rebuild's cost is spread over at least a third as many splits as it has stretches.
   expect 1 <= rebuilds <= (size / 2) / (capacity / 3)
 }
+
+test "hints lead to the right leaf, through splits, rebuilds and resets" (seed: u32) {
+  // The heap is large enough for many hints, and each of its cells is carved whole.
+  (cell_count, cell) = (1500, 1 << 14)
+  var rng = random.new(seed), workspace = Workspace.new(cell_count * cell, cell_count / 2 + 1)
+  expect workspace.hints.size > 20
+  for _ in 0..2 {
+    var is_used = List.filled(cell_count, false)
+    for _ in 0..cell_count {
+      at = rng.below(cell_count)
+      expect workspace.seek(at * cell) == not is_used[at]
+      if not is_used[at] { workspace.take_out(at * cell, (at + 1) * cell) }
+      is_used[at] = true
+      if rng.below(500) == 0 { workspace.rebuild() }
+    }
+
+    expect workspace.list() == unused_runs(is_used, cell)
+    workspace.reset()
+  }
+}
