@@ -35,6 +35,7 @@ pub type Arena {
   limit: Size = 0,
   // No byte from here up has been used yet.
   mapped: Size = mapping_step,
+  last_survivors: Size = 0,
 } where next <= limit <= memory.size
 
 pub fn Arena.new(size: Size) -> Arena {
@@ -72,8 +73,15 @@ pub fn Arena.collect(edit self, roots: [u64], edit workspace: Workspace) -> Repo
   @limit = @next
   var memory = HeapMemory { bytes: @memory }, free = replace(edit @free, FreeList.new())
   free.clear()
-  report = collector.collect(edit memory, roots, edit workspace, found => free.push(found))
+  report = collector.collect(
+    edit memory,
+    roots,
+    edit workspace,
+    @last_survivors,
+    found => free.push(found),
+  )
   @free = free
+  @last_survivors = report.survivors
   report
 }
 

@@ -43,7 +43,13 @@ fn Placed.reference(self) -> u64 { encode_reference(@address, u32(@targets.size)
 
 data Outcome { free: List<Stretch>, report: Report, headers_read: List<Int>, loads: Int }
 
-fn run(objects: [Placed], roots: [Int], heap_size: Int, capacity: Int) -> Outcome {
+fn run(
+  objects: [Placed],
+  roots: [Int],
+  heap_size: Int,
+  capacity: Int,
+  last_survivors: Size = 0,
+) -> Outcome {
   var memory = LiveWords {}
   for object in reachable(objects, roots) {
     memory.words[object.address] = u64(object.targets.size + (object.data_size << 32))
@@ -55,7 +61,8 @@ fn run(objects: [Placed], roots: [Int], heap_size: Int, capacity: Int) -> Outcom
 
   var workspace = Workspace.new(heap_size, capacity), free = List<Stretch>()
   references = roots.map(root => objects[root].reference())
-  report = collect(edit memory, references, edit workspace, stretch => free.push(stretch))
+  report =
+    collect(edit memory, references, edit workspace, last_survivors, stretch => free.push(stretch))
   Outcome { free, report, headers_read: memory.headers_read, loads: memory.loads }
 }
 
@@ -78,7 +85,7 @@ test "a collection, worked by hand" {
 test "the work depends on the survivors, and not on the heap, which here is a petabyte" {
   size = 1 << 50
   objects = [Placed { address: size - 16, targets: [1] }, Placed { address: 1 << 40 }]
-  outcome = run(objects, [0], size, 2)
+  outcome = run(objects, [0], size, 2, last_survivors: 2)
   expect outcome.free == stretches([(0, 1 << 40), ((1 << 40) + 8, size - 16)])
   expect outcome.headers_read == [size - 16, 1 << 40] and outcome.loads == 10
 }
@@ -151,11 +158,13 @@ test "any workspace gives the exact free list, and only one that fills gives way
   survivors = plain_order(objects, roots)
   (expected, most) = replay(survivors, heap_size)
   expect survivors.size == reachable(objects, roots).size
-  expect run(objects, roots, heap_size, most).headers_read == survivors.map(it => it.address)
+  expect run(objects, roots, heap_size, most, last_survivors: most).headers_read
+    == survivors.map(it => it.address)
 
-  for capacity in [1, 1 + rng.below(most), most - 1, most, most + 1] {
+  count = survivors.size
+  for capacity in [1, 1 + rng.below(most), most - 1, most, most + 1, count, count + 1, 2 * count] {
     if capacity == 0 { continue }
-    outcome = run(objects, roots, heap_size, capacity)
+    outcome = run(objects, roots, heap_size, capacity, last_survivors: capacity)
     method: Method = if capacity < most { :bitmap } else { :splitting }
     expect outcome.free == expected
     expect outcome.report == Report { method, survivors: survivors.size }
@@ -165,6 +174,11 @@ test "any workspace gives the exact free list, and only one that fills gives way
     // switch.
     expect outcome.headers_read.size == survivors.size + Int(method is :bitmap)
     expect outcome.loads <= survivors.sum(object => 4 + 3 * object.targets.size) + 1
+
+    // Trying the wide tracer first changes no answer, and wastes less than a workspace of headers.
+    hopeful = run(objects, roots, heap_size, capacity, last_survivors: 0)
+    expect hopeful.free == expected and hopeful.report == outcome.report
+    expect hopeful.headers_read.size < outcome.headers_read.size + capacity
   }
 }
 
@@ -196,4 +210,16 @@ test "a packed array of records with parts needs only a small workspace" {
 
   outcome = run(objects, [0], objects[2 * count].end(), 16)
   expect outcome.free.is_empty() and outcome.report.method == :splitting
+}
+
+test "a few scattered lists are followed side by side, and packed ones in turn" {
+  (length, gap) = (300, each(0, 8))
+  objects = List.filled_by(2 * length, i => {
+    Placed { address: i * (16 + gap), targets: [if (i + 1) % length == 0 { none } else { i + 1 }] }
+  })
+
+  outcome = run(objects, [0, length], 2 * length * (16 + gap), 1000)
+  order = if gap > 0 { [0, length, 1, length + 1] } else { [0, 1, 2, 3] }
+  expect outcome.headers_read.last_items(2 * length)[..4] == order.map(i => objects[i].address)
+  expect outcome.report == Report { method: :splitting, survivors: 2 * length }
 }

@@ -9,11 +9,45 @@ import ./bitmap { Bitmap }
 import ./layout { early_slots, early_slots_end, target_of }
 import ./memory { Memory }
 import ./stretch { Stretch, word_size }
+import ./workspace { Workspace }
 
 const lane_count = 32
 
 // An object with more references than this has them read a batch at a time.
 const batch_size = 32
+
+pub trait Marks {
+  // Says whether the tracer should go on until there may be this many survivors.
+  allows(self, survivors: Int) -> Bool
+
+  // Gets ready for an `is_new` of this address.
+  prepare(edit self, address: Size)
+
+  is_new(edit self, address: Size) -> Bool
+
+  // Marks the object that `is_new` just accepted.
+  add(edit self, survivor: Stretch)
+}
+
+pub Workspace is Marks {
+  // A survivor adds one stretch at most, so these few can't fill the workspace in any order. If
+  // they're mostly neighbors, the ordered tracer is faster, since it keeps the cursor on them.
+  fn allows(self, survivors: Int) -> Bool { survivors < @capacity and survivors < 2 * @count + 256 }
+
+  fn prepare(edit self, address: Size) { _ = @leaf_for(address) }
+  fn is_new(edit self, address: Size) -> Bool { @seek(address) }
+
+  fn add(edit self, survivor: Stretch) {
+    if not @carve(survivor) { panic("there are too few survivors to fill the workspace") }
+  }
+}
+
+pub Bitmap is Marks {
+  fn allows(self, _survivors: Int) -> Bool { true }
+  fn prepare(edit self, address: Size) { @prefetch_mark(address) }
+  fn is_new(edit self, address: Size) -> Bool { not @is_marked(address) }
+  fn add(edit self, survivor: Stretch) { @mark(survivor) }
+}
 
 pub type WideTracer {
   // A stack of the references that are waiting for a lane, in `waiting[..top]`.
@@ -33,21 +67,22 @@ pub fn WideTracer.new(
   WideTracer { top: references.size, waiting: references, unread, survivors }
 }
 
-// Marks all that's reachable.
-pub fn WideTracer.run(edit self, edit memory: any Memory, edit marks: Bitmap) {
+// Marks all that's reachable, or gives up and returns false if the marks don't allow so many.
+pub simd fn WideTracer.run(edit self, edit memory: any Memory, edit marks: any Marks) -> Bool {
   var lanes = [u64(0); lane_count], busy = 0
   loop {
     busy += @fill_lanes(edit memory, edit lanes[busy..])
-    if busy == 0 { return }
+    if busy == 0 { return true }
+    if not marks.allows(@survivors + busy) { return false }
 
     // A prefetch holds up the instructions after it while its page is looked up, so they only
     // overlap in a loop of their own.
     for reference in lanes[..busy] {
       memory.prefetch(target_of(reference))
       memory.prefetch(early_slots_end(reference) - 1)
-      marks.prefetch_mark(target_of(reference))
     }
 
+    for reference in lanes[..busy] { marks.prepare(target_of(reference)) }
     @reserve(busy * batch_size)
     busy = @visit(edit memory, edit lanes[..busy], edit marks)
   }
@@ -77,15 +112,15 @@ inline fn WideTracer.visit(
   edit self,
   edit memory: any Memory,
   edit lanes: [u64],
-  edit marks: Bitmap,
+  edit marks: any Marks,
 ) -> Int {
   edit waiting = @waiting[..]
   var top: Int = @top, survivors: Int = @survivors, busy = 0
   for lane in 0..lanes.size {
     address = target_of(lanes[lane])
-    if not marks.is_marked(address) {
+    if marks.is_new(address) {
       shape = memory.header(address)
-      marks.mark(Stretch { start: address, end: address + shape.size() })
+      marks.add(Stretch { start: address, end: address + shape.size() })
       survivors += 1
       if shape.references <= early_slots {
         // A branch on the number of references would often be mispredicted. So this reads the last

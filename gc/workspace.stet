@@ -66,13 +66,18 @@ pub fn Workspace.reset(edit self) {
 pub fn Workspace.seek(edit self, address: Size) -> Bool {
   if @current.has(address) { return true }
 
-  part = address >> @hint_shift
-  if not @nodes[@hints[part]].range.has(address) { @hints[part] = @find_leaf(address) }
-  leaf = @hints[part]
+  leaf = @leaf_for(address)
   slot = @nodes[leaf].rank(address) - 1
   if slot < 0 or address >= @nodes[leaf].values[slot] { return false }
   @move_cursor(leaf, slot)
   true
+}
+
+// Finds the leaf that an address belongs in, and remembers it for addresses nearby.
+pub inline fn Workspace.leaf_for(edit self, address: Size) -> Size {
+  part = address >> @hint_shift
+  if not @nodes[@hints[part]].range.has(address) { @hints[part] = @find_leaf(address) }
+  @hints[part]
 }
 
 // Takes a survivor out of the stretch that `seek` found for it. If that needs one more stretch
