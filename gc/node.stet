@@ -41,10 +41,14 @@ pub fn Node.stretch(self, slot: Int) -> Stretch {
 pub fn Node.insert(edit self, slot: Int, key: Size, value: Size) {
   require 0 <= slot <= @count < fanout
 
-  for i in reverse slot..@count {
-    @keys[i + 1] = @keys[i]
-    @values[i + 1] = @values[i]
+  // Choosing each entry takes a few vector instructions, and no branch that depends on the slot.
+  var keys = @keys, values = @values
+  for i in 1..fanout {
+    keys[i] = if i > slot { @keys[i - 1] } else { @keys[i] }
+    values[i] = if i > slot { @values[i - 1] } else { @values[i] }
   }
+
+  (@keys, @values) = (keys, values)
 
   @keys[slot] = key
   @values[slot] = value

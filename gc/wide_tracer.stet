@@ -34,7 +34,7 @@ pub Workspace is Marks {
   // they're mostly neighbors, the ordered tracer is faster, since it keeps the cursor on them.
   fn allows(self, survivors: Int) -> Bool { survivors < @capacity and survivors < 2 * @count + 256 }
 
-  fn prepare(edit self, address: Size) { _ = @leaf_for(address) }
+  fn prepare(edit self, address: Size) { @prefetch_leaf(address) }
   fn is_new(edit self, address: Size) -> Bool { @seek(address) }
 
   fn add(edit self, survivor: Stretch) {

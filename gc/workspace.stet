@@ -19,8 +19,9 @@ pub type Workspace {
   pub readonly count: Size = 0,
   nodes: List<Node>,
   nodes_used: Size = 0,
-  // Holds the stretches while the tree is rebuilt.
-  scratch: List<Stretch>,
+  // Holds each stretch's start and end while the tree is rebuilt. As a list of plain zeros, it
+  // takes no memory until then.
+  scratch: List<Size>,
   // For each part of the heap, the leaf that was last found for an address there. It may have split
   // since, but it's always a leaf: they start as node 0, which is the lowest.
   hints: List<Size>,
@@ -45,7 +46,7 @@ pub fn Workspace.new(heap_size: Size, capacity: Capacity) -> Workspace {
     heap: Stretch { start: 0, end: heap_size },
     capacity,
     nodes: List.filled(node_count, Node.new(no_bytes)),
-    scratch: List.filled(capacity, no_bytes),
+    scratch: List.filled(2 * capacity, 0),
     hints: List.filled((heap_size >> hint_shift) + 1, 0),
     hint_shift,
   }
@@ -74,11 +75,13 @@ pub fn Workspace.seek(edit self, address: Size) -> Bool {
 }
 
 // Finds the leaf that an address belongs in, and remembers it for addresses nearby.
-pub inline fn Workspace.leaf_for(edit self, address: Size) -> Size {
+inline fn Workspace.leaf_for(edit self, address: Size) -> Size {
   part = address >> @hint_shift
   if not @nodes[@hints[part]].range.has(address) { @hints[part] = @find_leaf(address) }
   @hints[part]
 }
+
+pub fn Workspace.prefetch_leaf(edit self, address: Size) { @nodes.prefetch(@leaf_for(address)) }
 
 // Takes a survivor out of the stretch that `seek` found for it. If that needs one more stretch
 // than there's room for, it changes nothing and returns false.
@@ -169,12 +172,13 @@ fn Workspace.insert_after_current(edit self, stretch: Stretch) {
 fn Workspace.rebuild(edit self) {
   var scratch = @scratch.take(), saved = 0
   @each(stretch => {
-    scratch[saved] = stretch
-    saved += 1
+    scratch[saved] = stretch.start
+    scratch[saved + 1] = stretch.end
+    saved += 2
   })
 
   @clear()
-  for stretch in scratch[..saved] { @insert(stretch) }
+  for i in 0..saved by 2 { @insert(Stretch { start: scratch[i], end: scratch[i + 1] }) }
   @scratch = scratch
 }
 
@@ -214,5 +218,8 @@ fn Workspace.split_child(edit self, branch: Size, address: Size) {
 fn Workspace.add_node(edit self, take node: Node) -> Size {
   @nodes[@nodes_used] = node
   @nodes_used += 1
+
+  // The caller's objects have pushed the nodes out of the cache since the last collection.
+  @nodes.prefetch(@nodes_used + 2)
   @nodes_used - 1
 }
