@@ -21,6 +21,9 @@ const prefetch_distance = 2 * buffer_size
 const lines_prefetched = 3
 const cache_line = 64
 
+// A heap of up to this size stays in a core's cache, so its collections have no misses to overlap.
+const cache_size = 1 << 20
+
 // The system has to find and clear each page at its first use, which can take as long as ten
 // fillings do. Past the first `mapping_step` bytes, all the cores do that a step at a time.
 const mapping_step = 16 << 20
@@ -73,13 +76,8 @@ pub fn Arena.collect(edit self, roots: [u64], edit workspace: Workspace) -> Repo
   @limit = @next
   var memory = HeapMemory { bytes: @memory }, free = replace(edit @free, FreeList.new())
   free.clear()
-  report = collector.collect(
-    edit memory,
-    roots,
-    edit workspace,
-    @last_survivors,
-    found => free.push(found),
-  )
+  expects_few = @last_survivors < workspace.capacity and @memory.size > cache_size
+  report = collector.collect(edit memory, roots, edit workspace, expects_few, it => free.push(it))
   @free = free
   @last_survivors = report.survivors
   report

@@ -1,8 +1,8 @@
 // One collection: carve the survivors out of the workspace, or if that fills, finish in a bitmap.
 
 import ./bitmap { Bitmap }
-import ./stretch { Stretch }
 import ./memory { Memory }
+import ./stretch { Stretch }
 import ./tracer { Tracer }
 import ./wide_tracer { WideTracer }
 import ./workspace { Workspace }
@@ -12,20 +12,20 @@ pub type Method = splitting | bitmap
 
 pub data Report { method: Method, survivors: Size }
 
-// The roots are references, and the last collection's number of survivors only affects the speed.
-// Calls found_free, in order of address, with each stretch that's outside
-// all reachable objects.
+// Calls found_free, in order of address, with each stretch that's outside all that some references
+// reach. Whether it `expects_few` scattered survivors affects only its speed.
 pub fn collect(
   edit memory: any Memory,
   roots: [u64],
   edit workspace: Workspace,
-  last_survivors: Size,
+  expects_few: Bool,
   found_free: fn(Stretch),
 ) -> Report {
   claim before Bitmap.from_workspace(full) { full.count == full.capacity }
 
-  // The order can't matter to survivors that are too few to fill the workspace, so try for those.
-  if last_survivors < workspace.capacity {
+  // The wide tracer is faster on those, and its order can't change the report, since it gives up
+  // before there are enough of them to fill the workspace.
+  if expects_few {
     var attempt = WideTracer.new(roots.reversed(), [], 0)
     workspace.reset()
     if attempt.run(edit memory, edit workspace) {

@@ -48,7 +48,7 @@ fn run(
   roots: [Int],
   heap_size: Int,
   capacity: Int,
-  last_survivors: Size = 0,
+  expects_few: Bool = true,
 ) -> Outcome {
   var memory = LiveWords {}
   for object in reachable(objects, roots) {
@@ -62,7 +62,7 @@ fn run(
   var workspace = Workspace.new(heap_size, capacity), free = List<Stretch>()
   references = roots.map(root => objects[root].reference())
   report =
-    collect(edit memory, references, edit workspace, last_survivors, stretch => free.push(stretch))
+    collect(edit memory, references, edit workspace, expects_few, stretch => free.push(stretch))
   Outcome { free, report, headers_read: memory.headers_read, loads: memory.loads }
 }
 
@@ -85,7 +85,7 @@ test "a collection, worked by hand" {
 test "the work depends on the survivors, and not on the heap, which here is a petabyte" {
   size = 1 << 50
   objects = [Placed { address: size - 16, targets: [1] }, Placed { address: 1 << 40 }]
-  outcome = run(objects, [0], size, 2, last_survivors: 2)
+  outcome = run(objects, [0], size, 2, expects_few: false)
   expect outcome.free == stretches([(0, 1 << 40), ((1 << 40) + 8, size - 16)])
   expect outcome.headers_read == [size - 16, 1 << 40] and outcome.loads == 10
 }
@@ -158,13 +158,13 @@ test "any workspace gives the exact free list, and only one that fills gives way
   survivors = plain_order(objects, roots)
   (expected, most) = replay(survivors, heap_size)
   expect survivors.size == reachable(objects, roots).size
-  expect run(objects, roots, heap_size, most, last_survivors: most).headers_read
+  expect run(objects, roots, heap_size, most, expects_few: false).headers_read
     == survivors.map(it => it.address)
 
   count = survivors.size
   for capacity in [1, 1 + rng.below(most), most - 1, most, most + 1, count, count + 1, 2 * count] {
     if capacity == 0 { continue }
-    outcome = run(objects, roots, heap_size, capacity, last_survivors: capacity)
+    outcome = run(objects, roots, heap_size, capacity, expects_few: false)
     method: Method = if capacity < most { :bitmap } else { :splitting }
     expect outcome.free == expected
     expect outcome.report == Report { method, survivors: survivors.size }
@@ -176,7 +176,7 @@ test "any workspace gives the exact free list, and only one that fills gives way
     expect outcome.loads <= survivors.sum(object => 4 + 3 * object.targets.size) + 1
 
     // Trying the wide tracer first changes no answer, and wastes less than a workspace of headers.
-    hopeful = run(objects, roots, heap_size, capacity, last_survivors: 0)
+    hopeful = run(objects, roots, heap_size, capacity, expects_few: true)
     expect hopeful.free == expected and hopeful.report == outcome.report
     expect hopeful.headers_read.size < outcome.headers_read.size + capacity
   }
