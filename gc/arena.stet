@@ -16,10 +16,9 @@ import ./workspace { Workspace }
 const buffer_size = 8 << 10
 
 // Each object prefetches a few lines of the buffer after next, which keeps the memory busy while
-// the caller works. Prefetching them all at a refill would make the two take turns.
-const prefetch_distance = 2 * buffer_size
-const lines_prefetched = 3
-const cache_line = 64
+// the caller works. Prefetching them all at a refill would make the two take turns. The last offset
+// covers lines that a large object makes the first two skip.
+const prefetch_offsets = [0, 64, 2048]
 
 // A heap of up to this size stays in a core's cache, so its collections have no misses to overlap.
 const cache_size = 1 << 20
@@ -50,19 +49,17 @@ pub fn Arena.new(size: Size) -> Arena {
 // Returns the address of a new object, which is all zeros after its header.
 pub inline fn Arena.allocate(edit self, shape: Shape) -> Size? {
   size = shape.size()
-
-  // One refill is enough, but with a loop the compiler knows that too, and drops its guards.
-  while @next + size > @limit {
+  if @next + size > @limit {
     hint.cold_path()
     if not @refill(size) { return none }
+
+    // With this test here, the compiler drops the guards below and in most callers.
+    if @next + size > @limit { panic("a new buffer is large enough") }
   }
 
   address = @next
   @next = address + size
-  for line in 0..lines_prefetched {
-    @memory.prefetch(address + prefetch_distance + line * cache_line)
-  }
-
+  for offset in prefetch_offsets { @memory.prefetch(address + 2 * buffer_size + offset) }
   @memory.store_le64(address, shape.header())
   address
 }
