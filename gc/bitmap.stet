@@ -41,7 +41,11 @@ pub fn Bitmap.is_marked(self, address: Size) -> Bool {
   (@blocks[word / 64] >> (word % 64)) & 1 == 1
 }
 
-pub fn Bitmap.prefetch_mark(self, address: Size) { @blocks.prefetch(address / word_size / 64) }
+// Starts to fetch the marks for both ends of a typical object.
+pub fn Bitmap.prefetch_marks(self, address: Size) {
+  @blocks.prefetch(address / block_bytes)
+  @blocks.prefetch((address + 160) / block_bytes)
+}
 
 pub fn Bitmap.mark(edit self, survivor: Stretch) {
   if survivor.size() == 0 { return }

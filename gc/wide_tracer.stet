@@ -13,6 +13,9 @@ import ./workspace { Workspace }
 
 const lane_count = 32
 
+// When only this many are busy, each prefetches its next object without waiting for the others.
+const few_lanes = 8
+
 // An object with more references than this has them read a batch at a time.
 const batch_size = 32
 
@@ -20,7 +23,9 @@ pub trait Marks {
   // Says whether the tracer should go on until there may be this many survivors.
   allows(self, survivors: Int) -> Bool
 
-  // Gets ready for an `is_new` of this address.
+  // These get ready for an `is_new` of an address. The first is cheap enough to repeat, and the
+  // second runs while the objects are on their way.
+  prefetch(self, address: Size)
   prepare(edit self, address: Size)
 
   is_new(edit self, address: Size) -> Bool
@@ -34,6 +39,7 @@ pub Workspace is Marks {
   // they're mostly neighbors, the ordered tracer is faster, since it keeps the cursor on them.
   fn allows(self, survivors: Int) -> Bool { survivors < @capacity and survivors < 2 * @count + 256 }
 
+  fn prefetch(self, _address: Size) {}
   fn prepare(edit self, address: Size) { @prefetch_leaf(address) }
   fn is_new(edit self, address: Size) -> Bool { @seek(address) }
 
@@ -44,7 +50,8 @@ pub Workspace is Marks {
 
 pub Bitmap is Marks {
   fn allows(self, _survivors: Int) -> Bool { true }
-  fn prepare(edit self, address: Size) { @prefetch_mark(address) }
+  fn prefetch(self, address: Size) { @prefetch_marks(address) }
+  fn prepare(edit self, _address: Size) {}
   fn is_new(edit self, address: Size) -> Bool { not @is_marked(address) }
   fn add(edit self, survivor: Stretch) { @mark(survivor) }
 }
@@ -77,11 +84,7 @@ pub simd fn WideTracer.run(edit self, edit memory: any Memory, edit marks: any M
 
     // A prefetch holds up the instructions after it while its page is looked up, so they only
     // overlap in a loop of their own.
-    for reference in lanes[..busy] {
-      memory.prefetch(target_of(reference))
-      memory.prefetch(early_slots_end(reference) - 1)
-    }
-
+    for reference in lanes[..busy] { prefetch(memory, marks, reference) }
     for reference in lanes[..busy] { marks.prepare(target_of(reference)) }
     @reserve(busy * batch_size)
     busy = @visit(edit memory, edit lanes[..busy], edit marks)
@@ -130,7 +133,9 @@ inline fn WideTracer.visit(
           slot = address + word_size * i
           reference = memory.load(min(slot, last))
           waiting[top] = reference
-          top += Int((reference != 0) & (slot <= last))
+          is_target = (reference != 0) & (slot <= last)
+          top += Int(is_target)
+          if lanes.size <= few_lanes and is_target { prefetch(memory, marks, reference) }
         }
       } else {
         top = read_batch(edit memory, shape.slots(address), edit waiting, top, edit @unread)
@@ -145,6 +150,12 @@ inline fn WideTracer.visit(
 
   (@top, @survivors) = (top, survivors)
   busy
+}
+
+inline fn prefetch(memory: any Memory, marks: any Marks, reference: u64) {
+  memory.prefetch(target_of(reference))
+  memory.prefetch(early_slots_end(reference) - 1)
+  marks.prefetch(target_of(reference))
 }
 
 fn WideTracer.reserve(edit self, count: Size) {
