@@ -37,11 +37,11 @@ pub fn FreeList.borrow(edit self, size: Size, extra: Size) -> Stretch? {
   spec before = old @stretches
 
   // It refuses only if no stretch is large enough, and then nothing changes.
-  tested claim (result is none) == before.all(stretch => stretch.size() < size)
-  tested claim if result is none { identical(self, old self) }
+  claim (result is none) == before.all(stretch => stretch.size() < size)
+  claim if result is none { identical(self, old self) }
 
   // The bytes were free and no longer are, and all the other free bytes still are.
-  tested claim if result is some(taken) {
+  claim if result is some(taken) {
     @stretches.size == before.size
       and @cursor < before.size
       and before[@cursor].start == taken.start
@@ -61,6 +61,15 @@ pub fn FreeList.borrow(edit self, size: Size, extra: Size) -> Stretch? {
 
 // Puts back the last few of the bytes that were just borrowed.
 pub fn FreeList.give_back(edit self, count: Size) {
+  spec before = old @stretches
+
+  // Just those bytes become free.
+  claim @cursor == old @cursor and @stretches.size == before.size
+  claim every i in 0..before.size {
+    @stretches[i].end == before[i].end
+      and @stretches[i].start == before[i].start - (if i == @cursor { count } else { 0 })
+  }
+
   if count == 0 { return }
   stretch = @stretches[@cursor]
   @stretches[@cursor] = Stretch { start: stretch.start - count, end: stretch.end }
