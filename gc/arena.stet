@@ -4,7 +4,6 @@
 // so most take one comparison and one addition. What's left of a buffer goes back before the next
 // is borrowed, so each object lands just where next fit would put it.
 
-import hint
 import ./collector { Report }
 import ./free_list { FreeList }
 import ./layout { Shape }
@@ -50,7 +49,6 @@ pub fn Arena.new(size: Size) -> Arena {
 pub inline fn Arena.allocate(edit self, shape: Shape) -> Size? {
   size = shape.size()
   if @next + size > @limit {
-    hint.cold_path()
     if not @refill(size) { return none }
 
     // With this test here, the compiler drops the guards below and in most callers.
@@ -82,7 +80,6 @@ pub fn Arena.collect(edit self, roots: [u64], edit workspace: Workspace) -> Repo
 
 // Gets a buffer of at least `size` bytes, or returns false if no stretch is that large.
 fn Arena.refill(edit self, size: Size) -> Bool {
-  hint.no_inline()
   unused = @limit - @next
   @free.give_back(unused)
   @limit = @next
@@ -96,7 +93,6 @@ fn Arena.refill(edit self, size: Size) -> Bool {
 
 // Touches each new page up to an address, and on to the end of that step.
 fn Arena.map_pages(edit self, end: Size) {
-  hint.no_inline()
   start = @mapped
   @mapped = min(end.round_up(mapping_step), @memory.size)
   @memory[start..@mapped].parallel_chunks(huge_page, (_, edit chunk) => {
