@@ -3,7 +3,7 @@
 // A scattered survivor is a cache miss, and thirty of those take little longer than one if they're
 // asked for together. So this follows many paths side by side, each in a lane. In every round it
 // prefetches all the lanes' objects, and then visits them. An object's lane goes to one of its own
-// targets if it has any, so a long list never waits its turn behind a tree or an array.
+// targets if it has any, so a long list doesn't wait its turn behind a tree or an array.
 
 import ./bitmap { Bitmap }
 import ./layout { early_slots, early_slots_end, target_of }
@@ -16,7 +16,8 @@ const lane_count = 32
 // When only this many are busy, each prefetches its next object without waiting for the others.
 const few_lanes = 8
 
-// An object with more references than this has them read a batch at a time.
+// The references of an object that has more than a few are read this many at a time, and only when
+// a lane is idle. Stacking them all could take as much memory as the survivors do.
 const batch_size = 32
 
 pub trait Marks {
@@ -86,7 +87,7 @@ pub simd fn WideTracer.run(edit self, edit memory: any Memory, edit marks: any M
     // overlap in a loop of their own.
     for reference in lanes[..busy] { prefetch(memory, marks, reference) }
     for reference in lanes[..busy] { marks.prepare(target_of(reference)) }
-    @reserve(busy * batch_size)
+    @reserve(busy * early_slots)
     busy = @visit(edit memory, edit lanes[..busy], edit marks)
   }
 }
@@ -101,8 +102,7 @@ inline fn WideTracer.fill_lanes(edit self, edit memory: any Memory, edit lanes: 
       filled += 1
     } else {
       slots = @unread.pop() else break
-      @reserve(batch_size)
-      @top = read_batch(edit memory, slots, edit @waiting, @top, edit @unread)
+      @read_batch(edit memory, slots)
     }
   }
 
@@ -138,7 +138,7 @@ inline fn WideTracer.visit(
           if lanes.size <= few_lanes and is_target { prefetch(memory, marks, reference) }
         }
       } else {
-        top = read_batch(edit memory, shape.slots(address), edit waiting, top, edit @unread)
+        @unread.push(shape.slots(address))
       }
     }
 
@@ -162,23 +162,15 @@ fn WideTracer.reserve(edit self, count: Size) {
   if @waiting.size < @top + count { @waiting.grow_to(@top + count, 0) }
 }
 
-// Stacks the first batch of the references in some slots, and returns the new top.
-fn read_batch(
-  edit memory: any Memory,
-  slots: Stretch,
-  edit waiting: [u64],
-  top: Int,
-  edit unread: List<Stretch>,
-) -> Int {
+// Stacks the first batch of the references in some slots, and leaves the rest unread.
+inline fn WideTracer.read_batch(edit self, edit memory: any Memory, slots: Stretch) {
   end = min(slots.end, slots.start + batch_size * word_size)
-  if end < slots.end { unread.push(Stretch { start: end, end: slots.end }) }
+  if end < slots.end { @unread.push(Stretch { start: end, end: slots.end }) }
 
-  var at = top
+  @reserve(batch_size)
   for slot in slots.start..end by word_size {
     reference = memory.load(slot)
-    waiting[at] = reference
-    at += Int(reference != 0)
+    @waiting[@top] = reference
+    @top += Int(reference != 0)
   }
-
-  at
 }
