@@ -86,7 +86,12 @@ pub simd fn WideTracer.run(edit self, edit memory: any Memory, edit marks: any M
     // A prefetch holds up the instructions after it while its page is looked up, so they only
     // overlap in a loop of their own.
     for reference in lanes[..busy] { prefetch(memory, marks, reference) }
-    for reference in lanes[..busy] { marks.prepare(target_of(reference)) }
+
+    // One lane has no other's wait to fill.
+    if busy > 1 {
+      for reference in lanes[..busy] { marks.prepare(target_of(reference)) }
+    }
+
     @reserve(busy * early_slots)
     busy = @visit(edit memory, edit lanes[..busy], edit marks)
   }
