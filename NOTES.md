@@ -8,6 +8,9 @@
   up to 8 bytes, and none of that is free while the object is reachable.
 - **Does the fixed workspace cover the rest of the collector?** No, only the stretches. The marking
   stack, the bitmap and the finished free list take what they need, outside the heap.
+- **Does a prefetch count as reading a dead object?** In a collection it does, so only survivors are
+  prefetched. Fetching past them would make collecting runs of neighbors about a third faster. The
+  allocator does prefetch the free bytes that it's about to overwrite.
 
 ## Rules that must always hold
 1. An object that I can still reach is never freed, moved or changed by a collection.
@@ -23,5 +26,7 @@
   header can hold.
 - A new object goes in the stretch that the last one came from if it fits, and otherwise in the next
   that's large enough, going up and then around. After a collection that starts from the lowest.
-- A list, a tree or an array whose objects were allocated together is marked roughly in order of
-  address, so it needs little workspace. Roots are marked in the order that they're given.
+- Whether the workspace fills is decided by one order of marking. It takes the roots as they're
+  given, follows 16 references at a time, and goes on with the nearest of their objects, so a list, a
+  tree or an array whose objects were allocated together needs little workspace. Any other order is
+  used only where it can't change the report.
