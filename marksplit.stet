@@ -6,7 +6,7 @@ pub module
 
 import ./gc/arena { Arena }
 import ./gc/collector
-import ./gc/layout { Shape, decode_reference, encode_reference }
+import ./gc/layout { Shape, decode_reference, encode_reference, no_reference }
 import ./gc/stretch { word_size }
 import ./gc/workspace { Workspace }
 
@@ -91,8 +91,12 @@ pub fn ObjectHeap.reference(self, object: Object, index: Int) -> Object? {
 }
 
 pub fn ObjectHeap.set_reference(edit self, object: Object, index: Int, target: Object?) {
-  word = if target is some(found) { @reference_to(found) } else { 0 }
+  // `reference` then finds that target, or none.
+  claim if @reference(object, index) returns found { found?.address == target?.address }
+
+  word = if target is some(found) { @reference_to(found) } else { no_reference }
   @arena.memory.store_le64(@slot(object, index), word)
+  prove @arena.memory.load_le64(@slot(object, index)) == word
 }
 
 // Returns an object's data, which can be changed in place.

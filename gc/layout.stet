@@ -11,6 +11,11 @@ import ./stretch { Stretch, word_size }
 // Most objects have no more references than this.
 pub const early_slots = 4
 
+// An empty reference. A new object is all zeros, and the tracers test for zero.
+pub const no_reference = u64(0)
+
+claim decode_reference(0) is none
+
 pub data Shape { references: u32, data_size: u32 }
 
 pub fn Shape.from_header(header: u64) -> Shape {
@@ -43,7 +48,8 @@ pub fn Shape.slots(self, address: Size) -> Stretch {
 pub fn encode_reference(address: Size, references: u32) -> u64 {
   require address < 1 << 56
 
-  claim result != 0 and target_of(result) == address
+  claim decode_reference(result) == address
+  claim result != no_reference and target_of(result) == address
   claim early_slots_end(result) == address + word_size * (1 + min(Int(references), early_slots))
 
   u64(address) * 256 + u64(word_size * (1 + min(Int(references), early_slots)))
@@ -54,5 +60,7 @@ pub fn target_of(reference: u64) -> Size { Int(reference / 256) }
 pub fn early_slots_end(reference: u64) -> Int { target_of(reference) + Int(reference % 256) }
 
 pub fn decode_reference(word: u64) -> Size? {
-  if word == 0 { none } else { target_of(word) }
+  claim (result is none) == (word == no_reference)
+
+  if word == no_reference { none } else { target_of(word) }
 }

@@ -8,6 +8,10 @@ pub data Stretch { start: Size, end: Size } where start <= end
 
 pub const no_bytes = Stretch { start: 0, end: 0 }
 
-pub fn Stretch.size(self) -> Size { @end - @start }
+pub fn Stretch.size(self) -> Size {
+  claim @start + result == @end
+
+  @end - @start
+}
 
 pub fn Stretch.has(self, address: Int) -> Bool { @start <= address < @end }
