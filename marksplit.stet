@@ -7,6 +7,7 @@ pub module
 import ./gc/arena { Arena }
 import ./gc/collector
 import ./gc/layout { Shape, decode_reference, encode_reference, no_reference }
+import ./gc/memory
 import ./gc/stretch { word_size }
 import ./gc/workspace { Workspace }
 
@@ -67,6 +68,9 @@ pub inline fn ObjectHeap.allocate(edit self, references: Count, data_size: Count
 
 // Frees everything that the roots don't reach, and renews the roots. Every other Object expires.
 pub fn ObjectHeap.collect(edit self, edit roots: [Object]) -> Report {
+  // It reaches the heap's bytes only through the tracers.
+  claim never uses memory.direct_access
+
   references = roots.map(root => @reference_to(root))
   report = @arena.collect(references, edit @workspace)
 
@@ -85,8 +89,8 @@ pub fn ObjectHeap.reference_count(self, object: Object) -> Count {
 }
 
 pub fn ObjectHeap.reference(self, object: Object, index: Int) -> Object? {
-  address = try decode_reference(@arena.memory.load_le64(@slot(object, index)))
-  shape = Shape.from_header(@arena.memory.load_le64(address))
+  address = try decode_reference(@arena.bytes().load_le64(@slot(object, index)))
+  shape = Shape.from_header(@arena.bytes().load_le64(address))
   Object { address, collections: @collections, shape }
 }
 
@@ -95,14 +99,14 @@ pub fn ObjectHeap.set_reference(edit self, object: Object, index: Int, target: O
   claim if @reference(object, index) returns found { found?.address == target?.address }
 
   word = if target is some(found) { @reference_to(found) } else { no_reference }
-  @arena.memory.store_le64(@slot(object, index), word)
-  prove @arena.memory.load_le64(@slot(object, index)) == word
+  @arena.bytes().store_le64(@slot(object, index), word)
+  prove @arena.bytes().load_le64(@slot(object, index)) == word
 }
 
 // Returns an object's data, which can be changed in place.
 pub fn ObjectHeap.bytes(self, object: Object) -> edit [u8] {
   start = @address_of(object) + word_size * (1 + Int(object.shape.references))
-  @arena.memory[start..start + object.shape.data_size]
+  @arena.bytes()[start..start + object.shape.data_size]
 }
 
 // Returns the free stretches in order of address.

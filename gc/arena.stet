@@ -7,7 +7,7 @@
 import ./collector { Report }
 import ./free_list { FreeList }
 import ./layout { Shape }
-import ./memory { HeapMemory }
+import ./memory { HeapBytes }
 import ./stretch { Stretch }
 import ./workspace { Workspace }
 
@@ -28,50 +28,49 @@ const mapping_step = 16 << 20
 const page = 4 << 10
 const huge_page = 2 << 20
 
-pub type Arena {
-  pub memory: List<u8>,
+pub unique type Arena {
+  pub readonly memory: HeapBytes,
   free: FreeList,
-  // What's left of the buffer.
-  next: Size = 0,
-  limit: Size = 0,
   // No byte from here up has been used yet.
   mapped: Size = mapping_step,
   last_survivors: Size = 0,
-} where next <= limit <= memory.size
+}
 
 pub fn Arena.new(size: Size) -> Arena {
   var free = FreeList.new()
   free.push(Stretch { start: 0, end: size })
-  Arena { memory: List.filled(size, u8(0)), free }
+  Arena { memory: HeapBytes.new(size), free }
 }
 
 // Returns the address of a new object, which is all zeros after its header.
 pub inline fn Arena.allocate(edit self, shape: Shape) -> Size? {
   size = shape.size()
-  if @next + size > @limit {
+  if @memory.next + size > @memory.limit {
     if not @refill(size) { return none }
 
     // With this test here, the compiler drops the guards below and in most callers.
-    if @next + size > @limit { panic("a new buffer is large enough") }
+    if @memory.next + size > @memory.limit { panic("a new buffer is large enough") }
   }
 
-  address = @next
-  @next = address + size
-  for offset in prefetch_offsets { @memory.prefetch(address + 2 * buffer_size + offset) }
-  @memory.store_le64(address, shape.header())
+  address = @memory.next
+  @memory.next = address + size
+  for offset in prefetch_offsets { @memory.all().prefetch(address + 2 * buffer_size + offset) }
+  @memory.all().store_le64(address, shape.header())
   address
 }
 
-pub fn Arena.free_list(self) -> List<Stretch> { @free.list(@limit - @next) }
+pub fn Arena.bytes(self) -> edit [u8] { @memory.all() }
 
-pub fn Arena.free_bytes(self) -> Size { @free.bytes + (@limit - @next) }
+pub fn Arena.free_list(self) -> List<Stretch> { @free.list(@memory.limit - @memory.next) }
+
+pub fn Arena.free_bytes(self) -> Size { @free.bytes + (@memory.limit - @memory.next) }
 
 // Makes the free list anew, from all that the roots don't reach.
 pub fn Arena.collect(edit self, roots: [u64], edit workspace: Workspace) -> Report {
-  @limit = @next
-  var memory = HeapMemory { bytes: @memory }, free = replace(edit @free, FreeList.new())
+  @memory.limit = @memory.next
+  var memory = @memory.for_tracing(), free = replace(edit @free, FreeList.new())
   free.clear()
-  expects_few = @last_survivors < workspace.capacity and @memory.size > cache_size
+  expects_few = @last_survivors < workspace.capacity and @memory.size() > cache_size
   report = collector.collect(edit memory, roots, edit workspace, expects_few, it => free.push(it))
   @free = free
   @last_survivors = report.survivors
@@ -80,22 +79,22 @@ pub fn Arena.collect(edit self, roots: [u64], edit workspace: Workspace) -> Repo
 
 // Gets a buffer of at least `size` bytes, or returns false if no stretch is that large.
 fn Arena.refill(edit self, size: Size) -> Bool {
-  unused = @limit - @next
+  unused = @memory.limit - @memory.next
   @free.give_back(unused)
-  @limit = @next
+  @memory.limit = @memory.next
   buffer = @free.borrow(size, buffer_size) else return false
   if buffer.end > @mapped { @map_pages(buffer.end) }
-  already_zero = if buffer.start == @next { unused } else { 0 }
-  @memory[buffer.start + already_zero..buffer.end].fill(0)
-  (@next, @limit) = (buffer.start, buffer.end)
+  already_zero = if buffer.start == @memory.next { unused } else { 0 }
+  @memory.all()[buffer.start + already_zero..buffer.end].fill(0)
+  (@memory.next, @memory.limit) = (buffer.start, buffer.end)
   true
 }
 
 // Touches each new page up to an address, and on to the end of that step.
 fn Arena.map_pages(edit self, end: Size) {
   start = @mapped
-  @mapped = min(end.round_up(mapping_step), @memory.size)
-  @memory[start..@mapped].parallel_chunks(huge_page, (_, edit chunk) => {
+  @mapped = min(end.round_up(mapping_step), @memory.size())
+  @memory.all()[start..@mapped].parallel_chunks(huge_page, (_, edit chunk) => {
     for at in 0..chunk.size by page { chunk[at] = 0 }
   })
 }

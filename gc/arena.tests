@@ -11,7 +11,7 @@ fn allocate_in_both(edit arena: Arena, edit plain: NextFit, data_size: Int) -> S
   expect arena.free_bytes() == plain.free.sum(stretch => stretch.size())
 
   address = try found
-  edit bytes = arena.memory[address + 8..address + 8 + data_size]
+  edit bytes = arena.bytes()[address + 8..address + 8 + data_size]
   expect bytes == List.filled(data_size, u8(0))
   bytes.fill(0xff)
   address
@@ -32,7 +32,7 @@ test "objects go where plain next fit puts them, whatever buffers they cross" (s
     }
 
     for (address, data_size) in kept {
-      expect arena.memory[address + 8..][..data_size] == List.filled(data_size, u8(0xff))
+      expect arena.bytes()[address + 8..][..data_size] == List.filled(data_size, u8(0xff))
     }
   }
 }
@@ -46,5 +46,5 @@ test "mapping new pages leaves the objects below them alone" {
 
   // No header starts a page, so each page still starts with a dirty byte.
   expect arena.free_bytes() == 0 and arena.mapped == size
-  for at in page..size by page { expect arena.memory[at] == 0xff }
+  for at in page..size by page { expect arena.bytes()[at] == 0xff }
 }

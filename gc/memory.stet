@@ -1,6 +1,29 @@
-// How the tracers read the heap.
+// The heap's bytes, and how the tracers read them.
 
 import ./layout { Shape }
+
+// The bytes are private and can't be copied, so `all` and `Memory` are the only ways to them. A
+// claim on `ObjectHeap.collect` rules out the first.
+pub unique type HeapBytes {
+  bytes: List<u8>,
+  // What's left of the allocator's buffer. It's here so that using it needs no guard.
+  pub next: Size = 0,
+  pub limit: Size = 0,
+} where next <= limit <= bytes.size
+
+pub fn HeapBytes.new(size: Size) -> HeapBytes { HeapBytes { bytes: List.filled(size, u8(0)) } }
+
+pub fn HeapBytes.size(self) -> Size { @bytes.size }
+
+pub fn HeapBytes.all(self) -> edit [u8] {
+  direct_access()
+  @bytes[..]
+}
+
+// A claim can't name a function that returns a place, so it names this to rule out `all`.
+fn direct_access() {}
+
+pub fn HeapBytes.for_tracing(self) -> HeapMemory { HeapMemory { bytes: @bytes } }
 
 // The collector's only way to the heap, which lets a test watch every read.
 pub trait Memory {
@@ -9,7 +32,7 @@ pub trait Memory {
   prefetch(self, address: Int)
 }
 
-pub data HeapMemory { bytes: [u8] }
+pub type HeapMemory { bytes: [u8] }
 
 pub HeapMemory is Memory {
   fn header(edit self, address: Size) -> Shape { Shape.from_header(@bytes.load_le64(address)) }
