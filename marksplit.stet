@@ -8,7 +8,7 @@ import ./gc/arena { Arena }
 import ./gc/collector
 import ./gc/layout { Shape, decode_reference, encode_reference, no_reference }
 import ./gc/memory
-import ./gc/stretch { word_size }
+import ./gc/stretch { are_apart, covers, word_size }
 import ./gc/workspace { Workspace }
 
 pub type Stretch = stretch.Stretch
@@ -61,6 +61,24 @@ pub fn ObjectHeap.new(size: HeapSize, workspace: Capacity = default_workspace) -
 // since only the caller knows the roots.
 pub inline fn ObjectHeap.allocate(edit self, references: Count, data_size: Count) -> Object
     fails NoRoom {
+  spec before = (old self).arena.stretches()
+  spec size = word_size * (1 + references + data_size.ceil_div(word_size))
+
+  // It's refused only if no free stretch can hold it, and then the same bytes are free.
+  claim fails == every stretch in before { stretch.size() < size }
+  claim if fails { @arena.stretches() == before }
+
+  // Its bytes were free and no longer are, and no others are taken or freed.
+  claim if succeeds {
+    every at in result.address..result.address + size { covers(before, at) }
+  }
+
+  claim if succeeds {
+    every at: Int {
+      covers(@arena.stretches(), at) == (covers(before, at) and not 0 <= at - result.address < size)
+    }
+  }
+
   shape = Shape { references: u32(references), data_size: u32(data_size) }
   address = @arena.allocate(shape) else fail NoRoom { size: shape.size() }
   Object { address, collections: @collections, shape }
@@ -110,9 +128,18 @@ pub fn ObjectHeap.bytes(self, object: Object) -> edit [u8] {
 }
 
 // Returns the free stretches in order of address.
-pub fn ObjectHeap.free_list(self) -> List<Stretch> { @arena.free_list() }
+pub fn ObjectHeap.free_list(self) -> List<Stretch> {
+  claim result == @arena.stretches().filter(stretch => stretch.start < stretch.end)
+  claim are_apart(result)
 
-pub fn ObjectHeap.free_bytes(self) -> Size { @arena.free_bytes() }
+  @arena.free_list()
+}
+
+pub fn ObjectHeap.free_bytes(self) -> Size {
+  claim result == @arena.stretches().sum(stretch => stretch.end - stretch.start)
+
+  @arena.free_bytes()
+}
 
 fn ObjectHeap.check(self, object: Object) {
   if not @is_usable(object) {

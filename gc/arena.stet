@@ -8,7 +8,7 @@ import ./collector { Report }
 import ./free_list { FreeList }
 import ./layout { Shape }
 import ./memory { HeapBytes }
-import ./stretch { Stretch }
+import ./stretch { Stretch, are_apart, covers }
 import ./workspace { Workspace }
 
 // A buffer is small enough to be in the first-level cache still when its objects are written.
@@ -35,6 +35,12 @@ pub unique type Arena {
   mapped: Size = mapping_step,
   last_survivors: Size = 0,
 }
+  // The buffer is the last of the bytes that the free list lent.
+  claim @memory.limit - @memory.next <= @free.lent
+  claim @memory.next == @memory.limit or @free.stretches[@free.cursor].start == @memory.limit
+
+// The free stretches, with what's left of the buffer. Those that have been used up are empty.
+pub spec fn Arena.stretches(self) -> [Stretch] { @free.with_unused(@memory.limit - @memory.next) }
 
 pub fn Arena.new(size: Size) -> Arena {
   var free = FreeList.new()
@@ -44,6 +50,24 @@ pub fn Arena.new(size: Size) -> Arena {
 
 // Returns the address of a new object, which is all zeros after its header.
 pub inline fn Arena.allocate(edit self, shape: Shape) -> Size? {
+  spec before = (old self).stretches()
+
+  // It refuses only if no stretch is large enough, and then the same bytes are free.
+  claim (result is none) == every stretch in before { stretch.size() < shape.size() }
+  claim if result is none { @stretches() == before }
+
+  // The object's bytes were free and no longer are, and no others are taken or freed.
+  claim if result is some(address) {
+    every at in address..address + shape.size() { covers(before, at) }
+  }
+
+  claim if result is some(address) {
+    every at: Int {
+      covers(@stretches(), at)
+        == (covers(before, at) and not address <= at < address + shape.size())
+    }
+  }
+
   size = shape.size()
   if @memory.next + size > @memory.limit {
     if not @refill(size) { return none }
@@ -61,9 +85,17 @@ pub inline fn Arena.allocate(edit self, shape: Shape) -> Size? {
 
 pub fn Arena.bytes(self) -> edit [u8] { @memory.all() }
 
-pub fn Arena.free_list(self) -> List<Stretch> { @free.list(@memory.limit - @memory.next) }
+pub fn Arena.free_list(self) -> List<Stretch> {
+  claim result == @stretches().filter(stretch => stretch.start < stretch.end)
 
-pub fn Arena.free_bytes(self) -> Size { @free.bytes + (@memory.limit - @memory.next) }
+  @free.list(@memory.limit - @memory.next)
+}
+
+pub fn Arena.free_bytes(self) -> Size {
+  claim result == @stretches().sum(stretch => stretch.end - stretch.start)
+
+  @free.bytes + (@memory.limit - @memory.next)
+}
 
 // Makes the free list anew, from all that the roots don't reach.
 pub fn Arena.collect(edit self, roots: [u64], edit workspace: Workspace) -> Report {
@@ -79,9 +111,12 @@ pub fn Arena.collect(edit self, roots: [u64], edit workspace: Workspace) -> Repo
 
 // Gets a buffer of at least `size` bytes, or returns false if no stretch is that large.
 fn Arena.refill(edit self, size: Size) -> Bool {
+  claim @stretches() == (old self).stretches()
+  claim result == any stretch in @stretches() { stretch.size() >= size }
+
   unused = @memory.limit - @memory.next
-  @free.give_back(unused)
   @memory.limit = @memory.next
+  @free.give_back(unused)
   buffer = @free.borrow(size, buffer_size) else return false
   if buffer.end > @mapped { @map_pages(buffer.end) }
   already_zero = if buffer.start == @memory.next { unused } else { 0 }

@@ -1,32 +1,64 @@
 // The free stretches between collections, which are handed out by next fit.
 
-import ./stretch { Stretch }
+import ./stretch { Stretch, are_apart }
 
 pub type FreeList {
   // These are in order of address. One that's used up stays in the list, empty.
-  stretches: List<Stretch> = [],
+  pub readonly stretches: List<Stretch> = [],
   // The stretch that was last borrowed from. Using it again makes new objects neighbors.
-  cursor: Size = 0,
+  pub readonly cursor: Size = 0,
   pub readonly bytes: Size = 0,
+  // How many bytes just below that stretch were last borrowed, and haven't been given back.
+  pub readonly lent: ProofOnly<Size> = proof_only(0),
 }
   claim @bytes == @stretches.sum(stretch => stretch.end - stretch.start)
+  claim @lent == 0 or (@cursor < @stretches.size and @lent <= @stretches[@cursor].start)
+
+  // No two stretches touch, even if all that was lent is given back.
+  claim every j in 0..@stretches.size {
+    every i in 0..j {
+      @stretches[i].end < @stretches[j].start - (if j == @cursor { @lent } else { 0 })
+    }
+  }
+
+// Returns the stretches as they'd be if some bytes were given back.
+pub spec fn FreeList.with_unused(self, count: Int) -> [Stretch] {
+  require 0 <= count <= @lent
+  claim are_apart(result) and result.size == @stretches.size
+  claim every i in 0..result.size {
+    result[i].end == @stretches[i].end
+      and result[i].start == @stretches[i].start - (if i == @cursor { count } else { 0 })
+  }
+
+  if count == 0 { return @stretches }
+  stretch = @stretches[@cursor]
+  @stretches.with_item_at(@cursor, Stretch { start: stretch.start - count, end: stretch.end })
+}
 
 pub fn FreeList.new() -> FreeList { FreeList {} }
 
 pub fn FreeList.clear(edit self) {
+  claim @stretches.size == 0 and @lent == 0
+
   @stretches.clear()
   @cursor = 0
   @bytes = 0
+  @lent = proof_only(0)
 }
 
 // Adds a stretch that's above all the others.
 pub fn FreeList.push(edit self, stretch: Stretch) {
+  require @stretches.size == 0 or @stretches[@stretches.size - 1].end < stretch.start
+  claim @stretches == old @stretches + [stretch] and @lent == old @lent
+
   @stretches.push(stretch)
   @bytes += stretch.size()
 }
 
-// Returns the stretches as they'd be if some bytes were given back.
 pub fn FreeList.list(self, unused: Size) -> List<Stretch> {
+  proved require unused <= @lent
+  claim result == @with_unused(unused).filter(stretch => stretch.start < stretch.end)
+
   var free = copy self
   free.give_back(unused)
   (take free.stretches).into_filtered(stretch => stretch.size() > 0)
@@ -44,6 +76,7 @@ pub fn FreeList.borrow(edit self, size: Size, extra: Size) -> Stretch? {
   claim if result is some(taken) {
     @stretches.size == before.size
       and @cursor < before.size
+      and @lent == taken.size()
       and before[@cursor].start == taken.start
       and taken.start + size <= taken.end <= before[@cursor].end
       and @stretches[@cursor].start == taken.end
@@ -56,24 +89,23 @@ pub fn FreeList.borrow(edit self, size: Size, extra: Size) -> Stretch? {
   taken = Stretch { start: stretch.start, end: min(stretch.end, stretch.start + size + extra) }
   @stretches[@cursor] = Stretch { start: taken.end, end: stretch.end }
   @bytes -= taken.size()
+  @lent = proof_only(taken.size())
   taken
 }
 
 // Puts back the last few of the bytes that were just borrowed.
 pub fn FreeList.give_back(edit self, count: Size) {
-  spec before = old @stretches
+  proved require count <= @lent
 
   // Just those bytes become free.
-  claim @cursor == old @cursor and @stretches.size == before.size
-  claim every i in 0..before.size {
-    @stretches[i].end == before[i].end
-      and @stretches[i].start == before[i].start - (if i == @cursor { count } else { 0 })
-  }
+  claim @stretches == (old self).with_unused(count)
+  claim @cursor == old @cursor and @lent == old @lent - count
 
   if count == 0 { return }
   stretch = @stretches[@cursor]
   @stretches[@cursor] = Stretch { start: stretch.start - count, end: stretch.end }
   @bytes += count
+  @lent = proof_only(@lent - count)
 }
 
 // Looks above the cursor for a stretch that's large enough, and then from the bottom of the heap.

@@ -15,6 +15,8 @@ pub fn HeapBytes.new(size: Size) -> HeapBytes { HeapBytes { bytes: List.filled(s
 
 pub fn HeapBytes.size(self) -> Size { @bytes.size }
 
+pub spec fn HeapBytes.contents(self) -> [u8] { @bytes }
+
 pub fn HeapBytes.all(self) -> edit [u8] {
   direct_access()
   @bytes[..]

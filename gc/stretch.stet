@@ -15,3 +15,14 @@ pub fn Stretch.size(self) -> Size {
 }
 
 pub fn Stretch.has(self, address: Int) -> Bool { @start <= address < @end }
+
+pub spec fn covers(stretches: [Stretch], address: Int) -> Bool {
+  any i in 0..stretches.size { stretches[i].start <= address < stretches[i].end }
+}
+
+// They're in order of address, and no two touch.
+pub spec fn are_apart(stretches: [Stretch]) -> Bool {
+  every j in 0..stretches.size {
+    every i in 0..j { stretches[i].end < stretches[j].start }
+  }
+}
