@@ -8,7 +8,7 @@ import ./collector { Report }
 import ./free_list { FreeList }
 import ./layout { Shape }
 import ./memory { HeapBytes }
-import ./stretch { Stretch, are_apart, covers }
+import ./stretch { Stretch, are_apart, covers, word_size }
 import ./workspace { Workspace }
 
 // A buffer is small enough to be in the first-level cache still when its objects are written.
@@ -32,15 +32,33 @@ pub unique type Arena {
   pub readonly memory: HeapBytes,
   free: FreeList,
   // No byte from here up has been used yet.
-  mapped: Size = mapping_step,
+  pub readonly mapped: Size = mapping_step,
   last_survivors: Size = 0,
 }
   // The buffer is the last of the bytes that the free list lent.
   claim @memory.limit - @memory.next <= @free.lent
   claim @memory.next == @memory.limit or @free.stretches[@free.cursor].start == @memory.limit
 
+  // Every object comes from below `mapped`, and stays below it.
+  claim @memory.limit <= @mapped
+  claim every method except [bytes] {
+    @mapped >= old @mapped and @memory.size() == (old @memory).size()
+  }
+
 // The free stretches, with what's left of the buffer. Those that have been used up are empty.
 pub spec fn Arena.stretches(self) -> [Stretch] { @free.with_unused(@memory.limit - @memory.next) }
+
+// Only a write through an Object from another heap could make this false.
+pub spec fn Arena.is_buffer_zeroed(self) -> Bool {
+  every at in @memory.next..@memory.limit { @memory.contents()[at] == 0 }
+}
+
+// Says that no byte of any object differs from what it was in an earlier arena.
+pub spec fn Arena.keeps_objects_of(self, earlier: Arena) -> Bool {
+  @memory.size() == earlier.memory.size() and every at in 0..min(earlier.mapped, @memory.size()) {
+    covers(earlier.stretches(), at) or @memory.contents()[at] == earlier.memory.contents()[at]
+  }
+}
 
 pub fn Arena.new(size: Size) -> Arena {
   var free = FreeList.new()
@@ -66,6 +84,17 @@ pub inline fn Arena.allocate(edit self, shape: Shape) -> Size? {
       covers(@stretches(), at)
         == (covers(before, at) and not address <= at < address + shape.size())
     }
+  }
+
+  // It changes no other object, even when it maps pages or zeroes a buffer.
+  claim @keeps_objects_of(old self)
+  claim if result is some(address) { address + shape.size() <= min(@mapped, @memory.size()) }
+
+  // The object has its header, and then zeros.
+  claim if result is some(address) { @memory.contents().load_le64(address) == shape.header() }
+  claim if (old self).is_buffer_zeroed() { @is_buffer_zeroed() }
+  claim if (old self).is_buffer_zeroed() and result is some(address) {
+    every at in address + word_size..address + shape.size() { @memory.contents()[at] == 0 }
   }
 
   size = shape.size()
@@ -113,6 +142,8 @@ pub fn Arena.collect(edit self, roots: [u64], edit workspace: Workspace) -> Repo
 fn Arena.refill(edit self, size: Size) -> Bool {
   claim @stretches() == (old self).stretches()
   claim result == any stretch in @stretches() { stretch.size() >= size }
+  claim @keeps_objects_of(old self)
+  claim if (old self).is_buffer_zeroed() { @is_buffer_zeroed() }
 
   unused = @memory.limit - @memory.next
   @memory.limit = @memory.next
@@ -127,6 +158,16 @@ fn Arena.refill(edit self, size: Size) -> Bool {
 
 // Touches each new page up to an address, and on to the end of that step.
 fn Arena.map_pages(edit self, end: Size) {
+  proved require end > @mapped
+  spec before = (old @memory).contents()
+
+  // It writes only zeros, and only where no object has ever been.
+  claim every at in 0..before.size {
+    @memory.contents()[at] == before[at] or (at >= old @mapped and @memory.contents()[at] == 0)
+  }
+
+  claim @mapped >= min(end, before.size)
+
   start = @mapped
   @mapped = min(end.round_up(mapping_step), @memory.size())
   @memory.all()[start..@mapped].parallel_chunks(huge_page, (_, edit chunk) => {
