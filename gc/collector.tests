@@ -1,11 +1,6 @@
 import random
 import ./layout { Shape, encode_reference }
-import ./plain { stretches, unused_runs }
-
-// An object in a test's own terms. Each target is an index in the list of objects.
-data Placed { address: Int, targets: List<Int?> = [], data_size: Int = 0 }
-
-fn Placed.end(self) -> Int { @address + 8 + 8 * @targets.size + (@data_size + 7) / 8 * 8 }
+import ./plain { Placed, plain_order, stretches, unused_runs }
 
 fn reachable(objects: [Placed], roots: [Int]) -> List<Placed> {
   var seen = Set<Int>(), queue = roots.list()
@@ -109,31 +104,6 @@ fn random_objects(edit rng: random.Rng, count: Int) -> List<Placed> {
   }
 
   objects
-}
-
-// Returns the survivors in the order that decides whether a workspace fills. Each root goes in
-// turn. Sixteen references are followed at a time, and the nearest of their new objects goes on
-// first.
-fn plain_order(objects: [Placed], roots: [Int]) -> List<Placed> {
-  var marked = Set<Int>(), pending = List<(Int, Int)>()
-  for root in roots {
-    if not marked.has(root) { pending.push((root, 0)) }
-    marked.add(root)
-    while pending.pop() is some((index, first)) {
-      object = objects[index]
-      if object.targets.size > first + 16 { pending.push((index, first + 16)) }
-      var found = List<(Int, Int)>()
-      for target in object.targets[first..].first_items(16).filter_map(it => it) {
-        if not marked.has(target) { found.push((target, 0)) }
-        marked.add(target)
-      }
-
-      found.sort_by(it => -(objects[it.0].address - object.address - 8 * first).abs())
-      pending.append(found)
-    }
-  }
-
-  marked.keys().map(index => objects[index])
 }
 
 // Takes the survivors out of a flag for each word, in order. Returns the stretches that are left,

@@ -36,3 +36,33 @@ pub fn NextFit.allocate(edit self, size: Int) -> Int? {
 }
 
 pub fn NextFit.list(self) -> List<Stretch> { @free.filter(stretch => stretch.start < stretch.end) }
+
+// An object in a test's own terms. Each target is an index in the list of objects.
+pub data Placed { address: Int, targets: List<Int?> = [], data_size: Int = 0 }
+
+pub fn Placed.end(self) -> Int { @address + 8 + 8 * @targets.size + (@data_size + 7) / 8 * 8 }
+
+// Returns the survivors in the order that decides whether a workspace fills. Each root goes in
+// turn. Sixteen references are followed at a time, and the nearest of their new objects goes on
+// first.
+pub fn plain_order(objects: [Placed], roots: [Int]) -> List<Placed> {
+  var marked = Set<Int>(), pending = List<(Int, Int)>()
+  for root in roots {
+    if not marked.has(root) { pending.push((root, 0)) }
+    marked.add(root)
+    while pending.pop() is some((index, first)) {
+      object = objects[index]
+      if object.targets.size > first + 16 { pending.push((index, first + 16)) }
+      var found = List<(Int, Int)>()
+      for target in object.targets[first..].first_items(16).filter_map(it => it) {
+        if not marked.has(target) { found.push((target, 0)) }
+        marked.add(target)
+      }
+
+      found.sort_by(it => -(objects[it.0].address - object.address - 8 * first).abs())
+      pending.append(found)
+    }
+  }
+
+  marked.keys().map(index => objects[index])
+}
