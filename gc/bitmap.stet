@@ -23,14 +23,14 @@ pub type Bitmap { heap_size: Size, blocks: List<u64> }
 
 // Marks everything that has been carved out of a workspace so far.
 pub fn Bitmap.from_workspace(workspace: Workspace) -> Bitmap {
-  heap_size = workspace.heap.end
+  heap_size = workspace.heap_size()
   block_count = heap_size.ceil_div(block_bytes).round_up(group_size)
   var bitmap = Bitmap { heap_size, blocks: List.filled(block_count, u64(0)) }
   var previous_end: Size = 0
-  workspace.each(free => {
+  for free in workspace.stretches() {
     bitmap.mark(Stretch { start: previous_end, end: free.start })
     previous_end = free.end
-  })
+  }
 
   bitmap.mark(Stretch { start: previous_end, end: heap_size })
   bitmap

@@ -29,7 +29,7 @@ pub fn collect(
     var attempt = WideTracer.new(roots.reversed(), [], 0)
     workspace.reset()
     if attempt.run(edit memory, edit workspace) {
-      workspace.each(found_free)
+      for stretch in workspace.stretches() { found_free(stretch) }
       return Report { method: :splitting, survivors: attempt.survivors }
     }
   }
@@ -37,7 +37,7 @@ pub fn collect(
   var tracer = Tracer.new()
   workspace.reset()
   if tracer.run(edit memory, roots, edit workspace) {
-    workspace.each(found_free)
+    for stretch in workspace.stretches() { found_free(stretch) }
     return Report { method: :splitting, survivors: tracer.survivors }
   }
 

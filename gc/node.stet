@@ -12,8 +12,8 @@ const unused_key = Int.max_value()
 pub type Count = Int where 0 <= it <= fanout
 
 pub type Node {
-  pub keys: [Int; fanout],
-  pub values: [Size; fanout],
+  pub readonly keys: [Int; fanout],
+  pub readonly values: [Size; fanout],
   pub readonly count: Count,
   // The addresses that a search brings here. No stretch crosses its edges, and since a stretch only
   // ever shrinks or splits, carving never has to move them.
@@ -53,6 +53,11 @@ pub fn Node.insert(edit self, slot: Int, key: Size, value: Size) {
   @keys[slot] = key
   @values[slot] = value
   @count += 1
+}
+
+pub fn Node.replace(edit self, slot: Int, key: Size, value: Size) {
+  @keys[slot] = key
+  @values[slot] = value
 }
 
 pub fn Node.remove(edit self, slot: Int) {

@@ -1,11 +1,7 @@
 import random
 import ./plain { stretches, unused_runs }
 
-fn Workspace.list(self) -> List<Stretch> {
-  var all = List<Stretch>()
-  @each(stretch => all.push(stretch))
-  all
-}
+fn Workspace.list(self) -> List<Stretch> { @stretches().list() }
 
 fn Workspace.take_out(edit self, start: Int, end: Int) {
   expect @seek(start)
@@ -33,9 +29,9 @@ test "a survivor splits, trims or removes its stretch" {
 test "the cursor is ready for a neighbor, even after a look at a marked object far away" {
   var workspace = Workspace.new(10_000, 500)
   for start in 10..5000 by 10 { workspace.take_out(start, start + 5) }
-  expect workspace.height > 0 and workspace.current.has(4995)
+  expect workspace.tree.height > 0 and workspace.tree.current.has(4995)
   expect not workspace.seek(10)
-  expect workspace.current.has(4995)
+  expect workspace.tree.current.has(4995)
 }
 
 test "it agrees with a flag for each byte, as the tree grows and then empties" (seed: u32) {
@@ -63,7 +59,7 @@ test "it agrees with a flag for each byte, as the tree grows and then empties" (
     }
   }
 
-  expect workspace.height >= 2 and workspace.list().is_empty()
+  expect workspace.tree.height >= 2 and workspace.list().is_empty()
 }
 
 test "it holds exactly its capacity, and refuses only a survivor that would split a stretch" {
@@ -102,10 +98,10 @@ test "emptied nodes are reused, however long a nearly full workspace churns" {
       is_used[oldest] = true
     }
 
-    nodes_before = workspace.nodes_used
+    nodes_before = workspace.tree.nodes_used
     workspace.take_out(at, at + 1)
     is_used[at] = true
-    if workspace.nodes_used < nodes_before {
+    if workspace.tree.nodes_used < nodes_before {
       rebuilds += 1
       expect workspace.count == capacity and workspace.list() == unused_runs(is_used, 1)
     }
@@ -121,7 +117,7 @@ test "hints lead to the right leaf, through splits, rebuilds and resets" (seed: 
   // The heap is large enough for many hints, and each of its cells is carved whole.
   (cell_count, cell) = (1500, 1 << 14)
   var rng = random.new(seed), workspace = Workspace.new(cell_count * cell, cell_count / 2 + 1)
-  expect workspace.hints.size > 20
+  expect workspace.tree.hints.size > 20
   for _ in 0..2 {
     var is_used = List.filled(cell_count, false)
     for _ in 0..cell_count {
@@ -129,7 +125,7 @@ test "hints lead to the right leaf, through splits, rebuilds and resets" (seed: 
       expect workspace.seek(at * cell) == not is_used[at]
       if not is_used[at] { workspace.take_out(at * cell, (at + 1) * cell) }
       is_used[at] = true
-      if rng.below(500) == 0 { workspace.rebuild() }
+      if rng.below(500) == 0 { workspace.tree.rebuild() }
     }
 
     expect workspace.list() == unused_runs(is_used, cell)
