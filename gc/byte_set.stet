@@ -1,0 +1,92 @@
+// Sets of the heap's bytes. Only claims use them, to say which bytes are free.
+
+import ./stretch { Stretch, are_apart, covers }
+
+pub spec type ByteSet { addresses: SpecSet<Int> }
+
+pub spec fn ByteSet.has(self, address: Int) -> Bool { @addresses.has(address) }
+
+pub spec fn ByteSet.empty() -> ByteSet {
+  opaque
+
+  claim every at: Int { not result.has(at) }
+
+  ByteSet { addresses: SpecSet<Int>() }
+}
+
+pub spec fn ByteSet.plus(self, stretch: Stretch) -> ByteSet {
+  opaque
+
+  decreases stretch.end - stretch.start
+  claim every at: Int {
+    result.has(at) == (@has(at) or stretch.start <= at < stretch.end)
+  }
+
+  if stretch.start == stretch.end { return self }
+  rest = @plus(Stretch { start: stretch.start + 1, end: stretch.end })
+  ByteSet { addresses: rest.addresses.with_key(stretch.start) }
+}
+
+pub spec fn ByteSet.minus(self, stretch: Stretch) -> ByteSet {
+  opaque
+
+  claim every at: Int {
+    result.has(at) == (@has(at) and not stretch.start <= at < stretch.end)
+  }
+
+  ByteSet { addresses: @addresses.filter(at => not stretch.start <= at < stretch.end) }
+}
+
+pub spec fn ByteSet.has_none(self, start: Int, end: Int) -> Bool {
+  every at in start..end { not @has(at) }
+}
+
+// It has all the bytes from start up to end, and neither of the two beside them.
+pub spec fn ByteSet.has_run(self, start: Int, end: Int) -> Bool {
+  start < end and not @has(start - 1) and not @has(end) and every at in start..end { @has(at) }
+}
+
+// The stretches cover exactly those of its bytes that are below a limit. None is empty, and no two
+// touch.
+pub spec fn ByteSet.is_listed_below(self, stretches: [Stretch], limit: Int) -> Bool {
+  are_apart(stretches)
+    and (every stretch in stretches {
+      @has_run(stretch.start, stretch.end) and stretch.end <= limit
+    })
+    and every at: Int { covers(stretches, at) == (@has(at) and at < limit) }
+}
+
+spec fn ByteSet.starts_run(self, at: Int) -> Bool { @has(at) and not @has(at - 1) }
+
+// Returns how many of its longest runs start below a limit.
+pub spec fn ByteSet.run_count(self, limit: Int) -> Int {
+  opaque
+
+  decreases limit
+  claim result >= 0
+
+  if limit <= 0 { 0 } else { @run_count(limit - 1) + Int(@starts_run(limit - 1)) }
+}
+
+pub proof fn runs_in_whole(bytes: ByteSet, limit: Int) {
+  decreases limit
+  claim if bytes.has_none(0, limit) { bytes.run_count(limit) == 0 }
+  claim if not bytes.has(-1) and (every at in 0..limit { bytes.has(at) }) {
+    bytes.run_count(limit) == Int(limit > 0)
+  }
+
+  if limit > 0 { runs_in_whole(bytes, limit - 1) }
+}
+
+// Taking bytes out of a run can end it at their start, and begin another at their end.
+pub proof fn carving_changes_runs(before: ByteSet, after: ByteSet, taken: Stretch, limit: Int) {
+  require taken.start < taken.end, every at in taken.start..taken.end { before.has(at) }
+  require every at: Int { after.has(at) == (before.has(at) and not taken.has(at)) }
+  decreases limit
+  claim after.run_count(limit)
+    == before.run_count(limit)
+      - Int(taken.start < limit and not before.has(taken.start - 1))
+      + Int(taken.end < limit and before.has(taken.end))
+
+  if limit > 0 { carving_changes_runs(before, after, taken, limit - 1) }
+}
