@@ -2,7 +2,10 @@
 // survivor covers that word. Every word of a survivor is marked, and not just its first, so the
 // sweep needs no sizes and doesn't read the heap.
 
+part proofs/bitmap
+
 import masks
+import ./byte_set { ByteSet }
 import ./stretch { Stretch, word_size }
 import ./workspace { Workspace }
 
@@ -19,15 +22,45 @@ const parts_at_once = 8
 
 type Bit = Int where 0 <= it < 64
 
-pub type Bitmap { heap_size: Size, blocks: List<u64> }
+pub type Bitmap { pub readonly heap_size: Size, blocks: List<u64> }
+  claim @heap_size % word_size == 0 and @heap_size <= @blocks.size * block_bytes
+  claim @blocks.size % group_size == 0
+
+  // The spare bits after the heap are never set.
+  claim every word in @heap_size / word_size..64 * @blocks.size { not is_set(@blocks, word) }
+
+// The bytes of the heap whose words aren't marked.
+pub spec fn Bitmap.free(self) -> ByteSet {
+  opaque
+
+  claim every at: Int {
+    result.has(at) == (0 <= at < @heap_size and not is_set(@blocks, at / word_size))
+  }
+
+  unmarked_bytes(@blocks, @heap_size)
+}
 
 // Marks everything that has been carved out of a workspace so far.
 pub fn Bitmap.from_workspace(workspace: Workspace) -> Bitmap {
+  require workspace.heap_size() % word_size == 0
+  claim result.heap_size == workspace.heap_size()
+  claim if workspace.free().has_whole_words() {
+    every at: Int { result.free().has(at) == workspace.free().has(at) }
+  }
+
   heap_size = workspace.heap_size()
   block_count = heap_size.ceil_div(block_bytes).round_up(group_size)
   var bitmap = Bitmap { heap_size, blocks: List.filled(block_count, u64(0)) }
   var previous_end: Size = 0
   for free in workspace.stretches() {
+    invariant identical(_rest.tree.free, workspace.free()) and _rest.passed == previous_end
+    invariant bitmap.heap_size == heap_size and previous_end <= heap_size
+    invariant if workspace.free().has_whole_words() {
+      previous_end % word_size == 0 and every at in 0..heap_size {
+        bitmap.free().has(at) == (at >= previous_end or workspace.free().has(at))
+      }
+    }
+
     bitmap.mark(Stretch { start: previous_end, end: free.start })
     previous_end = free.end
   }
@@ -37,6 +70,8 @@ pub fn Bitmap.from_workspace(workspace: Workspace) -> Bitmap {
 }
 
 pub fn Bitmap.is_marked(self, address: Size) -> Bool {
+  claim if address < @heap_size { result == not @free().has(address) }
+
   word = address / word_size
   (@blocks[word / 64] >> (word % 64)) & 1 == 1
 }
@@ -48,18 +83,38 @@ pub fn Bitmap.prefetch_marks(self, address: Size) {
 }
 
 pub fn Bitmap.mark(edit self, survivor: Stretch) {
+  require survivor.end <= @heap_size
+
+  // Just the survivor's bytes stop being free.
+  claim if survivor.start % word_size == 0 and survivor.end % word_size == 0 {
+    every at: Int {
+      @free().has(at) == ((old self).free().has(at) and not survivor.has(at))
+    }
+  }
+
   if survivor.size() == 0 { return }
   first = survivor.start / word_size
   last = (survivor.end - 1) / word_size
+  set_bits(edit @blocks, first, last)
+}
+
+inline fn set_bits(edit blocks: [u64], first: Size, last: Size) {
+  proved require first <= last
+  claim every word in 0..64 * blocks.size {
+    is_set(blocks, word) == (is_set(old blocks, word) or first <= word <= last)
+  }
+
   if last - first < 64 {
     // Whether it crosses into a second block is too hard to predict, so this always marks twice.
     bits = bits_between(0, last - first)
-    @blocks[first / 64] |= bits <<% (first % 64)
-    @blocks[last / 64] |= (bits >> 1) >> (63 - first % 64)
+    proof shifting_moves_bits(bits, first % 64)
+    blocks[first / 64] |= bits <<% (first % 64)
+    blocks[last / 64] |= (bits >> 1) >> (63 - first % 64)
   } else {
-    @blocks[first / 64] |= bits_between(first % 64, 63)
-    @blocks[first / 64 + 1..last / 64].fill(all_bits)
-    @blocks[last / 64] |= bits_between(0, last % 64)
+    prove every bit in 0..64 { has_bit(all_bits, bit) }
+    blocks[first / 64] |= bits_between(first % 64, 63)
+    blocks[first / 64 + 1..last / 64].fill(all_bits)
+    blocks[last / 64] |= bits_between(0, last % 64)
   }
 }
 

@@ -1,6 +1,6 @@
 // Sets of the heap's bytes. Only claims use them, to say which bytes are free.
 
-import ./stretch { Stretch, are_apart, covers }
+import ./stretch { Stretch, are_apart, covers, word_size }
 
 pub spec type ByteSet { addresses: SpecSet<Int> }
 
@@ -14,17 +14,29 @@ pub spec fn ByteSet.empty() -> ByteSet {
   ByteSet { addresses: SpecSet<Int>() }
 }
 
+// Returns the bytes below a limit that pass a test.
+pub spec fn ByteSet.below(limit: Int, is_in: fn(Int) -> Bool) -> ByteSet {
+  opaque
+
+  decreases limit
+  claim every at: Int { result.has(at) == (0 <= at < limit and is_in(at)) }
+
+  if limit <= 0 { return ByteSet.empty() }
+  lower = ByteSet.below(limit - 1, is_in)
+  if limit - 1 > Int.max_value() or not is_in(limit - 1) { return lower }
+  ByteSet { addresses: lower.addresses.with_key(limit - 1) }
+}
+
 pub spec fn ByteSet.plus(self, stretch: Stretch) -> ByteSet {
   opaque
 
-  decreases stretch.end - stretch.start
   claim every at: Int {
     result.has(at) == (@has(at) or stretch.start <= at < stretch.end)
   }
 
-  if stretch.start == stretch.end { return self }
-  rest = @plus(Stretch { start: stretch.start + 1, end: stretch.end })
-  ByteSet { addresses: rest.addresses.with_key(stretch.start) }
+  ByteSet {
+    addresses: @addresses.union(ByteSet.below(stretch.end, at => at >= stretch.start).addresses),
+  }
 }
 
 pub spec fn ByteSet.minus(self, stretch: Stretch) -> ByteSet {
@@ -39,6 +51,10 @@ pub spec fn ByteSet.minus(self, stretch: Stretch) -> ByteSet {
 
 pub spec fn ByteSet.has_none(self, start: Int, end: Int) -> Bool {
   every at in start..end { not @has(at) }
+}
+
+pub spec fn ByteSet.has_whole_words(self) -> Bool {
+  every at: Size { @has(at) == @has(at - at % word_size) }
 }
 
 // It has all the bytes from start up to end, and neither of the two beside them.
