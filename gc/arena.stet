@@ -132,7 +132,7 @@ pub fn Arena.collect(edit self, roots: [u64], edit workspace: Workspace) -> Repo
   var memory = @memory.for_tracing(), free = replace(edit @free, FreeList.new())
   free.clear()
   expects_few = @last_survivors < workspace.capacity and @memory.size() > cache_size
-  report = collector.collect(edit memory, roots, edit workspace, expects_few, it => free.push(it))
+  report = collector.collect(edit memory, roots, edit workspace, expects_few, edit free)
   @free = free
   @last_survivors = report.survivors
   report

@@ -6,6 +6,7 @@ part proofs/bitmap
 
 import masks
 import ./byte_set { ByteSet }
+import ./free_list { FreeList }
 import ./stretch { Stretch, word_size }
 import ./workspace { Workspace }
 
@@ -118,75 +119,217 @@ inline fn set_bits(edit blocks: [u64], first: Size, last: Size) {
   }
 }
 
-// Visits each longest run of unmarked words, in order of address. The cores each find the edges in
-// a part of the bitmap, and those alternately start and end a stretch.
-pub fn Bitmap.sweep(self, visit: fn(Stretch), part_size: PartSize = default_part_size) {
-  part_count = @blocks.size.ceil_div(part_size)
-  var parts = List.filled(min(part_count, parts_at_once), Edges {}), open: Size? = none
-  for first in 0..part_count by parts_at_once {
-    parts.truncate(part_count - first)
-    parts.parallel_each((i, edit edges) => {
-      start = (first + i) * part_size
-      edges.find(@blocks, start, min(start + part_size, @blocks.size))
-    })
+// Adds each longest run of unmarked words to an empty list. The cores each find the edges in a part
+// of the bitmap, and those alternately start and end a stretch.
+pub fn Bitmap.sweep(self, edit found: FreeList, part_size: PartSize = default_part_size) {
+  proved require found.stretches.size == 0
+  claim @free().is_listed_by(found.stretches)
 
-    for part in parts {
-      var edges = part.addresses[..part.count]
-      if edges.is_empty() { continue }
-      if open is some(start) {
-        visit(Stretch { start, end: edges[0] })
-        edges = edges[1..]
-      }
+  spec clear = clear_bytes(@blocks)
+  var parts = List.filled(min(@blocks.size.ceil_div(part_size), parts_at_once), Edges {})
+  var open: Size? = none, swept: Size = 0
+  while swept < @blocks.size {
+    invariant swept % group_size == 0 and swept <= @blocks.size
+    invariant is_swept(clear, found.stretches, open, swept * block_bytes)
 
-      for i in 0..edges.size / 2 {
-        visit(Stretch { start: edges[2 * i], end: edges[2 * i + 1] })
-      }
+    parts.truncate((@blocks.size - swept).ceil_div(part_size))
+    find_in_parts(edit parts, @blocks, swept, part_size)
+    spec first = swept
+    for i, part in parts {
+      invariant swept == part_start(@blocks, first, part_size, i)
+      invariant is_swept(clear, found.stretches, open, swept * block_bytes)
 
-      open = if edges.size % 2 == 1 { edges[edges.size - 1] } else { none }
+      end = min(swept + part_size, @blocks.size)
+      open = part.add_stretches(edit found, open, proof_only(clear))
+      swept = end
     }
   }
 
   // The spare bits after the heap are unmarked, and mustn't count as free space.
-  if open is some(start) and start < @heap_size { visit(Stretch { start, end: @heap_size }) }
+  proof sweep_ends(self, found.stretches, open)
+  if open is some(start) and start < @heap_size { found.push(Stretch { start, end: @heap_size }) }
+}
+
+inline fn find_in_parts(edit parts: [Edges], blocks: [u64], first: Size, part_size: PartSize) {
+  proved require first % group_size == 0 and blocks.size % group_size == 0
+  claim every i in 0..parts.size { parts[i].are_those_of_part(blocks, first, part_size, i) }
+
+  parts.parallel_each((i, edit edges) => {
+    invariant every done in 0..i {
+      parts[done].are_those_of_part(blocks, first, part_size, done)
+    }
+
+    start = min(first + i * part_size, blocks.size)
+    edges.find(blocks, start, min(start + part_size, blocks.size))
+  })
 }
 
 // The addresses where a marked word meets an unmarked one. Those past the count are scratch.
-type Edges { addresses: List<Size> = [], count: Int = 0 }
+type Edges {
+  addresses: List<Size> = [],
+  count: Int = 0,
+  // The bytes that were searched for them.
+  from: ProofOnly<Int> = proof_only(0),
+  to: ProofOnly<Int> = proof_only(0),
+}
+
+// Pairs up the edges, beginning with any stretch that an earlier part left open. Returns the start
+// of the one that these leave open.
+inline fn Edges.add_stretches(
+  self,
+  edit found: FreeList,
+  open: Size?,
+  clear: ProofOnly<ByteSet>,
+) -> Size? {
+  proved require are_edges(clear, @addresses, @count, @from, @to)
+  proved require is_swept(clear, found.stretches, open, @from)
+  claim is_swept(clear, found.stretches, result, @to)
+
+  edges = @addresses[..@count]
+  var next: Size = 0
+  if open is some(start) {
+    proof pass_gap(clear, found.stretches, open, @from, edge_at(@addresses, @count, 0, @to))
+    if edges.is_empty() { return open }
+    proof pass_edge(clear, found.stretches, open, edges[0])
+    found.push(Stretch { start, end: edges[0] })
+    next = 1
+  }
+
+  while next + 1 < edges.size {
+    invariant next <= @count
+    invariant is_swept(clear, found.stretches, none, after_edge(@addresses, next, @from))
+
+    proof {
+      pass_gap(clear, found.stretches, none, after_edge(@addresses, next, @from), edges[next])
+      pass_edge(clear, found.stretches, none, edges[next])
+      pass_gap(clear, found.stretches, edges[next], edges[next] + 1, edges[next + 1])
+      pass_edge(clear, found.stretches, edges[next], edges[next + 1])
+    }
+
+    found.push(Stretch { start: edges[next], end: edges[next + 1] })
+    next += 2
+  }
+
+  proof pass_gap(
+    clear,
+    found.stretches,
+    none,
+    after_edge(@addresses, next, @from),
+    edge_at(@addresses, @count, next, @to),
+  )
+  start = try edges.get(next)
+  proof pass_edge(clear, found.stretches, none, start)
+  proof pass_gap(clear, found.stretches, start, start + 1, @to)
+  start
+}
 
 // Finds the edges in some whole groups of blocks. Survivors are too irregular to branch on, so it
 // picks out a group's blocks that have edges with a mask, and writes their edges four at a time.
 simd fn Edges.find(edit self, blocks: [u64], start: Size, end: Size) {
+  proved require start <= end <= blocks.size and start % group_size == 0 and end % group_size == 0
+  claim @from == start * block_bytes and @to == end * block_bytes
+  claim are_edges(clear_bytes(blocks), @addresses, @count, @from, @to)
+
+  spec clear = clear_bytes(blocks)
+  (@from, @to) = (proof_only(start * block_bytes), proof_only(end * block_bytes))
+
   // The word before the heap counts as marked, so a free stretch can start at 0.
   var previous_bit = if start == 0 { u64(1) } else { blocks[start - 1] >> 63 }, count = 0
-  for first in start..end by group_size {
+  for number in start / group_size..end / group_size {
+    invariant previous_bit == bit_before(blocks, number * group_size)
+    invariant are_edges(clear, @addresses, count, @from, number * group_size * block_bytes)
+
+    first = number * group_size
     group = blocks[first..first + group_size]
     var bits = [u64(0); group_size]
     bits[0] = edges_in(group[0], previous_bit)
-    for i in 1..group_size { bits[i] = edges_in(group[i], group[i - 1] >> 63) }
+    for i in 1..group_size {
+      invariant every k in 0..i {
+        bits[k] == edges_in(blocks[first + k], bit_before(blocks, first + k))
+      }
+
+      bits[i] = edges_in(group[i], group[i - 1] >> 63)
+    }
+
     previous_bit = group[group_size - 1] >> 63
+    prove every i in 0..group_size { has_edges(clear, first + i, bits[i]) } by {
+      edges_in_block(blocks, first + i)
+    }
 
     var with_edges = masks.bitmask_x64(i => bits[i] != 0)
-    if with_edges == 0 { continue }
-    @addresses.grow_to(count + 64 * with_edges.count_ones(), 0)
+    spec var done = 0
+    if with_edges != 0 {
+      spec before = @addresses
+      @addresses.grow_to(count + 64 * with_edges.count_ones(), 0)
+      proof scratch_is_ignored(clear, before, @addresses, count, @from, first * block_bytes)
+    }
+
     edit addresses = @addresses[..]
     while with_edges != 0 {
-      i = with_edges.trailing_zeros()
-      with_edges = masks.clear_first_set_bit(with_edges)
-      var left = bits[i], at = count
-      count += left.count_ones()
-      loop {
-        for edit address in addresses[at..at + 4] {
-          address = (first + i) * block_bytes + left.trailing_zeros() * word_size
-          left = masks.clear_first_set_bit(left)
-        }
+      invariant 0 <= done <= group_size
+      invariant every k in 0..64 { has_bit(with_edges, k) == (k >= done and bits[k] != 0) }
+      invariant are_edges(
+        clear,
+        addresses,
+        count,
+        start * block_bytes,
+        (first + done) * block_bytes,
+      )
 
-        if left == 0 { break }
-        at += 4
-      }
+      i = masks.first_set_bit(with_edges)
+      with_edges = masks.clear_first_set_bit(with_edges)
+      spec before = addresses
+      proof skip_blocks(clear, addresses, count, start * block_bytes, first, bits, done, i)
+      write_edges(edit addresses, count, first + i, bits[i])
+      proof add_block(
+        clear,
+        before,
+        addresses,
+        count,
+        start * block_bytes,
+        first + i,
+        bits[i],
+        bits[i].count_ones(),
+      )
+      count += bits[i].count_ones()
+      spec done = i + 1
     }
+
+    proof skip_blocks(clear, addresses, count, start * block_bytes, first, bits, done, group_size)
   }
 
   @count = count
+}
+
+// Writes the address of each of a block's edges, and up to three more that are scratch.
+inline fn write_edges(edit addresses: [Size], count: Int, block: Int, bits: u64) {
+  proved require count >= 0
+  claim count + bits.count_ones() <= addresses.size
+  claim every i in 0..count { addresses[i] == (old addresses)[i] }
+  claim every i in count..count + bits.count_ones() {
+    addresses[i] == nth_edge(block, bits, i - count)
+  }
+
+  var left = bits, at = count
+  loop {
+    invariant at >= count and left == without_first(bits, at - count)
+    invariant at <= addresses.size or at == count
+    invariant every i in 0..min(at, addresses.size) {
+      addresses[i] == if i < count { (old addresses)[i] } else { nth_edge(block, bits, i - count) }
+    }
+
+    edit four = addresses[at..at + 4]
+    for k in 0..4 {
+      invariant left == without_first(bits, at + k - count)
+      invariant every j in 0..k { four[j] == nth_edge(block, bits, at + j - count) }
+
+      four[k] = block * block_bytes + masks.first_set_bit(left) * word_size
+      left = masks.clear_first_set_bit(left)
+    }
+
+    if left == 0 { break }
+    at += 4
+  }
 }
 
 // Returns a block with the bits from first to last set, including both.

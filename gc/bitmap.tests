@@ -2,9 +2,9 @@ import random
 import ./plain { stretches, unused_runs }
 
 fn Bitmap.list(self, part_size: PartSize = default_part_size) -> List<Stretch> {
-  var all = List<Stretch>()
-  @sweep(stretch => all.push(stretch), part_size)
-  all
+  var found = FreeList.new()
+  @sweep(edit found, part_size)
+  found.stretches
 }
 
 fn unmarked(words: Int) -> Bitmap { Bitmap.from_workspace(Workspace.new(words * word_size, 1)) }

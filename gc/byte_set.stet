@@ -106,3 +106,10 @@ pub proof fn carving_changes_runs(before: ByteSet, after: ByteSet, taken: Stretc
 
   if limit > 0 { carving_changes_runs(before, after, taken, limit - 1) }
 }
+
+// The stretches cover exactly its bytes, in order of address. None is empty, and no two touch.
+pub spec fn ByteSet.is_listed_by(self, stretches: [Stretch]) -> Bool {
+  are_apart(stretches)
+    and (every stretch in stretches { stretch.start < stretch.end })
+    and every at: Int { covers(stretches, at) == @has(at) }
+}

@@ -1,8 +1,8 @@
 // One collection: carve the survivors out of the workspace, or if that fills, finish in a bitmap.
 
 import ./bitmap { Bitmap }
+import ./free_list { FreeList }
 import ./memory { Memory }
-import ./stretch { Stretch }
 import ./tracer { Tracer }
 import ./wide_tracer { WideTracer }
 import ./workspace { Workspace }
@@ -12,15 +12,16 @@ pub type Method = splitting | bitmap
 
 pub data Report { method: Method, survivors: Size }
 
-// Calls found_free, in order of address, with each stretch that's outside all that some references
-// reach. Whether it `expects_few` scattered survivors affects only its speed.
+// Adds to an empty list each stretch that's outside all that some references reach.
+// Whether it `expects_few` scattered survivors affects only its speed.
 pub fn collect(
   edit memory: any Memory,
   roots: [u64],
   edit workspace: Workspace,
   expects_few: Bool,
-  found_free: fn(Stretch),
+  edit found: FreeList,
 ) -> Report {
+  proved require found.stretches.size == 0
   claim before Bitmap.from_workspace(full) { full.count == full.capacity }
 
   // The wide tracer is faster on those, and its order can't change the report, since it gives up
@@ -29,7 +30,7 @@ pub fn collect(
     var attempt = WideTracer.new(roots.reversed(), [], 0)
     workspace.reset()
     if attempt.run(edit memory, edit workspace) {
-      for stretch in workspace.stretches() { found_free(stretch) }
+      for stretch in workspace.stretches() { found.push(stretch) }
       return Report { method: :splitting, survivors: attempt.survivors }
     }
   }
@@ -37,13 +38,13 @@ pub fn collect(
   var tracer = Tracer.new()
   workspace.reset()
   if tracer.run(edit memory, roots, edit workspace) {
-    for stretch in workspace.stretches() { found_free(stretch) }
+    for stretch in workspace.stretches() { found.push(stretch) }
     return Report { method: :splitting, survivors: tracer.survivors }
   }
 
   var bitmap = Bitmap.from_workspace(workspace)
   var rest = tracer.rest(roots)
   if not rest.run(edit memory, edit bitmap) { panic("a bitmap allows any number of survivors") }
-  bitmap.sweep(found_free)
+  bitmap.sweep(edit found)
   Report { method: :bitmap, survivors: rest.survivors }
 }

@@ -1,5 +1,6 @@
 import random
 import ./layout { Shape, encode_reference }
+import ./stretch { Stretch }
 import ./plain { Placed, plain_order, stretches, unused_runs }
 
 fn reachable(objects: [Placed], roots: [Int]) -> List<Placed> {
@@ -54,11 +55,10 @@ fn run(
     }
   }
 
-  var workspace = Workspace.new(heap_size, capacity), free = List<Stretch>()
+  var workspace = Workspace.new(heap_size, capacity), found = FreeList.new()
   references = roots.map(root => objects[root].reference())
-  report =
-    collect(edit memory, references, edit workspace, expects_few, stretch => free.push(stretch))
-  Outcome { free, report, headers_read: memory.headers_read, loads: memory.loads }
+  report = collect(edit memory, references, edit workspace, expects_few, edit found)
+  Outcome { free: found.stretches, report, headers_read: memory.headers_read, loads: memory.loads }
 }
 
 test "a collection, worked by hand" {
