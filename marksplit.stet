@@ -48,6 +48,7 @@ pub unique type ObjectHeap {
   workspace: Workspace,
   pub readonly collections: Size = 0,
 }
+  claim @workspace.heap_size() == @arena.memory.size()
 
 // Makes a heap of `size` bytes. A collection switches to a bitmap if it needs more than `workspace`
 // free stretches at once.

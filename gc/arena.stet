@@ -128,8 +128,10 @@ pub fn Arena.free_bytes(self) -> Size {
 
 // Makes the free list anew, from all that the roots don't reach.
 pub fn Arena.collect(edit self, roots: [u64], edit workspace: Workspace) -> Report {
+  proved require workspace.heap_size() == @memory.size()
+
   @memory.limit = @memory.next
-  var memory = @memory.for_tracing(), free = replace(edit @free, FreeList.new())
+  var memory = @memory.for_tracing(roots), free = replace(edit @free, FreeList.new())
   free.clear()
   expects_few = @last_survivors < workspace.capacity and @memory.size() > cache_size
   report = collector.collect(edit memory, roots, edit workspace, expects_few, edit free)

@@ -22,6 +22,8 @@ pub fn collect(
   edit found: FreeList,
 ) -> Report {
   proved require found.stretches.size == 0
+  proved require memory.graph().roots == roots
+    and memory.graph().bytes.size == workspace.heap_size()
   claim before Bitmap.from_workspace(full) { full.count == full.capacity }
 
   // The wide tracer is faster on those, and its order can't change the report, since it gives up

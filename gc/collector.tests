@@ -1,4 +1,5 @@
 import random
+import ./graph { Graph }
 import ./layout { Shape, encode_reference }
 import ./stretch { Stretch }
 import ./plain { Placed, plain_order, stretches, unused_runs }
@@ -22,6 +23,9 @@ fn LiveWords.word(self, address: Int) -> u64 {
 }
 
 LiveWords is Memory {
+  // Only proofs use this, and none is about a test.
+  spec fn graph(self) -> Graph { Graph { bytes: [], roots: [] } }
+
   fn header(edit self, address: Size) -> Shape {
     @headers_read.push(address)
     Shape.from_header(@word(address))

@@ -122,3 +122,10 @@ pub spec fn Graph.may_read(self, at: Int, size: Int) -> Bool {
     @is_live(object) and object <= at and at + size <= @slots_end(object)
   }
 }
+
+// A live object is in the middle of some free bytes, so taking it out would need one more stretch.
+pub spec fn Graph.would_split(self, free: ByteSet) -> Bool {
+  any object: Size {
+    @is_live(object) and every at in object - 1..=@end(object) { free.has(at) }
+  }
+}

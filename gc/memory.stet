@@ -1,5 +1,6 @@
 // The heap's bytes, and how the tracers read them.
 
+import ./graph { Graph }
 import ./layout { Shape }
 
 // The bytes are private and can't be copied, so `all` and `Memory` are the only ways to them. A
@@ -25,18 +26,31 @@ pub fn HeapBytes.all(self) -> edit [u8] {
 // A claim can't name a function that returns a place, so it names this to rule out `all`.
 fn direct_access() {}
 
-pub fn HeapBytes.for_tracing(self) -> HeapMemory { HeapMemory { bytes: @bytes } }
+pub fn HeapBytes.for_tracing(self, roots: [u64]) -> HeapMemory {
+  claim result.graph() == Graph { bytes: @contents(), roots }
+
+  HeapMemory { bytes: @bytes, roots: proof_only(roots) }
+}
 
 // The collector's only way to the heap, which lets a test watch every read.
 pub trait Memory {
+  spec graph(self) -> Graph
+
   header(edit self, address: Size) -> Shape
+    claim address + result.size() == @graph().end(address)
+    claim result.references == @graph().reference_count(address)
+
   load(edit self, address: Int) -> u64
+    claim result == @graph().word(address)
+
   prefetch(self, address: Int)
 }
 
-pub type HeapMemory { bytes: [u8] }
+pub type HeapMemory { bytes: [u8], roots: ProofOnly<List<u64>> }
 
 pub HeapMemory is Memory {
+  spec fn graph(self) -> Graph { Graph { bytes: @bytes, roots: @roots } }
+
   fn header(edit self, address: Size) -> Shape { Shape.from_header(@bytes.load_le64(address)) }
   fn load(edit self, address: Int) -> u64 { @bytes.load_le64(address) }
   fn prefetch(self, address: Int) { @bytes.prefetch(address) }
