@@ -2,8 +2,9 @@
 
 import ./bitmap { Bitmap }
 import ./free_list { FreeList }
+import ./graph { marking_moves, marking_starts }
 import ./memory { Memory }
-import ./tracer { Tracer }
+import ./tracer { Tracer, rest_is_midway }
 import ./wide_tracer { WideTracer }
 import ./workspace { Workspace }
 
@@ -21,6 +22,7 @@ pub fn collect(
   expects_few: Bool,
   edit found: FreeList,
 ) -> Report {
+  spec graph = (old memory).graph()
   proved require found.stretches.size == 0
   proved require memory.graph().roots == roots
     and memory.graph().bytes.size == workspace.heap_size()
@@ -31,6 +33,7 @@ pub fn collect(
   if expects_few {
     var attempt = WideTracer.new(roots.reversed(), [], 0)
     workspace.reset()
+    proof if graph.is_sound() { marking_starts(graph, workspace.free()) }
     if attempt.run(edit memory, edit workspace) {
       for stretch in workspace.stretches() { found.push(stretch) }
       return Report { method: :splitting, survivors: attempt.survivors }
@@ -39,6 +42,7 @@ pub fn collect(
 
   var tracer = Tracer.new()
   workspace.reset()
+  proof if graph.is_sound() { marking_starts(graph, workspace.free()) }
   if tracer.run(edit memory, roots, edit workspace) {
     for stretch in workspace.stretches() { found.push(stretch) }
     return Report { method: :splitting, survivors: tracer.survivors }
@@ -46,6 +50,11 @@ pub fn collect(
 
   var bitmap = Bitmap.from_workspace(workspace)
   var rest = tracer.rest(roots)
+  proof if graph.is_sound() {
+    marking_moves(graph, workspace.free(), bitmap.free(), tracer.survivors)
+    rest_is_midway(graph, tracer, workspace, rest)
+  }
+
   if not rest.run(edit memory, edit bitmap) { panic("a bitmap allows any number of survivors") }
   bitmap.sweep(edit found)
   Report { method: :bitmap, survivors: rest.survivors }

@@ -91,6 +91,8 @@ pub simd fn Tracer.run(
 
 // Returns a tracer for the work that's left after the workspace has filled.
 pub fn Tracer.rest(self, roots: [u64]) -> WideTracer {
+  claim @leads_to(roots, result)
+
   unread = @stack[..@top].map(slots => Stretch { start: slots.start, end: slots.end })
   WideTracer.new(roots[@roots_done..].list(), unread, @survivors)
 }

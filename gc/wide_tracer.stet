@@ -5,7 +5,11 @@
 // prefetches all the lanes' objects, and then visits them. An object's lane goes to one of its own
 // targets if it has any, so a long list doesn't wait its turn behind a tree or an array.
 
+part proofs/wide_tracer
+
 import ./bitmap { Bitmap }
+import ./byte_set { ByteSet }
+import ./graph { Graph, live_object_fits, marking_ends, marking_goes_on }
 import ./layout { early_slots, early_slots_end, target_of }
 import ./memory { Memory }
 import ./stretch { Stretch, word_size }
@@ -21,8 +25,13 @@ const few_lanes = 8
 const batch_size = 32
 
 pub trait Marks {
+  spec unmarked(self) -> ByteSet
+  spec heap_end(self) -> Int
+  spec most_survivors(self) -> Int
+
   // Says whether the tracer should go on until there may be this many survivors.
   allows(self, survivors: Int) -> Bool
+    claim if result { survivors <= @most_survivors() }
 
   // These get ready for an `is_new` of an address. The first is cheap enough to repeat, and the
   // second runs while the objects are on their way.
@@ -36,6 +45,10 @@ pub trait Marks {
 }
 
 pub Workspace is Marks {
+  spec fn unmarked(self) -> ByteSet { @free() }
+  spec fn heap_end(self) -> Int { @heap_size() }
+  spec fn most_survivors(self) -> Int { @capacity - 1 }
+
   // A survivor adds one stretch at most, so these few can't fill the workspace in any order. If
   // they're mostly neighbors, the ordered tracer is faster, since it keeps the cursor on them.
   fn allows(self, survivors: Int) -> Bool { survivors < @capacity and survivors < 2 * @count + 256 }
@@ -50,6 +63,10 @@ pub Workspace is Marks {
 }
 
 pub Bitmap is Marks {
+  spec fn unmarked(self) -> ByteSet { @free() }
+  spec fn heap_end(self) -> Int { @heap_size }
+  spec fn most_survivors(self) -> Int { Int.max_value() }
+
   fn allows(self, _survivors: Int) -> Bool { true }
   fn prefetch(self, address: Size) { @prefetch_marks(address) }
   fn prepare(edit self, _address: Size) {}
@@ -59,10 +76,10 @@ pub Bitmap is Marks {
 
 pub type WideTracer {
   // A stack of the references that are waiting for a lane, in `waiting[..top]`.
-  waiting: List<u64>,
-  top: Size,
+  pub readonly waiting: List<u64>,
+  pub readonly top: Size,
   // The slots of marked objects that haven't been read yet.
-  unread: List<Stretch>,
+  pub readonly unread: List<Stretch>,
   pub readonly survivors: Size,
 }
 
@@ -77,9 +94,25 @@ pub fn WideTracer.new(
 
 // Marks all that's reachable, or gives up and returns false if the marks don't allow so many.
 pub simd fn WideTracer.run(edit self, edit memory: any Memory, edit marks: any Marks) -> Bool {
+  spec graph = (old memory).graph()
+  proved require graph.bytes.size == marks.heap_end()
+  proved require if graph.is_sound() { @is_midway(graph, marks.unmarked()) }
+
+  // If it finishes, just the garbage is unmarked.
+  claim if graph.is_sound() and result {
+    @survivors == graph.live_count()
+      and every at: Int { marks.unmarked().has(at) == graph.garbage().has(at) }
+  }
+
+  claim @survivors <= max(old @survivors, marks.most_survivors())
+
   var lanes = [u64(0); lane_count], busy = 0
   loop {
-    busy += @fill_lanes(edit memory, edit lanes[busy..])
+    invariant 0 <= busy <= lane_count and @survivors <= max(old @survivors, marks.most_survivors())
+    invariant if graph.is_sound() { @is_midway_with(graph, marks.unmarked(), lanes[..busy]) }
+
+    busy = @fill_lanes(edit memory, edit lanes, busy, proof_only(marks.unmarked()))
+    proof if graph.is_sound() and busy == 0 { marking_ends(graph, marks.unmarked(), @survivors) }
     if busy == 0 { return true }
     if not marks.allows(@survivors + busy) { return false }
 
@@ -89,7 +122,12 @@ pub simd fn WideTracer.run(edit self, edit memory: any Memory, edit marks: any M
 
     // One lane has no other's wait to fill.
     if busy > 1 {
-      for reference in lanes[..busy] { marks.prepare(target_of(reference)) }
+      spec free = marks.unmarked()
+      for reference in lanes[..busy] {
+        invariant identical(marks.unmarked(), free)
+
+        marks.prepare(target_of(reference))
+      }
     }
 
     @reserve(busy * early_slots)
@@ -97,10 +135,26 @@ pub simd fn WideTracer.run(edit self, edit memory: any Memory, edit marks: any M
   }
 }
 
-// Gives references to as many of some idle lanes as it can, and returns how many.
-inline fn WideTracer.fill_lanes(edit self, edit memory: any Memory, edit lanes: [u64]) -> Int {
-  var filled = 0
+// Gives references to as many of the idle lanes as it can, and returns how many are then busy.
+inline fn WideTracer.fill_lanes(
+  edit self,
+  edit memory: any Memory,
+  edit lanes: [u64],
+  busy: Int,
+  free: ProofOnly<ByteSet>,
+) -> Int {
+  spec graph = (old memory).graph()
+  proved require 0 <= busy <= lanes.size
+  proved require if graph.is_sound() { @is_midway_with(graph, free, lanes[..busy]) }
+  claim busy <= result <= lanes.size
+  claim if graph.is_sound() { @is_midway_with(graph, free, lanes[..result]) }
+  claim result == lanes.size or (@top == 0 and @unread.size == 0)
+
+  var filled = busy
   while filled < lanes.size {
+    invariant busy <= filled <= lanes.size
+    invariant if graph.is_sound() { @is_midway_with(graph, free, lanes[..filled]) }
+
     if @top > 0 {
       @top -= 1
       lanes[filled] = @waiting[@top]
@@ -122,19 +176,51 @@ inline fn WideTracer.visit(
   edit lanes: [u64],
   edit marks: any Marks,
 ) -> Int {
+  spec graph = (old memory).graph()
+  proved require graph.bytes.size == marks.heap_end()
+  proved require if graph.is_sound() { @is_midway_with(graph, marks.unmarked(), lanes) }
+  claim 0 <= result <= lanes.size and @survivors <= old @survivors + lanes.size
+  claim if graph.is_sound() { @is_midway_with(graph, marks.unmarked(), lanes[..result]) }
+
   edit waiting = @waiting[..]
   var top: Int = @top, survivors: Int = @survivors, busy = 0
   for lane in 0..lanes.size {
+    invariant 0 <= busy <= lane and survivors <= old @survivors + lane and top >= 0
+    invariant if graph.is_sound() {
+      graph.is_progress(marks.unmarked(), survivors)
+        and is_tracked(graph, marks.unmarked(), waiting, top, @unread, lanes, busy, lane)
+    }
+
+    spec free = marks.unmarked()
     address = target_of(lanes[lane])
     if marks.is_new(address) {
       shape = memory.header(address)
       marks.add(Stretch { start: address, end: address + shape.size() })
+      proof if graph.is_sound() {
+        live_object_fits(graph, address)
+        marking_goes_on(graph, address, free, marks.unmarked(), survivors)
+      }
+
       survivors += 1
       if shape.references <= early_slots {
         // A branch on the number of references would often be mispredicted. So this reads the last
         // slot again, or the header, in place of one that the object doesn't have.
         last = address + word_size * Int(shape.references)
-        for i in 1..=early_slots {
+        spec (stacked, stacked_top) = (waiting, top)
+        for i in 1..early_slots + 1 {
+          invariant top >= 0
+          invariant if graph.is_sound() {
+            has_added(
+              graph,
+              stacked,
+              stacked_top,
+              waiting,
+              top,
+              address + word_size,
+              min(address + word_size * i, last + word_size),
+            )
+          }
+
           slot = address + word_size * i
           reference = memory.load(min(slot, last))
           waiting[top] = reference
@@ -145,6 +231,10 @@ inline fn WideTracer.visit(
       } else {
         @unread.push(shape.slots(address))
       }
+    }
+
+    prove if graph.is_sound() {
+      is_tracked(graph, marks.unmarked(), waiting, top, @unread, lanes, busy, lane + 1)
     }
 
     taken = Int(top > 0)
@@ -164,16 +254,46 @@ inline fn prefetch(memory: any Memory, marks: any Marks, reference: u64) {
 }
 
 fn WideTracer.reserve(edit self, count: Size) {
+  claim @waiting.size >= (old @waiting).size
+  claim every i in 0..(old @waiting).size { @waiting[i] == (old @waiting)[i] }
+
   if @waiting.size < @top + count { @waiting.grow_to(@top + count, 0) }
 }
 
 // Stacks the first batch of the references in some slots, and leaves the rest unread.
 inline fn WideTracer.read_batch(edit self, edit memory: any Memory, slots: Stretch) {
+  spec graph = (old memory).graph()
+  proved require if graph.is_sound() {
+    graph.are_slots(slots.start, slots.end) and has_only_live(graph, @waiting, @top, @unread)
+  }
+
+  claim if graph.is_sound() {
+    has_only_live(graph, @waiting, @top, @unread) and every reference: u64 {
+      if has_put_off(graph, old @waiting, old @top, old @unread, reference)
+          or graph.holds(slots.start, slots.end, reference) {
+        has_put_off(graph, @waiting, @top, @unread, reference)
+      }
+    }
+  }
+
   end = min(slots.end, slots.start + batch_size * word_size)
   if end < slots.end { @unread.push(Stretch { start: end, end: slots.end }) }
 
   @reserve(batch_size)
-  for slot in slots.start..end by word_size {
+  for i in 0..(end - slots.start) / word_size {
+    invariant if graph.is_sound() {
+      has_added(
+        graph,
+        old @waiting,
+        old @top,
+        @waiting,
+        @top,
+        slots.start,
+        slots.start + i * word_size,
+      )
+    }
+
+    slot = slots.start + i * word_size
     reference = memory.load(slot)
     @waiting[@top] = reference
     @top += Int(reference != 0)

@@ -104,3 +104,27 @@ proof fn order_is_ignored(graph: Graph, before: Tracer, after: Tracer, first: In
     prove now.has(was[i - first])
   }
 }
+
+pub spec fn Tracer.leads_to(self, roots: [u64], rest: WideTracer) -> Bool {
+  0 <= @top <= @stack.size
+    and @roots_done <= roots.size
+    and rest.survivors == @survivors
+    and rest.waiting == roots[@roots_done..]
+    and rest.top == rest.waiting.size
+    and rest.unread.size == @top
+    and every i in 0..@top {
+      rest.unread[i].start == @stack[i].start and rest.unread[i].end == @stack[i].end
+    }
+}
+
+pub proof fn rest_is_midway(graph: Graph, tracer: Tracer, workspace: Workspace, rest: WideTracer) {
+  require graph.is_sound(),
+    tracer.is_midway(graph, workspace, no_bytes),
+    tracer.leads_to(graph.roots, rest)
+  require every root in graph.roots { graph.is_live_reference(root) }
+  claim rest.is_midway(graph, workspace.free())
+
+  prove every i in tracer.roots_done..graph.roots.size {
+    rest.waiting[i - tracer.roots_done] == graph.roots[i]
+  }
+}
