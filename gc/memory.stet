@@ -32,18 +32,22 @@ pub fn HeapBytes.for_tracing(self, roots: [u64]) -> HeapMemory {
   HeapMemory { bytes: @bytes, roots: proof_only(roots) }
 }
 
-// The collector's only way to the heap, which lets a test watch every read.
+// The collector's only way to the heap, which lets a test watch every read. Each caller has to
+// prove that it touches only a live object's header or references.
 pub trait Memory {
   spec graph(self) -> Graph
 
   header(edit self, address: Size) -> Shape
+    proved require if @graph().is_sound() { @graph().is_live(address) }
     claim address + result.size() == @graph().end(address)
     claim result.references == @graph().reference_count(address)
 
   load(edit self, address: Int) -> u64
+    proved require if @graph().is_sound() { @graph().may_read(address, 8) }
     claim result == @graph().word(address)
 
   prefetch(self, address: Int)
+    proved require if @graph().is_sound() { @graph().may_read(address, 1) }
 }
 
 pub type HeapMemory { bytes: [u8], roots: ProofOnly<List<u64>> }

@@ -234,6 +234,10 @@ inline fn Tracer.put_off(edit self, edit memory: any Memory, slots: Pending) {
   @push(slots)
   var mask = slots.mask
   while mask != 0 {
+    invariant every k in 0..64 {
+      if has_bit(mask, k) { has_bit(slots.mask, k) }
+    }
+
     reference = memory.load(slots.start + mask.trailing_zeros() * word_size)
     memory.prefetch(target_of(reference))
     memory.prefetch(early_slots_end(reference) - 1)

@@ -248,6 +248,8 @@ inline fn WideTracer.visit(
 }
 
 inline fn prefetch(memory: any Memory, marks: any Marks, reference: u64) {
+  proved require if memory.graph().is_sound() { memory.graph().is_live_reference(reference) }
+
   memory.prefetch(target_of(reference))
   memory.prefetch(early_slots_end(reference) - 1)
   marks.prefetch(target_of(reference))
