@@ -113,3 +113,20 @@ pub spec fn ByteSet.is_listed_by(self, stretches: [Stretch]) -> Bool {
     and (every stretch in stretches { stretch.start < stretch.end })
     and every at: Int { covers(stretches, at) == @has(at) }
 }
+
+// A set can be listed in only one way.
+pub proof fn list_is_unique(bytes: ByteSet, a: [Stretch], b: [Stretch]) {
+  require bytes.is_listed_by(a), bytes.is_listed_by(b)
+  decreases a.size
+  claim a == b
+
+  if a.size > 0 { prove covers(a, a[a.size - 1].end - 1) }
+  if b.size > 0 { prove covers(b, b[b.size - 1].end - 1) }
+  if a.size > 0 and b.size > 0 {
+    spec (last, other) = (a[a.size - 1], b[b.size - 1])
+    prove last.end == other.end
+    prove not covers(a, last.start - 1) and not covers(b, other.start - 1)
+    prove last.start == other.start
+    list_is_unique(bytes.minus(last), a[..a.size - 1], b[..b.size - 1])
+  }
+}

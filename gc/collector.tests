@@ -1,7 +1,5 @@
 import random
-import ./graph { Graph }
 import ./layout { Shape, encode_reference }
-import ./stretch { Stretch }
 import ./plain { Placed, plain_order, stretches, unused_runs }
 
 fn reachable(objects: [Placed], roots: [Int]) -> List<Placed> {

@@ -48,7 +48,7 @@ pub fn FreeList.clear(edit self) {
 
 // Adds a stretch that's above all the others.
 pub fn FreeList.push(edit self, stretch: Stretch) {
-  require @stretches.size == 0 or @stretches[@stretches.size - 1].end < stretch.start
+  proved require @stretches.size == 0 or @stretches[@stretches.size - 1].end < stretch.start
   claim @stretches == old @stretches + [stretch] and @lent == old @lent
 
   @stretches.push(stretch)

@@ -1,0 +1,44 @@
+// Rules that compare two collections. Nothing runs these, and they're here to be proved.
+
+import ./gc/byte_set { list_is_unique }
+import ./gc/collector { collect, collect_few, collect_in_order }
+import ./gc/free_list { FreeList }
+import ./gc/memory { HeapBytes }
+import ./gc/workspace { Workspace }
+
+// The workspaces may be of any sizes, so one may fill while the other doesn't.
+pub fn free_list_is_the_same_after_a_switch(
+  heap: HeapBytes,
+  roots: [u64],
+  edit one: Workspace,
+  edit other: Workspace,
+  expects_few: (Bool, Bool),
+) -> Bool {
+  proved require one.heap_size() == heap.size() and other.heap_size() == heap.size()
+  spec graph = heap.for_tracing(roots).graph()
+  claim if graph.is_sound() { result }
+
+  var memory = heap.for_tracing(roots), found = FreeList.new(), other_found = FreeList.new()
+  report = collect(edit memory, roots, edit one, expects_few.0, edit found)
+  other_report = collect(edit memory, roots, edit other, expects_few.1, edit other_found)
+  proof if graph.is_sound() {
+    list_is_unique(graph.garbage(), found.stretches, other_found.stretches)
+  }
+
+  found.stretches == other_found.stretches and report.survivors == other_report.survivors
+}
+
+// If the wide tracer finishes, its report is the one that the ordered tracer would have given.
+pub fn first_attempt_changes_no_report(
+  heap: HeapBytes,
+  roots: [u64],
+  edit workspace: Workspace,
+) -> Bool {
+  proved require workspace.heap_size() == heap.size()
+  claim if heap.for_tracing(roots).graph().is_sound() { result }
+
+  var memory = heap.for_tracing(roots), found = FreeList.new(), other_found = FreeList.new()
+  in_order = collect_in_order(edit memory, roots, edit workspace, edit found)
+  attempt = collect_few(edit memory, roots, edit workspace, edit other_found) else return true
+  attempt == in_order
+}
