@@ -4,10 +4,14 @@
 
 pub module
 
+part proofs/marksplit
+
 import ./gc/arena { Arena }
-import ./gc/collector
+import ./gc/byte_set { ByteSet }
+import ./gc/collector { is_outcome }
+import ./gc/graph as graphs { Graph, word_at }
 import ./gc/layout { Shape, decode_reference, encode_reference, no_reference }
-import ./gc/memory
+import ./gc/memory { HeapBytes }
 import ./gc/stretch { are_apart, covers, word_size }
 import ./gc/workspace { Workspace }
 
@@ -47,12 +51,34 @@ pub unique type ObjectHeap {
   arena: Arena,
   workspace: Workspace,
   pub readonly collections: Size = 0,
+  // The addresses of the objects that haven't been freed.
+  objects: ProofOnly<ByteSet> = proof_only(ByteSet.empty()),
 }
   claim @workspace.heap_size() == @arena.memory.size()
+
+  // Those that are left out take Objects, and do the same if the heap owns those.
+  claim every pub method except [collect, set_reference, bytes] {
+    if (old self).is_intact() { @is_intact() }
+  }
+
+// Its objects lie apart and refer only to each other, and the free stretches cover just the other
+// bytes. Every call keeps that true, if the heap `owns` the Objects that it's given.
+pub spec fn ObjectHeap.is_intact(self) -> Bool {
+  are_well_formed(@layout(), @objects) and @frees_all_but_objects() and @arena.is_buffer_zeroed()
+}
+
+// The Object stands for one of this heap's. That's so of each that a call returns or renews, and
+// only a collection can end it.
+pub spec fn ObjectHeap.owns(self, object: Object) -> Bool {
+  @objects.has(object.address) and Shape.from_header(@layout().word(object.address)) == object.shape
+}
 
 // Makes a heap of `size` bytes. A collection switches to a bitmap if it needs more than `workspace`
 // free stretches at once.
 pub fn ObjectHeap.new(size: HeapSize, workspace: Capacity = default_workspace) -> ObjectHeap {
+  claim result.is_intact()
+    and every at: Int { covers(result.arena.stretches(), at) == (0 <= at < size) }
+
   // A heap can't have more stretches than words, so any more room would never be used.
   capacity = min(workspace, size / word_size + 1)
   ObjectHeap { arena: Arena.new(size), workspace: Workspace.new(size, capacity) }
@@ -80,8 +106,34 @@ pub inline fn ObjectHeap.allocate(edit self, references: Count, data_size: Count
     }
   }
 
+  // Every other object is still there, is unchanged, and doesn't overlap the new one.
+  claim if (old self).is_intact() {
+    @is_intact() and every other: Object {
+      if (old self).owns(other) { @owns(other) and @has_bytes_of(old self, other.address) }
+    }
+  }
+
+  claim if (old self).is_intact() and succeeds {
+    @owns(result) and every other: Object {
+      if (old self).owns(other) {
+        other.address + other.shape.size() <= result.address
+          or result.address + size <= other.address
+      }
+    }
+  }
+
+  claim if (old self).is_intact() and succeeds {
+    every at in result.address + word_size..result.address + size { @contents()[at] == 0 }
+  }
+
   shape = Shape { references: u32(references), data_size: u32(data_size) }
-  address = @arena.allocate(shape) else fail NoRoom { size: shape.size() }
+  address = @arena.allocate(shape) else {
+    proof if (old self).is_intact() { refusal_keeps_intact(old self, self) }
+    fail NoRoom { size: shape.size() }
+  }
+
+  @objects = proof_only(@objects.plus(Stretch { start: address, end: address + 1 }))
+  proof if (old self).is_intact() { allocation_keeps_intact(old self, self, address, shape) }
   Object { address, collections: @collections, shape }
 }
 
@@ -90,8 +142,36 @@ pub fn ObjectHeap.collect(edit self, edit roots: [Object]) -> Report {
   // It reaches the heap's bytes only through the tracers.
   claim never uses memory.direct_access
 
+  spec graph = (old self).graph(old roots)
+  spec is_fair = (old self).is_intact() and every root in old roots { (old self).owns(root) }
+
+  // The tracers start from these roots on a sound heap, so they touch only live objects.
+  claim before HeapBytes.for_tracing(heap, given) {
+    heap.contents() == graph.bytes and given == graph.roots and (not is_fair or graph.is_sound())
+  }
+
+  // The free stretches cover exactly the bytes outside the live objects, and no two touch.
+  claim if is_fair { is_outcome(graph, result, @arena.stretches()) }
+  claim if is_fair {
+    @is_intact() and every at: Int { @objects.has(at) == graph.is_live(at) }
+  }
+
+  // No byte changes and no object moves. The roots stay usable, and no other Object does.
+  claim @contents() == graph.bytes and @collections == old @collections + 1
+  claim every i, root in roots {
+    root == Object { ..(old roots)[i], collections: @collections }
+  }
+
+  claim if is_fair {
+    every root in roots { @owns(root) }
+  }
+
   references = roots.map(root => @reference_to(root))
+  prove references == graph.roots
+  proof if is_fair { intact_is_sound(self, roots) }
   report = @arena.collect(references, edit @workspace)
+  @objects = proof_only(ByteSet.below(graph.bytes.size, at => graph.is_live(at)))
+  proof if is_fair { collection_keeps_intact(old self, self, graph) }
 
   @collections += 1
   for edit root in roots { root.collections = @collections }
@@ -108,6 +188,12 @@ pub fn ObjectHeap.reference_count(self, object: Object) -> Count {
 }
 
 pub fn ObjectHeap.reference(self, object: Object, index: Int) -> Object? {
+  claim if @is_intact() and @owns(object) { @owns_any(result) }
+
+  proof if @is_intact() and @owns(object) {
+    shape_is_header(@layout(), object.address, object.shape)
+  }
+
   address = try decode_reference(@arena.bytes().load_le64(@slot(object, index)))
   shape = Shape.from_header(@arena.bytes().load_le64(address))
   Object { address, collections: @collections, shape }
@@ -117,9 +203,21 @@ pub fn ObjectHeap.set_reference(edit self, object: Object, index: Int, target: O
   // `reference` then finds that target, or none.
   claim if @reference(object, index) returns found { found?.address == target?.address }
 
+  // It changes that one word.
+  claim changes_only(
+    (old self).contents(),
+    @contents(),
+    object.address + word_size * (1 + index),
+    word_size,
+  )
+  claim if (old self).is_intact() and (old self).owns(object) and (old self).owns_any(target) {
+    @is_intact() and @owns_all_of(old self)
+  }
+
   word = if target is some(found) { @reference_to(found) } else { no_reference }
   @arena.bytes().store_le64(@slot(object, index), word)
   prove @arena.bytes().load_le64(@slot(object, index)) == word
+  proof store_keeps_intact(old self, self, object, @slot(object, index), target)
 }
 
 // Returns an object's data, which can be changed in place.

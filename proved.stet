@@ -1,10 +1,12 @@
-// Rules that compare two collections. Nothing runs these, and they're here to be proved.
+// Rules that no one function of the package can state. Nothing runs these, and they're here to be
+// proved.
 
 import ./gc/byte_set { list_is_unique }
 import ./gc/collector { collect, collect_few, collect_in_order }
 import ./gc/free_list { FreeList }
 import ./gc/memory { HeapBytes }
 import ./gc/workspace { Workspace }
+import ./marksplit { Object, ObjectHeap, data_keeps_intact }
 
 // The workspaces may be of any sizes, so one may fill while the other doesn't.
 pub fn free_list_is_the_same_after_a_switch(
@@ -41,4 +43,15 @@ pub fn first_attempt_changes_no_report(
   in_order = collect_in_order(edit memory, roots, edit workspace, edit found)
   attempt = collect_few(edit memory, roots, edit workspace, edit other_found) else return true
   attempt == in_order
+}
+
+// `bytes` returns a place, and so can't have claims. Whatever is stored there changes only that
+// object's data.
+pub fn writing_data_harms_nothing(edit heap: ObjectHeap, object: Object, data: [u8]) {
+  spec is_fair = (old heap).is_intact() and (old heap).owns(object)
+  claim if is_fair { heap.is_intact() and heap.owns_all_of(old heap) }
+  claim heap.changes_only_data_of(old heap, object)
+
+  heap.bytes(object).copy_from(data)
+  proof if is_fair { data_keeps_intact(old heap, heap, object) }
 }

@@ -4,8 +4,9 @@
 // so most take one comparison and one addition. What's left of a buffer goes back before the next
 // is borrowed, so each object lands just where next fit would put it.
 
-import ./collector { Report }
+import ./collector { Report, is_outcome }
 import ./free_list { FreeList }
+import ./graph { Graph }
 import ./layout { Shape }
 import ./memory { HeapBytes }
 import ./stretch { Stretch, are_apart, covers, word_size }
@@ -61,6 +62,9 @@ pub spec fn Arena.keeps_objects_of(self, earlier: Arena) -> Bool {
 }
 
 pub fn Arena.new(size: Size) -> Arena {
+  claim result.memory.size() == size and result.is_buffer_zeroed()
+  claim result.stretches() == [Stretch { start: 0, end: size }]
+
   var free = FreeList.new()
   free.push(Stretch { start: 0, end: size })
   Arena { memory: HeapBytes.new(size), free }
@@ -85,6 +89,8 @@ pub inline fn Arena.allocate(edit self, shape: Shape) -> Size? {
         == (covers(before, at) and not address <= at < address + shape.size())
     }
   }
+
+  claim if result is some(address) { not covers(before, address - 1) }
 
   // It changes no other object, even when it maps pages or zeroes a buffer.
   claim @keeps_objects_of(old self)
@@ -128,7 +134,10 @@ pub fn Arena.free_bytes(self) -> Size {
 
 // Makes the free list anew, from all that the roots don't reach.
 pub fn Arena.collect(edit self, roots: [u64], edit workspace: Workspace) -> Report {
+  spec graph = Graph { bytes: (old @memory).contents(), roots }
   proved require workspace.heap_size() == @memory.size()
+  claim if graph.is_sound() { is_outcome(graph, result, @stretches()) }
+  claim @memory.contents() == graph.bytes and @is_buffer_zeroed()
 
   @memory.limit = @memory.next
   var memory = @memory.for_tracing(roots), free = replace(edit @free, FreeList.new())

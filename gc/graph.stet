@@ -24,12 +24,14 @@ pub spec fn Graph.reference_count(self, object: Int) -> Int { Int(@word(object))
 
 pub spec fn Graph.slots_end(self, object: Int) -> Int { object + 8 + 8 * @reference_count(object) }
 
-pub spec fn Graph.end(self, object: Int) -> Int {
+pub spec fn Graph.end(self, object: Int) -> Int { object + size_from(@word(object)) }
+
+spec fn size_from(header: u64) -> Int {
   opaque
 
-  claim result >= @slots_end(object) and (result - object) % 8 == 0
+  claim result >= 8 + 8 * (Int(header) % (1 << 32)) and result % 8 == 0
 
-  @slots_end(object) + (Int(@word(object)) / (1 << 32) + 7) / 8 * 8
+  8 + 8 * (Int(header) % (1 << 32)) + (Int(header) / (1 << 32) + 7) / 8 * 8
 }
 
 // Says whether one of the words from start up to end is this reference, and it isn't empty.

@@ -1,0 +1,356 @@
+// Why every call leaves the heap intact, and why an intact heap is sound for the tracers.
+
+part of marksplit
+
+spec fn ObjectHeap.contents(self) -> [u8] { @arena.memory.contents() }
+
+// This is for reading headers and references, which doesn't depend on the roots.
+spec fn ObjectHeap.layout(self) -> Graph { Graph { bytes: @contents(), roots: [] } }
+
+spec fn ObjectHeap.graph(self, roots: [Object]) -> Graph {
+  Graph { bytes: @contents(), roots: roots.map(root => word_for(root)) }
+}
+
+spec fn word_for(object: Object) -> u64 {
+  if object.address < 1 << 56 {
+    encode_reference(object.address, object.shape.references)
+  } else {
+    0
+  }
+}
+
+spec fn is_reference_to(layout: Graph, objects: ByteSet, reference: u64) -> Bool {
+  objects.has(graphs.target(reference)) and layout.is_exact(reference)
+}
+
+spec fn are_well_formed(layout: Graph, objects: ByteSet) -> Bool {
+  layout.bytes.size % word_size == 0 and every object: Int {
+    if objects.has(object) {
+      object >= 0
+        and object % word_size == 0
+        and layout.end(object) <= layout.bytes.size
+        and (every other in object + 1..layout.end(object) { not objects.has(other) })
+        and every at in object + word_size..layout.slots_end(object) {
+          if at % word_size == 0 and layout.word(at) != 0 {
+            is_reference_to(layout, objects, layout.word(at))
+          }
+        }
+    }
+  }
+}
+
+spec fn ObjectHeap.is_in_object(self, at: Int) -> Bool {
+  any object: Int {
+    @objects.has(object) and object <= at < @layout().end(object)
+  }
+}
+
+spec fn ObjectHeap.frees_all_but_objects(self) -> Bool {
+  (every object: Int {
+    if @objects.has(object) { @layout().end(object) <= @arena.mapped }
+  })
+    and every at: Int {
+      covers(@arena.stretches(), at) == (0 <= at < @contents().size and not @is_in_object(at))
+    }
+}
+
+spec fn ObjectHeap.owns_any(self, object: Object?) -> Bool {
+  if object is some(given) { @owns(given) } else { true }
+}
+
+pub spec fn ObjectHeap.owns_all_of(self, earlier: ObjectHeap) -> Bool {
+  every object: Object {
+    if earlier.owns(object) { @owns(object) }
+  }
+}
+
+// An object's bytes are what they were in an earlier heap.
+spec fn ObjectHeap.has_bytes_of(self, earlier: ObjectHeap, object: Int) -> Bool {
+  every at in object..earlier.layout().end(object) {
+    @contents().get(at) == earlier.contents().get(at)
+  }
+}
+
+spec fn changes_only(before: [u8], after: [u8], start: Int, size: Int) -> Bool {
+  after.size == before.size
+    and every at in 0..before.size { start <= at < start + size or after[at] == before[at] }
+}
+
+spec fn ObjectHeap.has_allocator_of(self, earlier: ObjectHeap) -> Bool {
+  identical(@objects, earlier.objects)
+    and @arena.stretches() == earlier.arena.stretches()
+    and @arena.mapped == earlier.arena.mapped
+    and @arena.memory.next == earlier.arena.memory.next
+    and @arena.memory.limit == earlier.arena.memory.limit
+}
+
+pub spec fn ObjectHeap.changes_only_data_of(self, earlier: ObjectHeap, object: Object) -> Bool {
+  start = object.address + word_size * (1 + Int(object.shape.references))
+  @has_allocator_of(earlier)
+    and changes_only(earlier.contents(), @contents(), start, object.shape.data_size)
+}
+
+proof fn word_is_same(before: [u8], after: [u8], at: Int) {
+  require after.size == before.size, every i in at..at + 8 { after.get(i) == before.get(i) }
+  claim word_at(after, at) == word_at(before, at)
+
+  if 0 <= at and at + 8 <= before.size { loads_same(before, at, after, at) }
+}
+
+proof fn word_is_zero(bytes: [u8], at: Int) {
+  require 0 <= at, at + 8 <= bytes.size, every i in at..at + 8 { bytes[i] == 0 }
+  claim word_at(bytes, at) == 0
+}
+
+proof fn shape_is_header(layout: Graph, object: Int, shape: Shape) {
+  require Shape.from_header(layout.word(object)) == shape
+  claim layout.end(object) == object + shape.size()
+  claim layout.reference_count(object) == shape.references
+  claim layout.slots_end(object) + shape.data_size <= layout.end(object)
+}
+
+// Each object of an earlier heap has its header still, and its references are as good.
+spec fn ObjectHeap.keeps_shapes_of(self, earlier: ObjectHeap) -> Bool {
+  @contents().size == earlier.contents().size and every object: Int {
+    if earlier.objects.has(object) {
+      @layout().word(object) == earlier.layout().word(object)
+        and every at in object + word_size..earlier.layout().slots_end(object) {
+          word = @layout().word(at)
+          if at % word_size == 0 and word != 0 {
+            is_reference_to(earlier.layout(), earlier.objects, word)
+          }
+        }
+    }
+  }
+}
+
+proof fn allocator_keeps_objects(before: ObjectHeap, after: ObjectHeap) {
+  require before.is_intact(), after.arena.keeps_objects_of(before.arena)
+  claim every object: Int {
+    if before.objects.has(object) { after.has_bytes_of(before, object) }
+  }
+
+  claim after.keeps_shapes_of(before)
+
+  prove every object: Int {
+    if before.objects.has(object) { after.has_bytes_of(before, object) }
+  }
+
+  prove every object: Int {
+    every at in object..before.layout().slots_end(object) - 7 {
+      if before.objects.has(object) { after.layout().word(at) == before.layout().word(at) }
+    }
+  } by {
+    word_is_same(before.contents(), after.contents(), at)
+  }
+}
+
+proof fn refusal_keeps_intact(before: ObjectHeap, after: ObjectHeap) {
+  require before.is_intact(), after.arena.keeps_objects_of(before.arena)
+  require identical(after.objects, before.objects),
+    after.arena.stretches() == before.arena.stretches()
+  require after.arena.mapped >= before.arena.mapped, after.arena.is_buffer_zeroed()
+  claim after.is_intact() and after.owns_all_of(before)
+  claim every object: Int {
+    if before.objects.has(object) { after.has_bytes_of(before, object) }
+  }
+
+  allocator_keeps_objects(before, after)
+}
+
+proof fn allocation_keeps_intact(
+  before: ObjectHeap,
+  after: ObjectHeap,
+  address: Size,
+  shape: Shape,
+) {
+  spec end = address + shape.size()
+
+  require before.is_intact(), after.arena.keeps_objects_of(before.arena)
+  require after.arena.mapped >= before.arena.mapped, after.arena.is_buffer_zeroed()
+  require every at: Int {
+    after.objects.has(at) == (before.objects.has(at) or at == address)
+  }
+
+  require every at in address..end { covers(before.arena.stretches(), at) }
+  require not covers(before.arena.stretches(), address - 1)
+  require every at: Int {
+    covers(after.arena.stretches(), at)
+      == (covers(before.arena.stretches(), at) and not address <= at < end)
+  }
+
+  require end <= min(after.arena.mapped, after.contents().size)
+  require Shape.from_header(after.layout().word(address)) == shape
+  require every at in address + word_size..end { after.contents()[at] == 0 }
+
+  claim after.is_intact() and after.owns_all_of(before)
+  claim every object: Int {
+    if before.objects.has(object) { after.has_bytes_of(before, object) }
+  }
+
+  claim every other: Object {
+    if before.owns(other) {
+      other.address + other.shape.size() <= address or end <= other.address
+    }
+  }
+
+  allocator_keeps_objects(before, after)
+  shape_is_header(after.layout(), address, shape)
+  prove covers(before.arena.stretches(), address)
+  prove address % word_size == 0
+  prove every other: Int {
+    if before.objects.has(other) { before.layout().end(other) <= address or end <= other }
+  } by {
+    prove before.is_in_object(other)
+  }
+
+  prove every at in address + word_size..end - 7 { after.layout().word(at) == 0 } by {
+    word_is_zero(after.contents(), at)
+  }
+
+  prove every other: Object {
+    if before.owns(other) {
+      before.layout().end(other.address) == other.address + other.shape.size()
+    }
+  } by {
+    shape_is_header(before.layout(), other.address, other.shape)
+  }
+
+  prove are_well_formed(after.layout(), after.objects)
+  prove every at: Int {
+    after.is_in_object(at) == (before.is_in_object(at) or address <= at < end)
+  }
+}
+
+// A write within one object leaves the heap intact if it leaves the shapes alone.
+proof fn write_keeps_intact(
+  before: ObjectHeap,
+  after: ObjectHeap,
+  object: Size,
+  start: Int,
+  size: Int,
+) {
+  require before.is_intact(), before.objects.has(object), after.has_allocator_of(before)
+  require changes_only(before.contents(), after.contents(), start, size)
+  require object + word_size <= start,
+    start % word_size == 0,
+    size >= 0,
+    start + size <= before.layout().end(object)
+  require start >= before.layout().slots_end(object)
+    or (size == word_size
+      and (after.layout().word(start) == 0
+        or is_reference_to(before.layout(), before.objects, after.layout().word(start))))
+  claim after.is_intact() and after.owns_all_of(before)
+
+  prove every at: Int {
+    if at + 8 <= start or at >= start + size { after.layout().word(at) == before.layout().word(at) }
+  } by {
+    word_is_same(before.contents(), after.contents(), at)
+  }
+
+  prove every other: Int {
+    if before.objects.has(other) and other != object {
+      before.layout().end(other) <= object or before.layout().end(object) <= other
+    }
+  }
+
+  prove after.keeps_shapes_of(before)
+  prove every at in before.arena.memory.next..before.arena.memory.limit {
+    covers(before.arena.stretches(), at)
+  }
+
+  prove every at in start..start + size { before.is_in_object(at) }
+}
+
+proof fn store_keeps_intact(
+  before: ObjectHeap,
+  after: ObjectHeap,
+  object: Object,
+  slot: Int,
+  target: Object?,
+) {
+  require after.has_allocator_of(before),
+    changes_only(before.contents(), after.contents(), slot, word_size)
+  require 1 <= (slot - object.address) / word_size <= object.shape.references,
+    (slot - object.address) % word_size == 0
+  require after.layout().word(slot) == if target is some(given) { word_for(given) } else { 0 }
+  claim if before.is_intact() and before.owns(object) and before.owns_any(target) {
+    after.is_intact() and after.owns_all_of(before)
+  }
+
+  if before.is_intact() and before.owns(object) and before.owns_any(target) {
+    shape_is_header(before.layout(), object.address, object.shape)
+    if target is some(given) { word_is_reference(before, given) }
+    write_keeps_intact(before, after, object.address, slot, word_size)
+  }
+}
+
+pub proof fn data_keeps_intact(before: ObjectHeap, after: ObjectHeap, object: Object) {
+  require before.is_intact(), before.owns(object), after.changes_only_data_of(before, object)
+  claim after.is_intact() and after.owns_all_of(before)
+
+  shape_is_header(before.layout(), object.address, object.shape)
+  write_keeps_intact(
+    before,
+    after,
+    object.address,
+    before.layout().slots_end(object.address),
+    object.shape.data_size,
+  )
+}
+
+proof fn word_is_reference(heap: ObjectHeap, object: Object) {
+  require heap.is_intact(), heap.owns(object)
+  claim graphs.target(word_for(object)) == object.address
+    and heap.layout().is_exact(word_for(object))
+
+  shape_is_header(heap.layout(), object.address, object.shape)
+}
+
+proof fn intact_is_sound(heap: ObjectHeap, roots: [Object]) {
+  spec graph = heap.graph(roots)
+
+  require heap.is_intact(), every root in roots { heap.owns(root) }
+
+  claim graph.is_sound()
+  claim every object: Int {
+    if graph.is_live(object) { heap.objects.has(object) }
+  }
+
+  claim every root in roots { graph.is_live(root.address) }
+
+  prove every i in 0..roots.size {
+    graphs.target(graph.roots[i]) == roots[i].address and graph.is_exact(graph.roots[i])
+  } by {
+    word_is_reference(heap, roots[i])
+  }
+
+  graphs.closed_has_live(graph, heap.objects)
+  graphs.roots_are_live(graph)
+}
+
+proof fn collection_keeps_intact(before: ObjectHeap, after: ObjectHeap, graph: Graph) {
+  require before.is_intact(),
+    graph.bytes == before.contents(),
+    after.contents() == before.contents()
+  require every object: Int {
+    if graph.is_live(object) { before.objects.has(object) }
+  }
+
+  require every object: Int { after.objects.has(object) == graph.is_live(object) }
+  require graph.garbage().is_listed_by(after.arena.stretches())
+  require after.arena.mapped >= before.arena.mapped, after.arena.is_buffer_zeroed()
+  claim after.is_intact()
+
+  prove every object: Int {
+    every at in object + word_size..graph.slots_end(object) {
+      if graph.is_live(object) and at % word_size == 0 and graph.word(at) != 0 {
+        graph.is_live(graphs.target(graph.word(at)))
+      }
+    }
+  } by {
+    graphs.target_is_live(graph, object, graph.word(at))
+  }
+
+  prove every at: Int { after.is_in_object(at) == graph.is_live_byte(at) }
+}
