@@ -29,6 +29,9 @@ pub trait Marks {
   spec heap_end(self) -> Int
   spec most_survivors(self) -> Int
 
+  // It can take this many more survivors, wherever they lie.
+  spec room(self) -> Int
+
   // Says whether the tracer should go on until there may be this many survivors.
   allows(self, survivors: Int) -> Bool
     claim if result { survivors <= @most_survivors() }
@@ -42,12 +45,14 @@ pub trait Marks {
 
   // Marks the object that `is_new` just accepted.
   add(edit self, survivor: Stretch)
+    proved require @room() > 0
 }
 
 pub Workspace is Marks {
   spec fn unmarked(self) -> ByteSet { @free() }
   spec fn heap_end(self) -> Int { @heap_size() }
   spec fn most_survivors(self) -> Int { @capacity - 1 }
+  spec fn room(self) -> Int { @capacity - @count }
 
   // A survivor adds one stretch at most, so these few can't fill the workspace in any order. If
   // they're mostly neighbors, the ordered tracer is faster, since it keeps the cursor on them.
@@ -58,7 +63,11 @@ pub Workspace is Marks {
   fn is_new(edit self, address: Size) -> Bool { @seek(address) }
 
   fn add(edit self, survivor: Stretch) {
-    if not @carve(survivor) { panic("there are too few survivors to fill the workspace") }
+    is_carved = @carve(survivor)
+
+    // This is proved, so the first attempt never fills the workspace.
+    prove is_carved
+    if not is_carved { panic("there are too few survivors to fill the workspace") }
   }
 }
 
@@ -66,6 +75,7 @@ pub Bitmap is Marks {
   spec fn unmarked(self) -> ByteSet { @free() }
   spec fn heap_end(self) -> Int { @heap_size }
   spec fn most_survivors(self) -> Int { Int.max_value() }
+  spec fn room(self) -> Int { Int.max_value() }
 
   fn allows(self, _survivors: Int) -> Bool { true }
   fn prefetch(self, address: Size) { @prefetch_marks(address) }
@@ -95,7 +105,7 @@ pub fn WideTracer.new(
 // Marks all that's reachable, or gives up and returns false if the marks don't allow so many.
 pub simd fn WideTracer.run(edit self, edit memory: any Memory, edit marks: any Marks) -> Bool {
   spec graph = (old memory).graph()
-  proved require graph.bytes.size == marks.heap_end()
+  proved require graph.bytes.size == marks.heap_end() and has_room(marks, @survivors)
   proved require if graph.is_sound() { @is_midway(graph, marks.unmarked()) }
 
   // If it finishes, just the garbage is unmarked.
@@ -108,6 +118,7 @@ pub simd fn WideTracer.run(edit self, edit memory: any Memory, edit marks: any M
 
   var lanes = [u64(0); lane_count], busy = 0
   loop {
+    invariant has_room(marks, @survivors)
     invariant 0 <= busy <= lane_count and @survivors <= max(old @survivors, marks.most_survivors())
     invariant if graph.is_sound() { @is_midway_with(graph, marks.unmarked(), lanes[..busy]) }
 
@@ -179,12 +190,15 @@ inline fn WideTracer.visit(
   spec graph = (old memory).graph()
   proved require graph.bytes.size == marks.heap_end()
   proved require if graph.is_sound() { @is_midway_with(graph, marks.unmarked(), lanes) }
+  proved require has_room(marks, @survivors) and @survivors + lanes.size <= marks.most_survivors()
+  claim has_room(marks, @survivors)
   claim 0 <= result <= lanes.size and @survivors <= old @survivors + lanes.size
   claim if graph.is_sound() { @is_midway_with(graph, marks.unmarked(), lanes[..result]) }
 
   edit waiting = @waiting[..]
   var top: Int = @top, survivors: Int = @survivors, busy = 0
   for lane in 0..lanes.size {
+    invariant has_room(marks, survivors)
     invariant 0 <= busy <= lane and survivors <= old @survivors + lane and top >= 0
     invariant if graph.is_sound() {
       graph.is_progress(marks.unmarked(), survivors)

@@ -76,3 +76,8 @@ spec fn has_added(
     }
   }
 }
+
+// The marks have room for all the survivors that they'd still allow.
+spec fn has_room(marks: any Marks, survivors: Int) -> Bool {
+  survivors + marks.room() >= marks.most_survivors()
+}
