@@ -7,6 +7,7 @@ pub module
 part proofs/marksplit
 
 import ./gc/arena { Arena }
+import ./gc/bitmap { Bitmap }
 import ./gc/byte_set { ByteSet }
 import ./gc/collector { is_outcome }
 import ./gc/graph as graphs { Graph, word_at }
@@ -55,6 +56,7 @@ pub unique type ObjectHeap {
   objects: ProofOnly<ByteSet> = proof_only(ByteSet.empty()),
 }
   claim @workspace.heap_size() == @arena.memory.size()
+  claim every pub method except [bytes] { @workspace.capacity == (old @workspace).capacity }
 
   // Those that are left out take Objects, and do the same if the heap owns those.
   claim every pub method except [collect, set_reference, bytes] {
@@ -76,8 +78,9 @@ pub spec fn ObjectHeap.owns(self, object: Object) -> Bool {
 // Makes a heap of `size` bytes. A collection switches to a bitmap if it needs more than `workspace`
 // free stretches at once.
 pub fn ObjectHeap.new(size: HeapSize, workspace: Capacity = default_workspace) -> ObjectHeap {
+  claim result.workspace.capacity == workspace or result.workspace.capacity > size / word_size
   claim result.is_intact()
-    and every at: Int { covers(result.arena.stretches(), at) == (0 <= at < size) }
+  claim every at: Int { covers(result.arena.stretches(), at) == (0 <= at < size) }
 
   // A heap can't have more stretches than words, so any more room would never be used.
   capacity = min(workspace, size / word_size + 1)
@@ -94,6 +97,12 @@ pub inline fn ObjectHeap.allocate(edit self, references: Count, data_size: Count
   // It's refused only if no free stretch can hold it, and then the same bytes are free.
   claim fails == every stretch in before { stretch.size() < size }
   claim if fails { @arena.stretches() == before }
+
+  claim if succeeds {
+    @is_usable(result)
+      and result.shape.references == references
+      and result.shape.data_size == data_size
+  }
 
   // Its bytes were free and no longer are, and no others are taken or freed.
   claim if succeeds {
@@ -145,6 +154,9 @@ pub fn ObjectHeap.collect(edit self, edit roots: [Object]) -> Report {
   spec graph = (old self).graph(old roots)
   spec is_fair = (old self).is_intact() and every root in old roots { (old self).owns(root) }
 
+  // It returns only if no root had expired.
+  claim every root in old roots { (old self).is_usable(root) }
+
   // The tracers start from these roots on a sound heap, so they touch only live objects.
   claim before HeapBytes.for_tracing(heap, given) {
     heap.contents() == graph.bytes and given == graph.roots and (not is_fair or graph.is_sound())
@@ -154,6 +166,12 @@ pub fn ObjectHeap.collect(edit self, edit roots: [Object]) -> Report {
   claim if is_fair { is_outcome(graph, result, @arena.stretches()) }
   claim if is_fair {
     @is_intact() and every at: Int { @objects.has(at) == graph.is_live(at) }
+  }
+
+  // It switches only when the workspace is full, and a survivor would split a stretch.
+  claim (result.method is :bitmap) == Bitmap.from_workspace called
+  claim before Bitmap.from_workspace(full) {
+    full.count == (old @workspace).capacity and (not is_fair or graph.would_split(full.free()))
   }
 
   // No byte changes and no object moves. The roots stay usable, and no other Object does.
@@ -168,6 +186,10 @@ pub fn ObjectHeap.collect(edit self, edit roots: [Object]) -> Report {
 
   references = roots.map(root => @reference_to(root))
   prove references == graph.roots
+  prove every i in 0..roots.size {
+    references[i] == @reference_to(roots[i]) and @is_usable(roots[i])
+  }
+
   proof if is_fair { intact_is_sound(self, roots) }
   report = @arena.collect(references, edit @workspace)
   @objects = proof_only(ByteSet.below(graph.bytes.size, at => graph.is_live(at)))
@@ -183,11 +205,15 @@ pub fn ObjectHeap.collect(edit self, edit roots: [Object]) -> Report {
 pub fn ObjectHeap.is_usable(self, object: Object) -> Bool { object.collections == @collections }
 
 pub fn ObjectHeap.reference_count(self, object: Object) -> Count {
+  claim @is_usable(object)
+
   @check(object)
   object.shape.references
 }
 
 pub fn ObjectHeap.reference(self, object: Object, index: Int) -> Object? {
+  claim @is_usable(object) and 0 <= index < object.shape.references
+  claim if result is some(found) { @is_usable(found) }
   claim if @is_intact() and @owns(object) { @owns_any(result) }
 
   proof if @is_intact() and @owns(object) {
@@ -200,6 +226,9 @@ pub fn ObjectHeap.reference(self, object: Object, index: Int) -> Object? {
 }
 
 pub fn ObjectHeap.set_reference(edit self, object: Object, index: Int, target: Object?) {
+  claim @is_usable(object) and 0 <= index < object.shape.references
+  claim if target is some(given) { @is_usable(given) }
+
   // `reference` then finds that target, or none.
   claim if @reference(object, index) returns found { found?.address == target?.address }
 
@@ -252,6 +281,8 @@ fn ObjectHeap.address_of(self, object: Object) -> Size {
 }
 
 fn ObjectHeap.reference_to(self, object: Object) -> u64 {
+  claim @is_usable(object)
+
   encode_reference(@address_of(object), object.shape.references)
 }
 

@@ -50,7 +50,7 @@ pub fn first_attempt_changes_no_report(
 pub fn writing_data_harms_nothing(edit heap: ObjectHeap, object: Object, data: [u8]) {
   spec is_fair = (old heap).is_intact() and (old heap).owns(object)
   claim if is_fair { heap.is_intact() and heap.owns_all_of(old heap) }
-  claim heap.changes_only_data_of(old heap, object)
+  claim heap.is_usable(object) and heap.changes_only_data_of(old heap, object)
 
   heap.bytes(object).copy_from(data)
   proof if is_fair { data_keeps_intact(old heap, heap, object) }
