@@ -231,13 +231,14 @@ simd fn Edges.find(edit self, blocks: [u64], start: Size, end: Size) {
   claim are_edges(clear_bytes(blocks), @addresses, @count, @from, @to)
 
   spec clear = clear_bytes(blocks)
-  (@from, @to) = (proof_only(start * block_bytes), proof_only(end * block_bytes))
+  spec from = start * block_bytes
+  (@from, @to) = (proof_only(from), proof_only(end * block_bytes))
 
   // The word before the heap counts as marked, so a free stretch can start at 0.
   var previous_bit = if start == 0 { u64(1) } else { blocks[start - 1] >> 63 }, count = 0
   for number in start / group_size..end / group_size {
     invariant previous_bit == bit_before(blocks, number * group_size)
-    invariant are_edges(clear, @addresses, count, @from, number * group_size * block_bytes)
+    invariant are_edges(clear, @addresses, count, from, number * group_size * block_bytes)
 
     first = number * group_size
     group = blocks[first..first + group_size]
@@ -257,45 +258,31 @@ simd fn Edges.find(edit self, blocks: [u64], start: Size, end: Size) {
     }
 
     var with_edges = masks.bitmask_x64(i => bits[i] != 0)
-    spec var done = 0
-    if with_edges != 0 {
-      spec before = @addresses
-      @addresses.grow_to(count + 64 * with_edges.count_ones(), 0)
-      proof scratch_is_ignored(clear, before, @addresses, count, @from, first * block_bytes)
+    if with_edges == 0 {
+      proof skip_blocks(clear, @addresses, count, from, first, bits, 0, group_size)
+      continue
     }
 
+    @addresses.grow_to(count + 64 * with_edges.count_ones(), 0)
     edit addresses = @addresses[..]
+    spec var done = 0
     while with_edges != 0 {
       invariant 0 <= done <= group_size
       invariant every k in 0..64 { has_bit(with_edges, k) == (k >= done and bits[k] != 0) }
-      invariant are_edges(
-        clear,
-        addresses,
-        count,
-        start * block_bytes,
-        (first + done) * block_bytes,
-      )
+      invariant are_edges(clear, addresses, count, from, (first + done) * block_bytes)
 
       i = masks.first_set_bit(with_edges)
       with_edges = masks.clear_first_set_bit(with_edges)
+      edges = bits[i]
       spec before = addresses
-      proof skip_blocks(clear, addresses, count, start * block_bytes, first, bits, done, i)
-      write_edges(edit addresses, count, first + i, bits[i])
-      proof add_block(
-        clear,
-        before,
-        addresses,
-        count,
-        start * block_bytes,
-        first + i,
-        bits[i],
-        bits[i].count_ones(),
-      )
-      count += bits[i].count_ones()
+      proof skip_blocks(clear, addresses, count, from, first, bits, done, i)
+      write_edges(edit addresses, count, first + i, edges)
+      proof add_block(clear, before, addresses, count, from, first + i, edges, edges.count_ones())
+      count += edges.count_ones()
       spec done = i + 1
     }
 
-    proof skip_blocks(clear, addresses, count, start * block_bytes, first, bits, done, group_size)
+    proof skip_blocks(clear, addresses, count, from, first, bits, done, group_size)
   }
 
   @count = count
