@@ -186,9 +186,6 @@ pub fn ObjectHeap.collect(edit self, edit roots: [Object]) -> Report {
 
   references = roots.map(root => @reference_to(root))
   prove references == graph.roots
-  prove every i in 0..roots.size {
-    references[i] == @reference_to(roots[i]) and @is_usable(roots[i])
-  }
 
   proof if is_fair { intact_is_sound(self, roots) }
   report = @arena.collect(references, edit @workspace)

@@ -55,7 +55,6 @@ pub fn Bitmap.from_workspace(workspace: Workspace) -> Bitmap {
   var previous_end: Size = 0
   for free in workspace.stretches() {
     invariant identical(_rest.tree.free, workspace.free()) and _rest.passed == previous_end
-    invariant bitmap.heap_size == heap_size and previous_end <= heap_size
     invariant if workspace.free().has_whole_words() {
       previous_end % word_size == 0 and every at in 0..heap_size {
         bitmap.free().has(at) == (at >= previous_end or workspace.free().has(at))
@@ -108,11 +107,9 @@ inline fn set_bits(edit blocks: [u64], first: Size, last: Size) {
   if last - first < 64 {
     // Whether it crosses into a second block is too hard to predict, so this always marks twice.
     bits = bits_between(0, last - first)
-    proof shifting_moves_bits(bits, first % 64)
     blocks[first / 64] |= bits <<% (first % 64)
     blocks[last / 64] |= (bits >> 1) >> (63 - first % 64)
   } else {
-    prove every bit in 0..64 { has_bit(all_bits, bit) }
     blocks[first / 64] |= bits_between(first % 64, 63)
     blocks[first / 64 + 1..last / 64].fill(all_bits)
     blocks[last / 64] |= bits_between(0, last % 64)
@@ -137,7 +134,6 @@ pub fn Bitmap.sweep(self, edit found: FreeList, part_size: PartSize = default_pa
     spec first = swept
     for i, part in parts {
       invariant swept == part_start(@blocks, first, part_size, i)
-      invariant is_swept(clear, found.stretches, open, swept * block_bytes)
 
       end = min(swept + part_size, @blocks.size)
       open = part.add_stretches(edit found, open, proof_only(clear))
@@ -201,8 +197,6 @@ inline fn Edges.add_stretches(
 
     proof {
       pass_gap(clear, found.stretches, none, after_edge(@addresses, next, @from), edges[next])
-      pass_edge(clear, found.stretches, none, edges[next])
-      pass_gap(clear, found.stretches, edges[next], edges[next] + 1, edges[next + 1])
       pass_edge(clear, found.stretches, edges[next], edges[next + 1])
     }
 
@@ -210,16 +204,8 @@ inline fn Edges.add_stretches(
     next += 2
   }
 
-  proof pass_gap(
-    clear,
-    found.stretches,
-    none,
-    after_edge(@addresses, next, @from),
-    edge_at(@addresses, @count, next, @to),
-  )
   start = try edges.get(next)
   proof pass_edge(clear, found.stretches, none, start)
-  proof pass_gap(clear, found.stretches, start, start + 1, @to)
   start
 }
 
@@ -267,9 +253,9 @@ simd fn Edges.find(edit self, blocks: [u64], start: Size, end: Size) {
     edit addresses = @addresses[..]
     spec var done = 0
     while with_edges != 0 {
-      invariant 0 <= done <= group_size
-      invariant every k in 0..64 { has_bit(with_edges, k) == (k >= done and bits[k] != 0) }
+      // It has written the edges of the blocks that are done, and the mask has the others.
       invariant are_edges(clear, addresses, count, from, (first + done) * block_bytes)
+      invariant every k in 0..64 { has_bit(with_edges, k) == (k >= done and bits[k] != 0) }
 
       i = masks.first_set_bit(with_edges)
       with_edges = masks.clear_first_set_bit(with_edges)

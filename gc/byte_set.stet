@@ -124,9 +124,7 @@ pub proof fn list_is_unique(bytes: ByteSet, a: [Stretch], b: [Stretch]) {
   if b.size > 0 { prove covers(b, b[b.size - 1].end - 1) }
   if a.size > 0 and b.size > 0 {
     spec (last, other) = (a[a.size - 1], b[b.size - 1])
-    prove last.end == other.end
     prove not covers(a, last.start - 1) and not covers(b, other.start - 1)
-    prove last.start == other.start
     list_is_unique(bytes.minus(last), a[..a.size - 1], b[..b.size - 1])
   }
 }

@@ -119,7 +119,6 @@ fn list_stretches(workspace: Workspace, edit found: FreeList) {
   claim workspace.free().is_listed_by(found.stretches)
 
   for stretch in workspace.stretches() {
-    invariant identical(_rest.tree.free, workspace.free())
     invariant workspace.free().is_listed_below(found.stretches, _rest.passed)
 
     found.push(stretch)

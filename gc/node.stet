@@ -73,11 +73,6 @@ pub fn Node.insert(edit self, slot: Int, key: Size, value: Size) {
   // Choosing each entry takes a few vector instructions, and no branch that depends on the slot.
   var keys = @keys, values = @values
   for i in 1..fanout {
-    invariant every k in 0..fanout {
-      from = if 1 <= k < i and k > slot { k - 1 } else { k }
-      keys[k] == @keys[from] and values[k] == @values[from]
-    }
-
     keys[i] = if i > slot { @keys[i - 1] } else { @keys[i] }
     values[i] = if i > slot { @values[i - 1] } else { @values[i] }
   }

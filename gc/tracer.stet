@@ -67,12 +67,11 @@ pub simd fn Tracer.run(
 
   proof if graph.is_sound() { marking_starts(graph, workspace.free()) }
   loop {
+    // It has marked only live objects, and has lost no reference that it needs.
     invariant if graph.is_sound() { @is_midway(graph, workspace, no_bytes) }
 
     if @stack.size <= @top + batch_size {
-      spec before = self
       @stack.grow_by(@stack.size + batch_size + 1, Pending { start: 0, end: 0, mask: 0 })
-      prove @has_stack_of(graph, before)
     }
 
     if @top > 0 {
@@ -116,14 +115,12 @@ inline fn Tracer.follow(edit self, edit memory: any Memory, edit workspace: Work
   var mask = slots.mask, slot: Int = slots.start
   spec batch_end = min(slots.end, slots.start + batch_bytes)
   while mask != 0 {
-    invariant 0 <= first_found <= @top
     invariant if graph.is_sound() {
       slots.start <= slot <= batch_end
         and is_exact_batch(graph, slot, batch_end, mask)
         and @is_midway(graph, workspace, Stretch { start: slot, end: batch_end })
     }
 
-    proof if graph.is_sound() { step_through_batch(graph, slot, batch_end, mask) }
     if mask & 1 == 1 and not @visit(edit memory, memory.load(slot), edit workspace) {
       @push(Pending { start: slot, end: min(slots.end, slots.start + batch_bytes), mask })
       return false
@@ -203,7 +200,6 @@ inline fn Tracer.visit(
       mask |= u64(memory.load(min(start + i * word_size, last)) != 0) << i
     }
 
-    proof keep_low_bits(mask, shape.references)
     @put_off(edit memory, Pending { start, end, mask: mask & ((1 << shape.references) - 1) })
   }
 
@@ -275,8 +271,6 @@ fn put_nearest_last(edit found: [Pending], address: Size) {
   claim is_permutation(found, old found)
 
   for i in 1..found.size {
-    invariant is_permutation(found, old found)
-
     slots = found[i]
     distance = (slots.start - address).abs()
     var at = i

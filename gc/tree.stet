@@ -254,7 +254,6 @@ pub fn Tree.rebuild(edit self) {
   var scratch = @scratch.take(), saved = 0
   spec var found: [Stretch] = []
   for stretch in @stretches() {
-    invariant identical(_rest.tree.free, old @free)
     invariant @free.is_listed_below(found, _rest.passed) and saves(scratch, saved, found)
 
     spec found = found + [stretch]
@@ -322,8 +321,6 @@ inline fn Tree.insert_in_leaf(edit self, leaf: Size, slot: Size, stretch: Stretc
   } by {
     if i == leaf {
       leaf_gains_stretch(node, @nodes[i], slot, old @free, stretch)
-    } else {
-      other_leaf_stays_right(@nodes[i], old @free, stretch)
     }
   }
 

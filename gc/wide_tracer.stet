@@ -25,6 +25,7 @@ const few_lanes = 8
 const batch_size = 32
 
 pub trait Marks {
+  // Only claims use these.
   spec unmarked(self) -> ByteSet
   spec heap_end(self) -> Int
   spec most_survivors(self) -> Int
@@ -118,8 +119,7 @@ pub simd fn WideTracer.run(edit self, edit memory: any Memory, edit marks: any M
 
   var lanes = [u64(0); lane_count], busy = 0
   loop {
-    invariant has_room(marks, @survivors)
-    invariant 0 <= busy <= lane_count and @survivors <= max(old @survivors, marks.most_survivors())
+    // It has marked only live objects, and has lost no reference that it needs.
     invariant if graph.is_sound() { @is_midway_with(graph, marks.unmarked(), lanes[..busy]) }
 
     busy = @fill_lanes(edit memory, edit lanes, busy, proof_only(marks.unmarked()))
@@ -133,12 +133,7 @@ pub simd fn WideTracer.run(edit self, edit memory: any Memory, edit marks: any M
 
     // One lane has no other's wait to fill.
     if busy > 1 {
-      spec free = marks.unmarked()
-      for reference in lanes[..busy] {
-        invariant identical(marks.unmarked(), free)
-
-        marks.prepare(target_of(reference))
-      }
+      for reference in lanes[..busy] { marks.prepare(target_of(reference)) }
     }
 
     @reserve(busy * early_slots)
@@ -163,7 +158,6 @@ inline fn WideTracer.fill_lanes(
 
   var filled = busy
   while filled < lanes.size {
-    invariant busy <= filled <= lanes.size
     invariant if graph.is_sound() { @is_midway_with(graph, free, lanes[..filled]) }
 
     if @top > 0 {
@@ -198,7 +192,6 @@ inline fn WideTracer.visit(
   edit waiting = @waiting[..]
   var top: Int = @top, survivors: Int = @survivors, busy = 0
   for lane in 0..lanes.size {
-    invariant has_room(marks, survivors)
     invariant 0 <= busy <= lane and survivors <= old @survivors + lane and top >= 0
     invariant if graph.is_sound() {
       graph.is_progress(marks.unmarked(), survivors)
@@ -222,7 +215,6 @@ inline fn WideTracer.visit(
         last = address + word_size * Int(shape.references)
         spec (stacked, stacked_top) = (waiting, top)
         for i in 1..early_slots + 1 {
-          invariant top >= 0
           invariant if graph.is_sound() {
             has_added(
               graph,

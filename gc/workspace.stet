@@ -23,7 +23,6 @@ pub spec fn Workspace.free(self) -> ByteSet { @tree.free }
 
 pub fn Workspace.new(heap_size: Size, capacity: Capacity) -> Workspace {
   var workspace = Workspace { tree: Tree.new(heap_size, capacity), capacity }
-  proof runs_in_whole(workspace.free(), heap_size)
   workspace.reset()
   workspace
 }

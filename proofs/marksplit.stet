@@ -90,18 +90,6 @@ pub spec fn ObjectHeap.changes_only_data_of(self, earlier: ObjectHeap, object: O
     and changes_only(earlier.contents(), @contents(), start, object.shape.data_size)
 }
 
-proof fn word_is_same(before: [u8], after: [u8], at: Int) {
-  require after.size == before.size, every i in at..at + 8 { after.get(i) == before.get(i) }
-  claim word_at(after, at) == word_at(before, at)
-
-  if 0 <= at and at + 8 <= before.size { loads_same(before, at, after, at) }
-}
-
-proof fn word_is_zero(bytes: [u8], at: Int) {
-  require 0 <= at, at + 8 <= bytes.size, every i in at..at + 8 { bytes[i] == 0 }
-  claim word_at(bytes, at) == 0
-}
-
 proof fn shape_is_header(layout: Graph, object: Int, shape: Shape) {
   require Shape.from_header(layout.word(object)) == shape
   claim layout.end(object) == object + shape.size()
@@ -140,8 +128,6 @@ proof fn allocator_keeps_objects(before: ObjectHeap, after: ObjectHeap) {
     every at in object..before.layout().slots_end(object) - 7 {
       if before.objects.has(object) { after.layout().word(at) == before.layout().word(at) }
     }
-  } by {
-    word_is_same(before.contents(), after.contents(), at)
   }
 }
 
@@ -200,21 +186,9 @@ proof fn allocation_keeps_intact(
   prove address % word_size == 0
   prove every other: Int {
     if before.objects.has(other) { before.layout().end(other) <= address or end <= other }
-  } by {
-    prove before.is_in_object(other)
   }
 
-  prove every at in address + word_size..end - 7 { after.layout().word(at) == 0 } by {
-    word_is_zero(after.contents(), at)
-  }
-
-  prove every other: Object {
-    if before.owns(other) {
-      before.layout().end(other.address) == other.address + other.shape.size()
-    }
-  } by {
-    shape_is_header(before.layout(), other.address, other.shape)
-  }
+  prove every at in address + word_size..end - 7 { after.layout().word(at) == 0 }
 
   prove are_well_formed(after.layout(), after.objects)
   prove every at: Int {
@@ -244,8 +218,6 @@ proof fn write_keeps_intact(
 
   prove every at: Int {
     if at + 8 <= start or at >= start + size { after.layout().word(at) == before.layout().word(at) }
-  } by {
-    word_is_same(before.contents(), after.contents(), at)
   }
 
   prove every other: Int {
@@ -280,7 +252,6 @@ proof fn store_keeps_intact(
 
   if before.is_intact() and before.owns(object) and before.owns_any(target) {
     shape_is_header(before.layout(), object.address, object.shape)
-    if target is some(given) { word_is_reference(before, given) }
     write_keeps_intact(before, after, object.address, slot, word_size)
   }
 }
@@ -289,7 +260,6 @@ pub proof fn data_keeps_intact(before: ObjectHeap, after: ObjectHeap, object: Ob
   require before.is_intact(), before.owns(object), after.changes_only_data_of(before, object)
   claim after.is_intact() and after.owns_all_of(before)
 
-  shape_is_header(before.layout(), object.address, object.shape)
   write_keeps_intact(
     before,
     after,
@@ -297,14 +267,6 @@ pub proof fn data_keeps_intact(before: ObjectHeap, after: ObjectHeap, object: Ob
     before.layout().slots_end(object.address),
     object.shape.data_size,
   )
-}
-
-proof fn word_is_reference(heap: ObjectHeap, object: Object) {
-  require heap.is_intact(), heap.owns(object)
-  claim graphs.target(word_for(object)) == object.address
-    and heap.layout().is_exact(word_for(object))
-
-  shape_is_header(heap.layout(), object.address, object.shape)
 }
 
 proof fn intact_is_sound(heap: ObjectHeap, roots: [Object]) {
@@ -321,8 +283,6 @@ proof fn intact_is_sound(heap: ObjectHeap, roots: [Object]) {
 
   prove every i in 0..roots.size {
     graphs.target(graph.roots[i]) == roots[i].address and graph.is_exact(graph.roots[i])
-  } by {
-    word_is_reference(heap, roots[i])
   }
 
   graphs.closed_has_live(graph, heap.objects)

@@ -17,14 +17,6 @@ spec fn unmarked_bytes(blocks: [u64], limit: Int) -> ByteSet {
   ByteSet.below(limit, at => not is_set(blocks, at / word_size))
 }
 
-// Each bit goes to the first block, or to the second if it's shifted out of that.
-proof fn shifting_moves_bits(bits: u64, shift: Bit) {
-  claim every bit in 0..64 { has_bit(bits <<% shift, bit) == has_bit(bits, bit - shift) } by bits
-  claim every bit in 0..64 {
-    has_bit((bits >> 1) >> (63 - shift), bit) == has_bit(bits, bit + 64 - shift)
-  } by bits
-}
-
 // These include the spare ones after the heap.
 spec fn clear_bytes(blocks: [u64]) -> ByteSet { unmarked_bytes(blocks, blocks.size * block_bytes) }
 
@@ -88,17 +80,7 @@ proof fn pass_gap(bytes: ByteSet, found: [Stretch], open: Size?, from: Int, to: 
   require is_swept(bytes, found, open, from), has_no_edge(bytes, from, to)
   claim is_swept(bytes, found, open, to)
 
-  prove every at in from..to { bytes.has(at) == bytes.has(from - 1) } by {
-    level_between(bytes, from, at)
-  }
-}
-
-proof fn level_between(bytes: ByteSet, from: Int, at: Int) {
-  require from <= at, has_no_edge(bytes, from, at + 1)
-  decreases at - from
-  claim bytes.has(at) == bytes.has(from - 1)
-
-  if at > from { level_between(bytes, from, at - 1) }
+  prove every at in from..to { bytes.has(at) == bytes.has(from - 1) }
 }
 
 proof fn pass_edge(bytes: ByteSet, found: [Stretch], open: Size?, edge: Size) {
@@ -119,9 +101,6 @@ proof fn sweep_ends(bitmap: Bitmap, found: [Stretch], open: Size?) {
   } else {
     bitmap.free().is_listed_by(found)
   }
-
-  spec clear = clear_bytes(bitmap.blocks)
-  prove every at in bitmap.heap_size..bitmap.blocks.size * block_bytes { clear.has(at) }
 }
 
 spec fn bit_before(blocks: [u64], block: Int) -> u64 {
@@ -138,12 +117,6 @@ spec fn has_edges(bytes: ByteSet, block: Int, bits: u64) -> Bool {
 proof fn edges_in_block(blocks: [u64], block: Int) {
   require 0 <= block < blocks.size <= 1 << 48
   claim has_edges(clear_bytes(blocks), block, edges_in(blocks[block], bit_before(blocks, block)))
-
-  spec bits = edges_in(blocks[block], bit_before(blocks, block))
-  prove every word in 64 * block..64 * block + 64 {
-    has_bit(bits, word - 64 * block)
-      == (is_set(blocks, word) != (word == 0 or is_set(blocks, word - 1)))
-  }
 }
 
 proof fn scratch_is_ignored(
@@ -177,7 +150,6 @@ proof fn skip_blocks(
 
   if start < end {
     skip_blocks(bytes, addresses, count, from, first, bits, start, end - 1)
-    prove bits[end - 1] == 0 and has_edges(bytes, first + end - 1, 0)
   }
 }
 

@@ -50,10 +50,6 @@ pub spec fn Graph.needs(self, free: ByteSet, reference: u64) -> Bool {
 
 pub proof fn roots_are_live(graph: Graph) {
   claim every root in graph.roots { graph.is_live(target(root)) }
-
-  prove every root in graph.roots { graph.is_live(target(root)) } by {
-    reached_is_live(graph, target(root), Steps { count: 0 })
-  }
 }
 
 proof fn reached_is_live(graph: Graph, object: Int, steps: Steps) {
@@ -105,14 +101,7 @@ proof fn closed_has_reached(graph: Graph, objects: ByteSet, steps: Int) {
     if graph.reaches_within(object, steps) { objects.has(object) }
   }
 
-  if steps > 0 {
-    closed_has_reached(graph, objects, steps - 1)
-    prove every source: Int {
-      if graph.reaches_within(source, steps - 1) { graph.is_live(source) }
-    } by {
-      reached_is_live(graph, source, Steps { count: steps - 1 })
-    }
-  }
+  if steps > 0 { closed_has_reached(graph, objects, steps - 1) }
 }
 
 pub proof fn live_object_fits(graph: Graph, object: Int) {
@@ -134,9 +123,6 @@ pub proof fn marking_starts(graph: Graph, free: ByteSet) {
   claim every reference: u64 {
     if graph.needs(free, reference) { graph.roots.has(reference) }
   }
-
-  roots_are_live(graph)
-  count_is_zero(graph, free, graph.bytes.size)
 }
 
 // Says that marking an object is all that changed the free bytes.
@@ -162,15 +148,11 @@ pub proof fn marking_goes_on(
     }
   }
 
-  live_object_fits(graph, object)
   prove every other: Int {
     if graph.is_live(other) and other != object {
       graph.end(other) <= object or graph.end(object) <= other
     }
   }
-
-  count_grows(graph, object, before, after, graph.bytes.size)
-  prove after.has_whole_words()
 }
 
 // Two sets with the same bytes are the same progress.
@@ -181,8 +163,6 @@ pub proof fn marking_moves(graph: Graph, before: ByteSet, after: ByteSet, surviv
   claim every reference: u64 {
     if graph.needs(after, reference) { graph.needs(before, reference) }
   }
-
-  count_is_same(graph, before, after, graph.bytes.size)
 }
 
 pub proof fn marking_ends(graph: Graph, free: ByteSet, survivors: Int) {
@@ -192,10 +172,6 @@ pub proof fn marking_ends(graph: Graph, free: ByteSet, survivors: Int) {
   claim survivors == graph.live_count()
 
   spec marked = ByteSet.below(graph.bytes.size, at => not free.has(at))
-  roots_are_live(graph)
-  prove every root in graph.roots { marked.has(target(root)) } by {
-    prove not graph.needs(free, root)
-  }
 
   prove every object: Int {
     if graph.is_live(object) and marked.has(object) {
@@ -208,7 +184,6 @@ pub proof fn marking_ends(graph: Graph, free: ByteSet, survivors: Int) {
   }
 
   closed_has_live(graph, marked)
-  count_is_same(graph, free, ByteSet.empty(), graph.bytes.size)
 }
 
 proof fn targets_are_marked(graph: Graph, free: ByteSet, object: Size) {
@@ -226,7 +201,6 @@ proof fn targets_are_marked(graph: Graph, free: ByteSet, object: Size) {
     }
   } by {
     target_is_live(graph, object, reference)
-    prove not graph.needs(free, reference)
   }
 }
 
@@ -237,47 +211,4 @@ pub proof fn marking_is_unfinished(graph: Graph, object: Size, free: ByteSet, su
     graph.is_live(object),
     free.has(object)
   claim survivors < graph.live_count()
-
-  count_is_short(graph, object, free, graph.bytes.size)
-}
-
-proof fn count_is_zero(graph: Graph, free: ByteSet, limit: Int) {
-  require every at in 0..limit { free.has(at) }
-  decreases limit
-  claim graph.count_outside(free, limit) == 0
-
-  if limit > 0 { count_is_zero(graph, free, limit - 1) }
-}
-
-proof fn count_is_same(graph: Graph, a: ByteSet, b: ByteSet, limit: Int) {
-  require every at in 0..limit {
-    if graph.is_live(at) { a.has(at) == b.has(at) }
-  }
-
-  decreases limit
-  claim graph.count_outside(a, limit) == graph.count_outside(b, limit)
-
-  if limit > 0 { count_is_same(graph, a, b, limit - 1) }
-}
-
-proof fn count_grows(graph: Graph, object: Size, before: ByteSet, after: ByteSet, limit: Int) {
-  require graph.is_live(object), before.has(object), not after.has(object)
-  require every at in 0..limit {
-    if graph.is_live(at) and at != object { after.has(at) == before.has(at) }
-  }
-
-  decreases limit
-  claim graph.count_outside(after, limit)
-    == graph.count_outside(before, limit) + Int(object < limit)
-
-  if limit > 0 { count_grows(graph, object, before, after, limit - 1) }
-}
-
-proof fn count_is_short(graph: Graph, object: Size, free: ByteSet, limit: Int) {
-  require graph.is_live(object), free.has(object), limit <= 1 << 56
-  decreases limit
-  claim graph.count_outside(free, limit) + Int(object < limit)
-    <= graph.count_outside(ByteSet.empty(), limit)
-
-  if limit > 0 { count_is_short(graph, object, free, limit - 1) }
 }

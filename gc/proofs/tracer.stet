@@ -54,34 +54,11 @@ spec fn is_stuck(graph: Graph, workspace: Workspace) -> Bool {
       or (graph.would_split(workspace.free()) and graph.live_count() >= workspace.capacity))
 }
 
-proof fn step_through_batch(graph: Graph, slot: Int, end: Int, mask: u64) {
-  require is_exact_batch(graph, slot, end, mask), mask != 0
-  claim slot < end and (mask & 1 == 1) == (graph.word(slot) != 0)
-  claim is_exact_batch(graph, slot + word_size, end, mask >> 1)
-
-  prove has_bit(mask, masks.first_set_bit(mask))
-  prove has_bit(mask, 0) == (mask & 1 == 1)
-  prove every k in 0..64 { has_bit(mask >> 1, k) == has_bit(mask, k + 1) } by bits
-}
-
 proof fn empty_batch_holds_nothing(graph: Graph, start: Int, end: Int, mask: u64) {
   require is_exact_batch(graph, start, end, mask)
   claim if mask == 0 {
     every reference: u64 { not graph.holds(start, end, reference) }
   }
-
-  prove every at in start..end {
-    if mask == 0 and at % word_size == 0 { graph.word(at) == 0 }
-  } by {
-    prove not has_bit(mask, (at - start) / word_size)
-  }
-}
-
-proof fn keep_low_bits(mask: u64, count: u32) {
-  require count <= early_slots
-  claim every k in 0..64 {
-    has_bit(mask & ((u64(1) <<% count) - 1), k) == (k < count and has_bit(mask, k))
-  } by bits
 }
 
 proof fn order_is_ignored(graph: Graph, before: Tracer, after: Tracer, first: Int) {
@@ -90,19 +67,6 @@ proof fn order_is_ignored(graph: Graph, before: Tracer, after: Tracer, first: In
   require every i in 0..first { after.stack[i] == before.stack[i] }
   require is_permutation(after.stack[first..after.top], before.stack[first..before.top])
   claim after.has_stack_of(graph, before)
-
-  spec (was, now) = (before.stack[first..before.top], after.stack[first..after.top])
-  prove every i in first..after.top {
-    any j in first..after.top { after.stack[i] == before.stack[j] }
-  } by {
-    prove was.has(now[i - first])
-  }
-
-  prove every i in first..after.top {
-    any j in first..after.top { before.stack[i] == after.stack[j] }
-  } by {
-    prove now.has(was[i - first])
-  }
 }
 
 pub spec fn Tracer.leads_to(self, roots: [u64], rest: WideTracer) -> Bool {
@@ -123,8 +87,4 @@ pub proof fn rest_is_midway(graph: Graph, tracer: Tracer, workspace: Workspace, 
     tracer.leads_to(graph.roots, rest)
   require every root in graph.roots { graph.is_live_reference(root) }
   claim rest.is_midway(graph, workspace.free())
-
-  prove every i in tracer.roots_done..graph.roots.size {
-    rest.waiting[i - tracer.roots_done] == graph.roots[i]
-  }
 }

@@ -118,19 +118,7 @@ proof fn leaf_gains_stretch(before: Node, after: Node, slot: Int, free: ByteSet,
   }
 }
 
-proof fn other_leaf_stays_right(node: Node, free: ByteSet, stretch: Stretch) {
-  require is_right_leaf(node, free), free.has_none(stretch.start - 1, stretch.end + 1)
-  require stretch.end <= node.range.start or node.range.end <= stretch.start
-  claim is_right_leaf(node, free.plus(stretch))
-
-  prove every i in 0..node.count { free.plus(stretch).has_run(node.keys[i], node.values[i]) } by {
-    run_stays(free, node.keys[i], node.values[i], stretch)
-  }
-}
-
 proof fn run_stays(free: ByteSet, start: Size, end: Size, added: Stretch) {
   require free.has_run(start, end), free.has_none(added.start - 1, added.end + 1)
   claim free.plus(added).has_run(start, end)
-
-  prove free.has(start) and free.has(end - 1)
 }
