@@ -11,6 +11,8 @@
 - **Does a prefetch count as reading a dead object?** In a collection it does, so only survivors are
   prefetched. Fetching past them would make collecting runs of neighbors about a third faster. The
   allocator does prefetch the free bytes that it's about to overwrite.
+- **Must the heap refuse an Object from another heap?** It doesn't, since nothing ties the two
+  together. The rules below hold for a program that gives each heap only its own Objects.
 
 ## Rules that must always hold
 1. An object that I can still reach is never freed, moved or changed by a collection.

@@ -81,17 +81,32 @@ bench/main.stet times one collection of a 4 GiB heap that's full of 64-byte obje
 In a 16 GiB heap, the first row is 13 ms against 0.03 ms.
 
 ## What's proved, and what's tested
-Proved, for calls that don't panic:
-- The collector switches to the bitmap only when the workspace's count of stretches is at its capacity. The workspace refuses just the survivors that would then split a stretch, and a refusal changes nothing. That the count is right is only tested.
-- Carving out a survivor never allocates memory, so the workspace can't grow.
-- The free list lends the allocator only bytes that it held, gives up exactly those, and refuses only when none of its stretches is large enough. It takes back just as many as it's told to, and its count of bytes is its stretches' total. How the allocator divides what it borrows among objects is only tested.
-- Headers and references read back as they were encoded, an object's size is its parts' total, and the bitmap's two bit tricks are exact.
+The proofs cover heaps and workspaces of every size, and every sequence of calls that gives a heap only its own `Object`s. Most of the claims are on the methods in marksplit.stet, and proved.stet has the rest. gc/graph.stet says what "reachable" means in them.
 
-Only tested, against plain models on random graphs and random programs:
-- The free stretches cover exactly the bytes outside reachable objects, and no two touch.
-- A collection reads or prefetches no dead object. These tests give the collector a memory that has only the survivors' headers and references.
-- The free list is identical whether or not it switched, and it switches exactly when marking in the order that NOTES.md gives needs one more stretch than the workspace holds. A script checks the exact list on each side of that limit, in a heap of over 4 GiB.
-- Survivors keep their data and references. A new object overlaps none of them, starts as zeros and goes where a plain next fit puts it. `free_bytes` is the total of `free_list`.
+**Proved of a collection:**
+- The free stretches then cover exactly the bytes outside reachable objects, in order of address, and no two touch. The report counts exactly the reachable objects.
+- It changes no byte of the heap, and moves no object.
+- It reads and prefetches only the headers and references of reachable objects, before and after a switch.
+- It switches to the bitmap only when the workspace holds as many stretches as you allowed, and a reachable object lies in the middle of one. The workspace's count is the true number of stretches.
+- The free list is identical for any two workspaces, whether or not either fills.
+- The first attempt, which follows 32 paths at once, never fills the workspace. If it finishes, its report is the one that marking in order gives.
+
+**Proved of the other calls:**
+- A new object's bytes were free, and no others are taken or freed. It overlaps no other object, has the shape that you asked for, and starts as zeros. It's refused only if no free stretch can hold it.
+- Allocating changes no other object, even when it maps pages or zeroes a buffer.
+- `set_reference` changes one word, and `reference` then returns that target, or none. Writing through `bytes` changes only that object's data.
+- `free_list` and `free_bytes` give those same free stretches, and their total.
+
+**Where the proofs stop:**
+- They're about calls that return. That a fair call never panics, and that a collection ends, are only tested. That includes the workspace's tree having enough nodes.
+- An `Object` from another heap isn't detected, and can corrupt this one.
+- The rule on reads is proved at each call of the three one-line functions in gc/memory.stet, which are trusted to touch only the address that they're given. The compiler refuses a collection that gets at the bytes by the allocator's route. It also checks that carving out a survivor never allocates memory, so the workspace can't grow.
+- They assume Stet's own library, and that a parallel loop gives a plain loop's result.
+
+**Only tested,** against plain models on random graphs and random programs, in heaps of up to 73 MiB:
+- Marking goes in the order that NOTES.md gives, so a collection switches exactly when that order needs one more stretch than the workspace holds. A script checks each side of the default limit, in a heap of over 4 GiB.
+- A new object goes where a plain next fit puts it.
+- A collection's work depends on its survivors, and not on the heap's size.
 - A script runs the three analyses in full, and compares the totals of their addresses, survivors and free bytes with those from before the package was tuned.
 
-Checked on every call: that an `Object` hasn't expired, and that a reference's index is in range.
+**Checked on every call:** that an `Object` hasn't expired, and that a reference's index is in range.
