@@ -81,7 +81,7 @@ bench/main.stet times one collection of a 4 GiB heap that's full of 64-byte obje
 In a 16 GiB heap, the first row is 13 ms against 0.03 ms.
 
 ## What's proved, and what's tested
-The proofs cover heaps and workspaces of every size, and every sequence of calls that gives a heap only its own `Object`s. Most of the claims are on the methods in marksplit.stet, and proved.stet has the rest. gc/graph.stet says what "reachable" means in them.
+The proofs cover heaps and workspaces of every size, and every sequence of calls that gives a heap only its own `Object`s. Most of the claims are on the methods in marksplit.stet, and proved.stet has the rest. gc/graph.stet says what "reachable" means in them. Proving a program that imports the package proves some of them again, which takes about 20 seconds the first time.
 
 **Proved of a collection:**
 - The free stretches then cover exactly the bytes outside reachable objects, in order of address, and no two touch. The report counts exactly the reachable objects.
