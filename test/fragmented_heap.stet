@@ -1,0 +1,54 @@
+// Allocates in heaps that have a great many holes. Each run takes a fraction of a second, and would
+// take minutes if allocating looked at every hole.
+
+import marksplit { NoRoom, Object, ObjectHeap }
+import tasks
+
+const hole_count = 200_000
+const limits = tasks.Limits { cpu: :total(5s) }
+
+// Returns a heap whose free stretches have these sizes.
+fn with_holes(sizes: [Int]) -> ObjectHeap {
+  var heap = ObjectHeap.new(sizes.sum() + 8 * sizes.size), roots = List<Object>()
+  for size in sizes {
+    _ = heap.allocate(0, size - 8)
+    roots.push(heap.allocate(0, 0))
+  }
+
+  _ = heap.collect(edit roots)
+  heap
+}
+
+// Asks for an object of each size in turn, and returns how many were refused.
+fn count_refusals(holes: [Int], requests: [Int]) -> Int {
+  var heap = with_holes(holes), refused = 0
+  for size in requests {
+    _ = heap.allocate(0, size - 8) catch NoRoom(_) {
+      refused += 1
+      continue
+    }
+  }
+
+  refused
+}
+
+// Returns the number of refusals, and panics if they take too long.
+fn run(name: Str, holes: [Int], requests: [Int]) -> Int {
+  tasks.isolated(limits: limits, () => count_refusals(holes, requests)) catch tasks.StopReport(_) {
+    panic("{name} was stopped")
+  }
+}
+
+fn main() {
+  // A program makes a small object whenever a large one is refused.
+  requests = List.filled_by(hole_count, i => if i % 2 == 0 { 2000 } else { 40 })
+  if run("falling back", List.filled(hole_count, 64), requests) != hole_count / 2 {
+    panic("just the large objects should be refused")
+  }
+
+  // Each object fits only in the hole below the last one's.
+  rising = List.filled_by(5000, i => 64 + 16 * i)
+  if run("going down", rising + List.filled(3 * hole_count, 8), rising.reversed()) != 0 {
+    panic("every object has a hole")
+  }
+}
