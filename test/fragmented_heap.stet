@@ -2,6 +2,7 @@
 // take minutes if allocating looked at every hole.
 
 import marksplit { NoRoom, Object, ObjectHeap }
+import random
 import tasks
 
 const hole_count = 200_000
@@ -39,7 +40,34 @@ fn run(name: Str, holes: [Int], requests: [Int]) -> Int {
   }
 }
 
+type Order = rising | falling | mixed
+
+// Most are small, and ever fewer are larger, up to the limit.
+fn random_sizes(edit rng: random.Rng, count: Int, limit: Int, order: Order) -> List<Int> {
+  sizes = List.filled_by(count, _ => 8 * (limit / 8 / (1 + rng.below(limit / 8))))
+  match order {
+    :rising => sizes.sorted()
+    :falling => sizes.sorted().reversed()
+    :mixed => sizes
+  }
+}
+
+// However the holes lie and the objects come, allocating stays fast. The objects are a little
+// larger than the holes, so the large holes run out, and the smallest are always in the way.
+fn try_every_order() {
+  var rng = random.new(1)
+  for hole_order in Order.all {
+    for request_order in Order.all {
+      holes = random_sizes(edit rng, hole_count, 1 << 13, hole_order)
+      requests = random_sizes(edit rng, hole_count, 1 << (13 + rng.below(3)), request_order)
+      _ = run("{hole_order} holes with {request_order} objects", holes, requests.map(it => it + 8))
+    }
+  }
+}
+
 fn main() {
+  try_every_order()
+
   // A program makes a small object whenever a large one is refused.
   requests = List.filled_by(hole_count, i => if i % 2 == 0 { 2000 } else { 40 })
   if run("falling back", List.filled(hole_count, 64), requests) != hole_count / 2 {
