@@ -54,6 +54,7 @@ demo/main.stet analyzes three wafers, and draws what each leaves in the heap. Bu
 
 ## Speed
 - **Allocating** takes bytes from a small zeroed buffer, and prefetches the ones after it. A heap's pages take memory only once the allocator nears them, and past the first 16 MiB all the cores map them, 16 MiB at a time.
+- **Finding a stretch** that's large enough, or that there's none, stays fast in a fragmented heap, since a search remembers which parts of the free list have only small ones.
 - **Splitting** keeps the stretches in a B+ tree, with a cursor on the last one that was carved, so a survivor's neighbor needs no search. They also serve as the marks, so a collection writes nothing to the heap.
 - **Scattered survivors** are followed along 32 paths at once, so that their cache misses overlap. That's done only where the order can't change the report: when they're too few to fill the workspace, and after it has filled. One long list is still one miss after another.
 - **The bitmap,** when it's needed, takes 1/64 of the heap's size until that collection ends, and all the cores sweep it. The free list takes 16 bytes for each stretch.
@@ -105,7 +106,7 @@ The proofs cover heaps and workspaces of every size, and every sequence of calls
 
 **Only tested,** against plain models on random graphs and random programs, in heaps of up to 73 MiB:
 - Marking goes in the order that NOTES.md gives, so a collection switches exactly when that order needs one more stretch than the workspace holds. A script checks each side of the default limit, in a heap of over 4 GiB.
-- A new object goes where a plain next fit puts it.
+- A new object goes where a plain next fit puts it. A script checks that this stays fast among 200,000 holes.
 - A collection's work depends on its survivors, and not on the heap's size.
 - A script runs the three analyses in full, and compares the totals of their addresses, survivors and free bytes with those from before the package was tuned.
 

@@ -1,5 +1,6 @@
 // The free stretches between collections, which are handed out by next fit.
 
+import ./size_index { SizeIndex }
 import ./stretch { Stretch, are_apart }
 
 pub type FreeList {
@@ -10,6 +11,7 @@ pub type FreeList {
   pub readonly bytes: Size = 0,
   // How many bytes just below that stretch were last borrowed, and haven't been given back.
   pub readonly lent: ProofOnly<Size> = proof_only(0),
+  index: SizeIndex = SizeIndex.new(),
 }
   claim @bytes == @stretches.sum(stretch => stretch.end - stretch.start)
   claim @lent == 0 or (@cursor < @stretches.size and @lent <= @stretches[@cursor].start)
@@ -21,6 +23,9 @@ pub type FreeList {
     }
   }
 
+  // The index would be right then too.
+  claim @index.describes(extended_down(@stretches, @cursor, @lent))
+
 // Returns the stretches as they'd be if some bytes were given back.
 pub spec fn FreeList.with_unused(self, count: Int) -> [Stretch] {
   require 0 <= count <= @lent
@@ -30,9 +35,15 @@ pub spec fn FreeList.with_unused(self, count: Int) -> [Stretch] {
       and result[i].start == @stretches[i].start - (if i == @cursor { count } else { 0 })
   }
 
-  if count == 0 { return @stretches }
-  stretch = @stretches[@cursor]
-  @stretches.with_item_at(@cursor, Stretch { start: stretch.start - count, end: stretch.end })
+  extended_down(@stretches, @cursor, count)
+}
+
+spec fn extended_down(stretches: [Stretch], at: Size, count: Size) -> [Stretch] {
+  require count == 0 or (at < stretches.size and count <= stretches[at].start)
+
+  if count == 0 { return stretches }
+  stretch = stretches[at]
+  stretches.with_item_at(at, Stretch { start: stretch.start - count, end: stretch.end })
 }
 
 pub fn FreeList.new() -> FreeList { FreeList {} }
@@ -41,6 +52,7 @@ pub fn FreeList.clear(edit self) {
   claim @stretches.size == 0 and @lent == 0
 
   @stretches.clear()
+  @index = SizeIndex.new()
   @cursor = 0
   @bytes = 0
   @lent = proof_only(0)
@@ -65,12 +77,13 @@ pub fn FreeList.list(self, unused: Size) -> List<Stretch> {
 }
 
 // Takes `size` bytes from the start of the next stretch that has so many, and up to `extra` more.
+// What was borrowed before can't be given back after this.
 pub fn FreeList.borrow(edit self, size: Size, extra: Size) -> Stretch? {
   spec before = old @stretches
 
-  // It refuses only if no stretch is large enough, and then nothing changes.
+  // It refuses only if no stretch is large enough, and then it takes nothing.
   claim (result is none) == before.all(stretch => stretch.size() < size)
-  claim if result is none { identical(self, old self) }
+  claim if result is none { @stretches == before and @cursor == old @cursor }
 
   // The bytes were free and no longer are, and all the other free bytes still are.
   claim if result is some(taken) {
@@ -84,7 +97,15 @@ pub fn FreeList.borrow(edit self, size: Size, extra: Size) -> Stretch? {
       and every i in 0..before.size { i == @cursor or @stretches[i] == before[i] }
   }
 
-  @cursor = try @next_fit(size)
+  // It passes over only stretches that are too small, going up from the cursor and then around.
+  claim if result is not none {
+    every i in 0..before.size {
+      if is_passed(i, old @cursor, @cursor) { before[i].size() < size }
+    }
+  }
+
+  @lent = proof_only(0)
+  @cursor = try (@index.find(@stretches, @cursor, size) else @index.find(@stretches, 0, size))
   stretch = @stretches[@cursor]
   taken = Stretch { start: stretch.start, end: min(stretch.end, stretch.start + size + extra) }
   @stretches[@cursor] = Stretch { start: taken.end, end: stretch.end }
@@ -108,11 +129,6 @@ pub fn FreeList.give_back(edit self, count: Size) {
   @lent = proof_only(@lent - count)
 }
 
-// Looks above the cursor for a stretch that's large enough, and then from the bottom of the heap.
-fn FreeList.next_fit(self, size: Size) -> Size? {
-  for i in @cursor..@stretches.size {
-    if @stretches[i].size() >= size { return i }
-  }
-
-  @stretches.find_where(stretch => stretch.size() >= size)
+spec fn is_passed(stretch: Int, from: Int, to: Int) -> Bool {
+  if from <= to { from <= stretch < to } else { stretch >= from or stretch < to }
 }

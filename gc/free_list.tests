@@ -1,4 +1,5 @@
-import ./plain { stretches }
+import random
+import ./plain { NextFit, stretches }
 
 fn free_list(pairs: [(Int, Int)]) -> FreeList {
   var free = FreeList.new()
@@ -36,4 +37,26 @@ test "it lends what a stretch has of the extra bytes, and takes back those that 
   free.give_back(24)
   expect free.borrow(32, 32) == Stretch { start: 40, end: 96 } and free.bytes == 8
   expect free.list(0) == stretches([(0, 8)]) and free.list(8) == stretches([(0, 8), (88, 96)])
+}
+
+test "it agrees with plain next fit when the stretches that fit are far apart" (seed: u32) {
+  var rng = random.new(seed), free = FreeList.new()
+  for _ in 0..2 {
+    free.clear()
+    rarity = 1 + rng.below(200)
+    for i in 0..rng.below(1000) {
+      size = 1 + rng.below(if rng.below(rarity) == 0 { 99 } else { 4 })
+      free.push(Stretch { start: 100 * i, end: 100 * i + size })
+    }
+
+    var plain = NextFit { free: free.list(0) }
+    for _ in 0..100 {
+      size = 1 + rng.below(1 + rng.below(100))
+      taken = free.borrow(size, rng.below(100))
+      expect taken?.start == plain.allocate(size)
+      if taken is some(it) { free.give_back(it.size() - size) }
+    }
+
+    expect free.list(0) == plain.list()
+  }
 }

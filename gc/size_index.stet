@@ -1,0 +1,105 @@
+// Finds a free stretch that's large enough, without looking again at runs of those that aren't.
+//
+// A search halves the list, and remembers the largest stretch in each part where it found nothing.
+// Stretches only shrink between collections, so that stays an upper limit, and allocating needn't
+// update it. A limit that has become too high is lowered by the first search that it misleads.
+
+import ./stretch { Stretch }
+
+// A part of up to this many stretches isn't halved again.
+const leaf_size = 64
+
+// None of the stretches from start up to end is larger than this.
+data Limit { start: Size, end: Size, largest: Size }
+
+const no_limit = Limit { start: 0, end: 0, largest: 0 }
+
+// Part 1 is the whole list, and the halves of part n are 2n and 2n + 1.
+pub type SizeIndex { limits: List<Limit> = [] }
+
+// All that it remembers is true of these stretches.
+pub spec fn SizeIndex.describes(self, stretches: [Stretch]) -> Bool {
+  every limit in @limits {
+    limit.end <= stretches.size
+      and every i in limit.start..limit.end { stretches[i].size() <= limit.largest }
+  }
+}
+
+pub fn SizeIndex.new() -> SizeIndex { SizeIndex {} }
+
+// Returns the first stretch at or after `from` that has at least `size` bytes.
+pub fn SizeIndex.find(edit self, stretches: [Stretch], from: Size, size: Size) -> Size? {
+  proved require @describes(stretches)
+  claim @describes(stretches) and is_first_fit(result, stretches, from, stretches.size, size)
+
+  // There's usually one close by, which is quicker to look for than to look up.
+  near = min(from + leaf_size, stretches.size)
+  scan(stretches, from, near, size) else @search(stretches, 1, 0, stretches.size, near, size)
+}
+
+// Looks in one part, which has the stretches from start up to end, but at none before `from`.
+fn SizeIndex.search(
+  edit self,
+  stretches: [Stretch],
+  part: Size,
+  start: Size,
+  end: Size,
+  from: Size,
+  size: Size,
+) -> Size? {
+  proved require @describes(stretches) and start <= end <= stretches.size
+  decreases end - start
+  claim @describes(stretches) and is_first_fit(result, stretches, max(start, from), end, size)
+
+  if end <= from or @largest(part, start, end) < size { return none }
+
+  var largest: Size = 0
+  if end - start <= leaf_size {
+    if scan(stretches, max(start, from), end, size) is some(found) { return found }
+    for i in start..end {
+      invariant every k in start..i { stretches[k].size() <= largest }
+
+      largest = max(largest, stretches[i].size())
+    }
+  } else {
+    middle = (start + end) / 2
+    if @search(stretches, 2 * part, start, middle, from, size) is some(found) { return found }
+    if @search(stretches, 2 * part + 1, middle, end, from, size) is some(found) { return found }
+    largest = max(@largest(2 * part, start, middle), @largest(2 * part + 1, middle, end))
+  }
+
+  @limits.grow_to(part + 1, no_limit)
+  @limits[part] = Limit { start, end, largest }
+  none
+}
+
+// Returns a size that no stretch in a part exceeds.
+fn SizeIndex.largest(self, part: Size, start: Size, end: Size) -> Size {
+  is_known = part < @limits.size and @limits[part].start == start and @limits[part].end == end
+  if is_known { @limits[part].largest } else { 1 << 56 }
+}
+
+fn scan(stretches: [Stretch], start: Size, end: Size, size: Size) -> Size? {
+  proved require end <= stretches.size
+  claim is_first_fit(result, stretches, start, end, size)
+
+  for i in start..end {
+    if stretches[i].size() >= size { return i }
+  }
+
+  none
+}
+
+// It's the first stretch from start up to end that has `size` bytes, or none if there isn't one.
+pub spec fn is_first_fit(
+  found: Size?,
+  stretches: [Stretch],
+  start: Int,
+  end: Int,
+  size: Int,
+) -> Bool {
+  require 0 <= start, end <= stretches.size
+
+  (if found is some(i) { start <= i < end and stretches[i].size() >= size } else { true })
+    and every i in start..(found else end) { stretches[i].size() < size }
+}
