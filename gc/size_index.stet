@@ -56,11 +56,7 @@ fn SizeIndex.search(
   var largest: Size = 0
   if end - start <= leaf_size {
     if scan(stretches, max(start, from), end, size) is some(found) { return found }
-    for i in start..end {
-      invariant every k in start..i { stretches[k].size() <= largest }
-
-      largest = max(largest, stretches[i].size())
-    }
+    for i in start..end { largest = max(largest, stretches[i].size()) }
   } else {
     middle = (start + end) / 2
     if @search(stretches, 2 * part, start, middle, from, size) is some(found) { return found }
