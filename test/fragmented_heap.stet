@@ -1,12 +1,11 @@
-// Allocates in heaps that have a great many holes. Each run takes a fraction of a second, and would
-// take minutes if allocating looked at every hole.
+// Allocates in heaps that have a great many holes. Each run takes a fraction of a second, and most
+// would be far over the limit if allocating looked at every hole.
 
 import marksplit { NoRoom, Object, ObjectHeap }
 import random
-import tasks
 
 const hole_count = 200_000
-const limits = tasks.Limits { cpu: :total(5s) }
+const time_limit = 5s
 
 // Returns a heap whose free stretches have these sizes.
 fn with_holes(sizes: [Int]) -> ObjectHeap {
@@ -20,10 +19,13 @@ fn with_holes(sizes: [Int]) -> ObjectHeap {
   heap
 }
 
-// Asks for an object of each size in turn, and returns how many were refused.
-fn count_refusals(holes: [Int], requests: [Int]) -> Int {
+// Asks for an object of each size in turn, and returns how many were refused. It panics if they
+// take too long.
+fn run(name: Str, holes: [Int], requests: [Int]) -> Int {
   var heap = with_holes(holes), refused = 0
+  started = Clock.monotonic()
   for size in requests {
+    if Clock.monotonic() - started > time_limit { panic("{name} took over {time_limit}") }
     _ = heap.allocate(0, size - 8) catch NoRoom(_) {
       refused += 1
       continue
@@ -31,13 +33,6 @@ fn count_refusals(holes: [Int], requests: [Int]) -> Int {
   }
 
   refused
-}
-
-// Returns the number of refusals, and panics if they take too long.
-fn run(name: Str, holes: [Int], requests: [Int]) -> Int {
-  tasks.isolated(limits: limits, () => count_refusals(holes, requests)) catch tasks.StopReport(_) {
-    panic("{name} was stopped")
-  }
 }
 
 type Order = rising | falling | mixed
