@@ -95,7 +95,8 @@ The proofs cover heaps and workspaces of every size, and every sequence of calls
 **Proved of the other calls:**
 - A new object's bytes were free, and no others are taken or freed. It overlaps no other object, has the shape that you asked for, and starts as zeros. It's refused only if no free stretch can hold it.
 - Allocating changes no other object, even when it maps pages or zeroes a buffer.
-- `set_reference` changes one word, and `reference` then returns that target, or none. Writing through `bytes` changes only that object's data.
+- `set_reference` changes one word, and `reference` then returns that target, or none. `reference_count` is the number that you asked for.
+- `bytes` is all of an object's data, and writing through it changes nothing else.
 - `free_list` and `free_bytes` give those same free stretches, and their total.
 
 **Where the proofs stop:**

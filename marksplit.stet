@@ -202,7 +202,7 @@ pub fn ObjectHeap.collect(edit self, edit roots: [Object]) -> Report {
 pub fn ObjectHeap.is_usable(self, object: Object) -> Bool { object.collections == @collections }
 
 pub fn ObjectHeap.reference_count(self, object: Object) -> Count {
-  claim @is_usable(object)
+  claim @is_usable(object) and result == object.shape.references
 
   @check(object)
   object.shape.references

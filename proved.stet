@@ -45,12 +45,19 @@ pub fn first_attempt_changes_no_report(
   attempt == in_order
 }
 
-// `bytes` returns a place, and so can't have claims. Whatever is stored there changes only that
-// object's data.
+// `bytes` returns a place, and so can't have claims. It's all of the object's data.
+pub fn reading_data_gives_all_of_it(heap: ObjectHeap, object: Object) -> List<u8> {
+  claim heap.has_data(object, result)
+
+  copy heap.bytes(object)
+}
+
+// Whatever is stored there becomes that object's data, and changes nothing else.
 pub fn writing_data_harms_nothing(edit heap: ObjectHeap, object: Object, data: [u8]) {
   spec is_fair = (old heap).is_intact() and (old heap).owns(object)
   claim if is_fair { heap.is_intact() and heap.owns_all_of(old heap) }
   claim heap.is_usable(object) and heap.changes_only_data_of(old heap, object)
+  claim heap.has_data(object, data)
 
   heap.bytes(object).copy_from(data)
   proof if is_fair { data_keeps_intact(old heap, heap, object) }

@@ -90,6 +90,13 @@ pub spec fn ObjectHeap.changes_only_data_of(self, earlier: ObjectHeap, object: O
     and changes_only(earlier.contents(), @contents(), start, object.shape.data_size)
 }
 
+// The heap holds these bytes as the whole of an object's data.
+pub spec fn ObjectHeap.has_data(self, object: Object, data: [u8]) -> Bool {
+  start = object.address + word_size * (1 + Int(object.shape.references))
+  data.size == object.shape.data_size
+    and every i in 0..data.size { @contents().get(start + i) == data[i] }
+}
+
 proof fn shape_is_header(layout: Graph, object: Int, shape: Shape) {
   require Shape.from_header(layout.word(object)) == shape
   claim layout.end(object) == object + shape.size()
