@@ -3,7 +3,10 @@
 ## Open questions about the spec
 - **When has the workspace filled?** It's sized in stretches, and counts as filled when it holds that
   many and a split needs one more. That can happen partway through marking even though the finished
-  list would fit, since a later survivor may close a gap. The collector doesn't switch back.
+  list would fit, since a later survivor may close a gap. The collector doesn't switch back. So it
+  can switch even if the survivors are all neighbors, as it does for a search tree of 400,000 random
+  keys, or a list of a million records that differ in size and have a part each. Is that acceptable?
+  The free list is the same, and no order of marking avoids it for every structure.
 - **Is padding part of an object?** Yes. An object is its header, its references and its data, rounded
   up to 8 bytes, and none of that is free while the object is reachable.
 - **Does the fixed workspace cover the rest of the collector?** No, only the stretches. The marking
@@ -29,6 +32,6 @@
 - A new object goes in the stretch that the last one came from if it fits, and otherwise in the next
   that's large enough, going up and then around. After a collection that starts from the lowest.
 - Whether the workspace fills is decided by one order of marking. It takes the roots as they're
-  given, follows 16 references at a time, and goes on with the nearest of their objects, so a list, a
-  tree or an array whose objects were allocated together needs little workspace. Any other order is
-  used only where it can't change the report.
+  given, follows 16 references at a time, and goes on with the nearest of their objects. That needs
+  little workspace where it leads through the survivors roughly in order of address. Any other order
+  is used only where it can't change the report.

@@ -1,7 +1,7 @@
 # marksplit
 A heap with a mark-split garbage collector, for programs that make a great many objects and keep few. A collection starts with one free stretch that covers everything, and splits it around each object that it can reach. When marking ends, what's left is the free list. Dead objects are never visited, so the time depends on the survivors and not on the heap's size.
 
-The stretches are in a workspace of a fixed size. If survivors are so scattered that it fills, the collector converts its progress to a bitmap, finishes there and sweeps, which gives the identical free list.
+The stretches are in a workspace of a fixed size. If survivors are so scattered that it fills, or are reached in so scattered an order, the collector converts its progress to a bitmap, finishes there and sweeps. That gives the identical free list, but the sweep's time does grow with the heap.
 
 ## Using it
 Add it with `stet add DIR plant/marksplit`, where DIR is this folder.
@@ -108,7 +108,7 @@ The proofs cover heaps and workspaces of every size, and every sequence of calls
 **Only tested,** against plain models on random graphs and random programs, in heaps of up to 73 MiB:
 - Marking goes in the order that NOTES.md gives, so a collection switches exactly when that order needs one more stretch than the workspace holds. A script checks each side of the default limit, in a heap of over 4 GiB.
 - A new object goes where a plain next fit puts it. A script checks that this stays fast among 200,000 holes.
-- A collection's work depends on its survivors, and not on the heap's size.
+- Unless it switches, a collection's work depends on its survivors, and not on the heap's size.
 - A script runs the three analyses in full, and compares the totals of their addresses, survivors and free bytes with those from before the package was tuned.
 
 **Checked on every call:** that an `Object` hasn't expired, and that a reference's index is in range.

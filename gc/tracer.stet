@@ -2,8 +2,8 @@
 //
 // The order matters, because each survivor that's put off leaves a gap, and gaps fill the
 // workspace. So the tracer follows a few references at a time, and goes on with the nearest of
-// their objects. That crosses a list or a tree roughly in order of address, however its fields are
-// arranged.
+// their objects. That crosses many lists and trees roughly in order of address, whichever of their
+// fields comes first.
 
 part proofs/tracer
 
