@@ -1,6 +1,12 @@
 # Notes
 
 ## Open questions about the spec
+- **Must the heap refuse an Object from another heap?** It doesn't. `is_usable` can say true of one,
+  and writing through it overwrites other objects with no warning. A program that moves to a larger
+  heap, or makes one for each wafer, could easily do that. Telling heaps apart takes a number that
+  differs for each. Either `ObjectHeap.new` draws it at random, and every importer has to grant
+  `may use Random`, or callers pass it in. Both break today's callers, so neither has been done. The
+  rules below hold for a program that gives each heap only its own Objects.
 - **When has the workspace filled?** It's sized in stretches, and counts as filled when it holds that
   many and a split needs one more. That can happen partway through marking even though the finished
   list would fit, since a later survivor may close a gap. The collector doesn't switch back. So it
@@ -14,8 +20,6 @@
 - **Does a prefetch count as reading a dead object?** In a collection it does, so only survivors are
   prefetched. Fetching past them would make collecting runs of neighbors about a third faster. The
   allocator does prefetch the free bytes that it's about to overwrite.
-- **Must the heap refuse an Object from another heap?** It doesn't, since nothing ties the two
-  together. The rules below hold for a program that gives each heap only its own Objects.
 
 ## Rules that must always hold
 1. An object that I can still reach is never freed, moved or changed by a collection.

@@ -39,14 +39,14 @@ free: 8952..1048576
 
 | Call | What it does |
 |-|-|
-| `ObjectHeap.new(size, workspace)` | Makes a heap of `size` bytes, a multiple of 8. The workspace holds 65,536 stretches unless you say otherwise, at about 80 bytes each. |
+| `ObjectHeap.new(size, workspace)` | Makes a heap of `size` bytes, a multiple of 8. The workspace holds 65,536 stretches unless you say otherwise, at about 80 bytes each. If the system refuses so much memory, the program ends, however little of it would be used. |
 | `allocate(references, data_size)` | Makes an object with empty references and zeroed data. It fails with `NoRoom` if no stretch is large enough, and never collects by itself. |
 | `reference(object, i)`, `set_reference(object, i, target)`, `reference_count(object)` | Read and write an object's references. |
 | `bytes(object)` | Returns its data, which you can change in place. |
 | `collect(edit roots)` | Frees all that the roots don't reach. It reports the number of survivors, and whether it finished by `:splitting` or in the `:bitmap`. |
 | `free_list()`, `free_bytes()` | Return the free stretches in order of address, and their total size. |
 
-**An `Object` lasts until the next collection,** which renews the ones in `roots`. Get any other survivor again by following references from a root. Using an expired one panics, where it might otherwise corrupt the heap, and `is_usable(object)` tells you beforehand. Use an `Object` only with the heap that it came from, since that isn't checked.
+**An `Object` lasts until the next collection,** which renews the ones in `roots`. Get any other survivor again by following references from a root. Using an expired one panics, where it might otherwise corrupt the heap, and `is_usable(object)` tells you beforehand. Use an `Object` only with the heap that it came from, since that isn't checked, even by `is_usable`, and another heap's can overwrite your objects.
 
 Objects never move. Each takes 8 bytes for a header, 8 for each reference, and its data rounded up to 8. An `Object` that you hold takes 24.
 
