@@ -7,19 +7,6 @@
   differs for each. Either `ObjectHeap.new` draws it at random, and every importer has to grant
   `may use Random`, or callers pass it in. Both break today's callers, so neither has been done. The
   rules below hold for a program that gives each heap only its own Objects.
-- **When has the workspace filled?** It's sized in stretches, and counts as filled when it holds that
-  many and a split needs one more. That can happen partway through marking even though the finished
-  list would fit, since a later survivor may close a gap. The collector doesn't switch back. So it
-  can switch even if the survivors are all neighbors, as it does for a search tree of 400,000 random
-  keys, or a list of a million records that differ in size and have a part each. Is that acceptable?
-  The free list is the same, and no order of marking avoids it for every structure.
-- **Is padding part of an object?** Yes. An object is its header, its references and its data, rounded
-  up to 8 bytes, and none of that is free while the object is reachable.
-- **Does the fixed workspace cover the rest of the collector?** No, only the stretches. The marking
-  stack, the bitmap and the finished free list take what they need, outside the heap.
-- **Does a prefetch count as reading a dead object?** In a collection it does, so only survivors are
-  prefetched. Fetching past them would make collecting runs of neighbors about a third faster. The
-  allocator does prefetch the free bytes that it's about to overwrite.
 
 ## Rules that must always hold
 1. An object that I can still reach is never freed, moved or changed by a collection.
@@ -31,6 +18,15 @@
 7. A new object never overlaps one that's in use, and is refused only if no free stretch can hold it.
 
 ## Other rules
+- The workspace is sized in stretches, and has filled when it holds that many and a split needs one
+  more. That may happen partway through marking, even if the survivors turn out to be all neighbors.
+  The collector doesn't switch back.
+- Only the stretches have a fixed workspace. The marking stack, the bitmap and the finished free list
+  take what they need, outside the heap.
+- Padding is part of its object, so none of it is free while the object is reachable.
+- A collection's prefetch counts as a read, so it prefetches only survivors. The allocator does
+  prefetch the free bytes that it's about to overwrite.
+- A heap that the system has no memory for may end the program.
 - An object has fewer than 2^32 references and fewer than 2^32 bytes of data, which is what its
   header can hold.
 - A new object goes in the stretch that the last one came from if it fits, and otherwise in the next
