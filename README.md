@@ -109,6 +109,6 @@ The proofs cover heaps and workspaces of every size, and every sequence of calls
 - Marking goes in the order that NOTES.md gives, so a collection switches exactly when that order needs one more stretch than the workspace holds. A script checks each side of the default limit, in a heap of over 4 GiB.
 - A new object goes where a plain next fit puts it. A script checks that this stays fast among 200,000 holes.
 - Unless it switches, a collection's work depends on its survivors, and not on the heap's size.
-- slow/ten_fillings.stet runs the three analyses in full, and compares the totals of their addresses, survivors and free bytes with those from before the package was tuned. It takes over a minute, so the gate leaves it out.
+- test/short_fillings.stet runs the three analyses, with ten fillings of a 256 MiB heap, and compares the totals of their addresses, survivors and free bytes with an earlier version's. slow/ten_fillings.stet does the same at 4 GiB, which takes over a minute, so the gate leaves it out.
 
 **Checked on every call:** that an `Object` hasn't expired, and that a reference's index is in range.
