@@ -1,12 +1,7 @@
 # Notes
 
 ## Open questions about the spec
-- **Must the heap refuse an Object from another heap?** It doesn't. `is_usable` can say true of one,
-  and writing through it overwrites other objects with no warning. A program that moves to a larger
-  heap, or makes one for each wafer, could easily do that. Telling heaps apart takes a number that
-  differs for each. Either `ObjectHeap.new` draws it at random, and every importer has to grant
-  `may use Random`, or callers pass it in. Both break today's callers, so neither has been done. The
-  rules below hold for a program that gives each heap only its own Objects.
+None.
 
 ## Rules that must always hold
 1. An object that I can still reach is never freed, moved or changed by a collection.
@@ -16,6 +11,10 @@
 5. The collector switches to the bitmap only when the workspace fills.
 6. I get the identical free list whether or not it switched.
 7. A new object never overlaps one that's in use, and is refused only if no free stretch can hold it.
+8. An Object from one heap never reads, changes or keeps alive anything in another. The chance that
+   one such use gets through is below one in 10^15.
+9. Chance decides no address, report or free list, so if I give each heap only its own Objects, I get
+   the same answers on every run.
 
 ## Other rules
 - The workspace is sized in stretches, and has filled when it holds that many and a split needs one

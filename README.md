@@ -4,7 +4,13 @@ A heap with a mark-split garbage collector, for programs that make a great many 
 The stretches are in a workspace of a fixed size. If survivors are so scattered that it fills, or are reached in so scattered an order, the collector converts its progress to a bitmap, finishes there and sweeps. That gives the identical free list, but the sweep's time does grow with the heap.
 
 ## Using it
-Add it with `stet add DIR plant/marksplit`, where DIR is this folder.
+Add it with `stet add DIR plant/marksplit`, where DIR is this folder. Each heap draws a random number to tell its objects from other heaps', so add this line to your package.stet, just below the one that begins `package plant/marksplit`. It needs no other grant.
+
+```grant
+  may use Random
+```
+
+This program then runs with `stet run`.
 
 ```stet
 import plant/marksplit { ObjectHeap }
@@ -46,7 +52,11 @@ free: 8952..1048576
 | `collect(edit roots)` | Frees all that the roots don't reach. It reports the number of survivors, and whether it finished by `:splitting` or in the `:bitmap`. |
 | `free_list()`, `free_bytes()` | Return the free stretches in order of address, and their total size. |
 
-**An `Object` lasts until the next collection,** which renews the ones in `roots`. Get any other survivor again by following references from a root. Using an expired one panics, where it might otherwise corrupt the heap, and `is_usable(object)` tells you beforehand. Use an `Object` only with the heap that it came from, since that isn't checked, even by `is_usable`, and another heap's can overwrite your objects.
+**An `Object` lasts until the next collection,** which renews the ones in `roots`. Get any other survivor again by following references from a root. Using an expired one panics, where it might otherwise corrupt the heap, and `is_usable(object)` tells you beforehand.
+
+**An `Object` works only with the heap that it came from,** wherever you move that heap. For any other, `is_usable` is false, and every other call panics before it changes anything. That's so even once its own heap is gone, and Objects from different heaps aren't equal.
+
+That rests on chance. A heap draws one of 2^62 *stamps* when it's made, adds one at each collection, and accepts only Objects that carry its current stamp. So one use of another heap's `Object` gets through with a chance of at most 1 in 2^62, which is less than 1 in 4 × 10^18, whatever the heaps' sizes, contents and numbers of collections. The same goes for one comparison. Chance decides no address, report or free list, and a heap always refuses its own expired Objects.
 
 Objects never move. Each takes 8 bytes for a header, 8 for each reference, and its data rounded up to 8. An `Object` that you hold takes 24.
 
@@ -101,14 +111,15 @@ The proofs cover heaps and workspaces of every size, and every sequence of calls
 
 **Where the proofs stop:**
 - They're about calls that return. That a fair call never panics, and that a collection ends, are only tested. That includes the workspace's tree having enough nodes.
-- An `Object` from another heap isn't detected, and can corrupt this one.
+- An `Object` from another heap whose stamp happens to match isn't detected, and can corrupt this one.
 - The rule on reads is proved at each call of the three one-line functions in gc/memory.stet, which are trusted to touch only the address that they're given. The compiler refuses a collection that gets at the bytes by the allocator's route. It also checks that carving out a survivor never allocates memory, so the workspace can't grow.
 - They assume Stet's own library, and that a parallel loop gives a plain loop's result.
 
 **Only tested,** against plain models on random graphs and random programs, in heaps of up to 73 MiB:
 - Marking goes in the order that NOTES.md gives, so a collection switches exactly when that order needs one more stretch than the workspace holds. A script checks each side of the default limit, in a heap of over 4 GiB.
 - A new object goes where a plain next fit puts it. A script checks that this stays fast among 200,000 holes.
+- Among several heaps that are made, moved, replaced and collected, an `Object` is usable in just the one that gave it.
 - Unless it switches, a collection's work depends on its survivors, and not on the heap's size.
 - test/short_fillings.stet runs the three analyses, with ten fillings of a 256 MiB heap, and compares the totals of their addresses, survivors and free bytes with an earlier version's. slow/ten_fillings.stet does the same at 4 GiB, which takes over a minute, so the gate leaves it out.
 
-**Checked on every call:** that an `Object` hasn't expired, and that a reference's index is in range.
+**Checked on every call:** that an `Object` is from this heap and hasn't expired, and that a reference's index is in range.

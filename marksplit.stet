@@ -6,6 +6,7 @@ pub module
 
 part proofs/marksplit
 
+import clock { random_id }
 import ./gc/arena { Arena }
 import ./gc/bitmap { Bitmap }
 import ./gc/byte_set { ByteSet }
@@ -29,11 +30,18 @@ pub type Count = Int where 0 <= it < 1 << 32
 // This many stretches take about 5 MB.
 pub const default_workspace = 65_536
 
-// Refers to an object until the next collection, which renews the ones that it's given as roots.
-// Nothing ties it to one heap, so use it only with the heap that it came from.
+// A heap draws its first stamp at random, and each collection adds one. So a single comparison
+// refuses both an Object that has expired and one from another heap.
+type Stamp = Int where it >= 0
+
+const first_stamp_count = 1 << 62
+
+// Refers to an object in one heap until that heap's next collection, which renews the ones that
+// it's given as roots.
 pub type Object {
   pub readonly address: Size,
-  collections: Size,
+  // Its heap's, when it was given out or renewed.
+  stamp: Stamp,
   // A copy of its header, so that using the object doesn't have to wait for that.
   shape: Shape,
 }
@@ -47,11 +55,12 @@ NoRoom is Shown {
   fn text(self) -> Text { "the heap has no free stretch of {@size} bytes" }
 }
 
-// It's unique so that a slip can't copy gigabytes.
+// It's unique so that a slip can't copy gigabytes, and no copy can share its stamp.
 pub unique type ObjectHeap {
   arena: Arena,
   workspace: Workspace,
   pub readonly collections: Size = 0,
+  stamp: Stamp,
   // The addresses of the objects that haven't been freed.
   objects: ProofOnly<ByteSet> = proof_only(ByteSet.empty()),
 }
@@ -77,14 +86,16 @@ pub spec fn ObjectHeap.owns(self, object: Object) -> Bool {
 
 // Makes a heap of `size` bytes. A collection switches to a bitmap if it needs more than `workspace`
 // free stretches at once.
-pub fn ObjectHeap.new(size: HeapSize, workspace: Capacity = default_workspace) -> ObjectHeap {
+pub fn ObjectHeap.new(size: HeapSize, workspace: Capacity = default_workspace) -> ObjectHeap
+    uses Random {
   claim result.workspace.capacity == workspace or result.workspace.capacity > size / word_size
   claim result.is_intact()
   claim every at: Int { covers(result.arena.stretches(), at) == (0 <= at < size) }
 
   // A heap can't have more stretches than words, so any more room would never be used.
   capacity = min(workspace, size / word_size + 1)
-  ObjectHeap { arena: Arena.new(size), workspace: Workspace.new(size, capacity) }
+  stamp = random_id(first_stamp_count)
+  ObjectHeap { arena: Arena.new(size), workspace: Workspace.new(size, capacity), stamp }
 }
 
 // Makes an object whose references are all none and whose data is all zeros. It never collects,
@@ -143,7 +154,7 @@ pub inline fn ObjectHeap.allocate(edit self, references: Count, data_size: Count
 
   @objects = proof_only(@objects.plus(Stretch { start: address, end: address + 1 }))
   proof if (old self).is_intact() { allocation_keeps_intact(old self, self, address, shape) }
-  Object { address, collections: @collections, shape }
+  Object { address, stamp: @stamp, shape }
 }
 
 // Frees everything that the roots don't reach, and renews the roots. Every other Object expires.
@@ -154,7 +165,7 @@ pub fn ObjectHeap.collect(edit self, edit roots: [Object]) -> Report {
   spec graph = (old self).graph(old roots)
   spec is_fair = (old self).is_intact() and every root in old roots { (old self).owns(root) }
 
-  // It returns only if no root had expired.
+  // It returns only if every root was usable.
   claim every root in old roots { (old self).is_usable(root) }
 
   // The tracers start from these roots on a sound heap, so they touch only live objects.
@@ -176,9 +187,8 @@ pub fn ObjectHeap.collect(edit self, edit roots: [Object]) -> Report {
 
   // No byte changes and no object moves. The roots stay usable, and no other Object does.
   claim @contents() == graph.bytes and @collections == old @collections + 1
-  claim every i, root in roots {
-    root == Object { ..(old roots)[i], collections: @collections }
-  }
+  claim @stamp == old @stamp + 1
+  claim every i, root in roots { root == Object { ..(old roots)[i], stamp: @stamp } }
 
   claim if is_fair {
     every root in roots { @owns(root) }
@@ -193,13 +203,14 @@ pub fn ObjectHeap.collect(edit self, edit roots: [Object]) -> Report {
   proof if is_fair { collection_keeps_intact(old self, self, graph) }
 
   @collections += 1
-  for edit root in roots { root.collections = @collections }
+  @stamp += 1
+  for edit root in roots { root.stamp = @stamp }
   report
 }
 
-// Says whether an Object may still be used. The other methods panic if it has expired, since its
-// bytes may belong to another object by now.
-pub fn ObjectHeap.is_usable(self, object: Object) -> Bool { object.collections == @collections }
+// Says whether an Object is from this heap, and hasn't expired. If not, its bytes may belong to
+// another object, so the other methods panic before they change anything.
+pub fn ObjectHeap.is_usable(self, object: Object) -> Bool { object.stamp == @stamp }
 
 pub fn ObjectHeap.reference_count(self, object: Object) -> Count {
   claim @is_usable(object) and result == object.shape.references
@@ -219,7 +230,7 @@ pub fn ObjectHeap.reference(self, object: Object, index: Int) -> Object? {
 
   address = try decode_reference(@arena.bytes().load_le64(@slot(object, index)))
   shape = Shape.from_header(@arena.bytes().load_le64(address))
-  Object { address, collections: @collections, shape }
+  Object { address, stamp: @stamp, shape }
 }
 
 pub fn ObjectHeap.set_reference(edit self, object: Object, index: Int, target: Object?) {
@@ -268,7 +279,7 @@ pub fn ObjectHeap.free_bytes(self) -> Size {
 
 fn ObjectHeap.check(self, object: Object) {
   if not @is_usable(object) {
-    panic("this Object expired at a collection that it wasn't a root of")
+    panic("this Object is from another heap, or expired at a collection that it wasn't a root of")
   }
 }
 

@@ -69,3 +69,22 @@ test "a caller's mistake panics before it can corrupt the heap" {
   sim.allow_panics(1)
   expect tasks.isolated(() => misuse_a_heap(misuse)) fails tasks.StopReport { .. }
 }
+
+test "each of a first stamp's 62 bits is set for about half of all heaps" {
+  stamps = List.filled_by(1000, _ => ObjectHeap.new(0).stamp)
+  for bit in 0..62 {
+    expect 400 <= stamps.count(stamp => (stamp >> bit) % 2 == 1) <= 600
+  }
+}
+
+test "the lowest and highest stamps give the same answers" {
+  var heap = ObjectHeap.new(64)
+  heap.stamp = each(0, first_stamp_count - 1)
+  dead = heap.allocate(0, 8)
+  var roots = [heap.allocate(0, 8)]
+  for collections in 1..=3 {
+    expect heap.collect(edit roots) == Report { method: :splitting, survivors: 1 }
+    expect heap.collections == collections and heap.free_list() == stretches([(0, 16), (32, 64)])
+    expect heap.is_usable(roots[0]) and not heap.is_usable(dead)
+  }
+}

@@ -49,7 +49,7 @@ pub unique type Arena {
 // The free stretches, with what's left of the buffer. Those that have been used up are empty.
 pub spec fn Arena.stretches(self) -> [Stretch] { @free.with_unused(@memory.limit - @memory.next) }
 
-// Only a write through an Object from another heap could make this false.
+// Only a write through another heap's Object, whose stamp matched by chance, could make this false.
 pub spec fn Arena.is_buffer_zeroed(self) -> Bool {
   every at in @memory.next..@memory.limit { @memory.contents()[at] == 0 }
 }
