@@ -92,7 +92,7 @@ bench/main.stet times one collection of a 4 GiB heap that's full of 64-byte obje
 In a 16 GiB heap, the first row is 13 ms against 0.03 ms.
 
 ## What's proved, and what's tested
-The proofs cover heaps and workspaces of every size, and every sequence of calls that gives a heap only its own `Object`s. Most of the claims are on the methods in marksplit.stet, and proved.stet has the rest. gc/graph.stet says what "reachable" means in them. Proving a program that imports the package proves some of them again, which takes about 20 seconds the first time.
+The proofs cover heaps and workspaces of every size, and every sequence of calls in which a heap accepts only its own `Object`s. Most of the claims are on the methods in marksplit.stet, and proved.stet has the rest. gc/graph.stet says what "reachable" means in them. Proving a program that imports the package proves some of them again, which takes about 20 seconds the first time.
 
 **Proved of a collection:**
 - The free stretches then cover exactly the bytes outside reachable objects, in order of address, and no two touch. The report counts exactly the reachable objects.
@@ -109,16 +109,22 @@ The proofs cover heaps and workspaces of every size, and every sequence of calls
 - `bytes` is all of an object's data, and writing through it changes nothing else.
 - `free_list` and `free_bytes` give those same free stretches, and their total.
 
+**Proved of stamps:**
+- A new heap's stamp is a fresh draw from 2^62 numbers, and its `collections` is 0. A collection adds one to each, and no other call changes them.
+- Every `Object` that a heap gives out or renews has its current stamp, and Objects whose stamps differ aren't equal.
+- Given an `Object` with any other stamp, `is_usable` is false and no other call returns. `set_reference` stops before it touches the heap's bytes, and `collect` before it starts to collect.
+- For any `Object` and any number of collections, at most one of a heap's 2^62 possible draws lets it through.
+
 **Where the proofs stop:**
 - They're about calls that return. That a fair call never panics, and that a collection ends, are only tested. That includes the workspace's tree having enough nodes.
-- An `Object` from another heap whose stamp happens to match isn't detected, and can corrupt this one.
+- That two heaps' stamps differ is chance, and isn't proved. The figure of 1 in 2^62 assumes that the system's random numbers are uniform and independent, which a fake `Random` that repeats itself isn't. An `Object` from another heap whose stamp did match would get through, and could corrupt this one. So if you give a heap such Objects, all that's proved of its contents rests on that chance.
 - The rule on reads is proved at each call of the three one-line functions in gc/memory.stet, which are trusted to touch only the address that they're given. The compiler refuses a collection that gets at the bytes by the allocator's route. It also checks that carving out a survivor never allocates memory, so the workspace can't grow.
 - They assume Stet's own library, and that a parallel loop gives a plain loop's result.
 
 **Only tested,** against plain models on random graphs and random programs, in heaps of up to 73 MiB:
 - Marking goes in the order that NOTES.md gives, so a collection switches exactly when that order needs one more stretch than the workspace holds. A script checks each side of the default limit, in a heap of over 4 GiB.
 - A new object goes where a plain next fit puts it. A script checks that this stays fast among 200,000 holes.
-- Among several heaps that are made, moved, replaced and collected, an `Object` is usable in just the one that gave it.
+- Among several heaps that are made, moved, replaced and collected, an `Object` is usable in just the one that gave it. The lowest and highest draws give the same answers.
 - Unless it switches, a collection's work depends on its survivors, and not on the heap's size.
 - test/short_fillings.stet runs the three analyses, with ten fillings of a 256 MiB heap, and compares the totals of their addresses, survivors and free bytes with an earlier version's. slow/ten_fillings.stet does the same at 4 GiB, which takes over a minute, so the gate leaves it out.
 

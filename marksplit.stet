@@ -67,10 +67,17 @@ pub unique type ObjectHeap {
   claim @workspace.heap_size() == @arena.memory.size()
   claim every pub method except [bytes] { @workspace.capacity == (old @workspace).capacity }
 
+  // Only a collection changes the stamp, and then by one.
+  claim every pub method except [bytes] { @first_stamp() == (old self).first_stamp() }
+  claim every pub method except [collect, bytes] { @collections == old @collections }
+
   // Those that are left out take Objects, and do the same if the heap owns those.
   claim every pub method except [collect, set_reference, bytes] {
     if (old self).is_intact() { @is_intact() }
   }
+
+// The stamp that it drew when it was made.
+pub spec fn ObjectHeap.first_stamp(self) -> Int { @stamp - @collections }
 
 // Its objects lie apart and refer only to each other, and the free stretches cover just the other
 // bytes. Every call keeps that true, if the heap `owns` the Objects that it's given.
@@ -91,6 +98,10 @@ pub fn ObjectHeap.new(size: HeapSize, workspace: Capacity = default_workspace) -
   claim result.workspace.capacity == workspace or result.workspace.capacity > size / word_size
   claim result.is_intact()
   claim every at: Int { covers(result.arena.stretches(), at) == (0 <= at < size) }
+
+  // Its first stamp is a fresh draw from 2^62, as README.md promises.
+  claim result.collections == 0
+  claim last random_id(limit) returned drawn and limit == 1 << 62 and result.first_stamp() == drawn
 
   // A heap can't have more stretches than words, so any more room would never be used.
   capacity = min(workspace, size / word_size + 1)
@@ -165,8 +176,10 @@ pub fn ObjectHeap.collect(edit self, edit roots: [Object]) -> Report {
   spec graph = (old self).graph(old roots)
   spec is_fair = (old self).is_intact() and every root in old roots { (old self).owns(root) }
 
-  // It returns only if every root was usable.
-  claim every root in old roots { (old self).is_usable(root) }
+  // It starts to collect, and returns, only if every root was usable.
+  spec has_usable_roots = every root in old roots { (old self).is_usable(root) }
+  claim has_usable_roots
+  claim before Arena.collect(_, _, _) { has_usable_roots }
 
   // The tracers start from these roots on a sound heap, so they touch only live objects.
   claim before HeapBytes.for_tracing(heap, given) {
@@ -187,7 +200,6 @@ pub fn ObjectHeap.collect(edit self, edit roots: [Object]) -> Report {
 
   // No byte changes and no object moves. The roots stay usable, and no other Object does.
   claim @contents() == graph.bytes and @collections == old @collections + 1
-  claim @stamp == old @stamp + 1
   claim every i, root in roots { root == Object { ..(old roots)[i], stamp: @stamp } }
 
   claim if is_fair {
@@ -237,6 +249,11 @@ pub fn ObjectHeap.set_reference(edit self, object: Object, index: Int, target: O
   claim @is_usable(object) and 0 <= index < object.shape.references
   claim if target is some(given) { @is_usable(given) }
 
+  // It doesn't touch the heap's bytes until it has checked both.
+  claim before memory.direct_access() {
+    (old self).is_usable(object) and if target is some(given) { (old self).is_usable(given) }
+  }
+
   // `reference` then finds that target, or none.
   claim if @reference(object, index) returns found { found?.address == target?.address }
 
@@ -252,9 +269,10 @@ pub fn ObjectHeap.set_reference(edit self, object: Object, index: Int, target: O
   }
 
   word = if target is some(found) { @reference_to(found) } else { no_reference }
-  @arena.bytes().store_le64(@slot(object, index), word)
-  prove @arena.bytes().load_le64(@slot(object, index)) == word
-  proof store_keeps_intact(old self, self, object, @slot(object, index), target)
+  slot = @slot(object, index)
+  @arena.bytes().store_le64(slot, word)
+  prove @arena.bytes().load_le64(slot) == word
+  proof store_keeps_intact(old self, self, object, slot, target)
 }
 
 // Returns an object's data, which can be changed in place.

@@ -47,7 +47,7 @@ pub fn first_attempt_changes_no_report(
 
 // `bytes` returns a place, and so can't have claims. It's all of the object's data.
 pub fn reading_data_gives_all_of_it(heap: ObjectHeap, object: Object) -> List<u8> {
-  claim heap.has_data(object, result)
+  claim heap.is_usable(object) and heap.has_data(object, result)
 
   copy heap.bytes(object)
 }
@@ -58,7 +58,23 @@ pub fn writing_data_harms_nothing(edit heap: ObjectHeap, object: Object, data: [
   claim if is_fair { heap.is_intact() and heap.owns_all_of(old heap) }
   claim heap.is_usable(object) and heap.changes_only_data_of(old heap, object)
   claim heap.has_data(object, data)
+  claim heap.first_stamp() == (old heap).first_stamp() and heap.collections == old heap.collections
 
   heap.bytes(object).copy_from(data)
   proof if is_fair { data_keeps_intact(old heap, heap, object) }
+}
+
+// However often a heap has collected, at most one of the first stamps that it might have drawn lets
+// a given Object through. Another heap's Object doesn't depend on that draw, so this is its chance.
+pub proof fn only_one_draw_accepts(one: ObjectHeap, other: ObjectHeap, object: Object) {
+  require one.collections == other.collections, one.is_usable(object), other.is_usable(object)
+  claim one.first_stamp() == other.first_stamp()
+}
+
+// Two heaps mix up their Objects only if the difference in their draws is just made up for by the
+// difference in their collections. `giver` is a heap as it was when it gave out `given`.
+pub proof fn heaps_are_apart(giver: ObjectHeap, given: Object, heap: ObjectHeap, own: Object) {
+  require giver.is_usable(given), heap.is_usable(own)
+  require heap.first_stamp() - giver.first_stamp() != giver.collections - heap.collections
+  claim not heap.is_usable(given) and given != own
 }
