@@ -126,6 +126,7 @@ The proofs cover heaps and workspaces of every size, and every sequence of calls
 - A new object goes where a plain next fit puts it. A script checks that this stays fast among 200,000 holes.
 - Among several heaps that are made, moved, replaced and collected, an `Object` is usable in just the one that gave it. The lowest and highest draws give the same answers.
 - Unless it switches, a collection's work depends on its survivors, and not on the heap's size.
+- A script adds the package to a new project, gives it just the grant above, and checks what the example prints.
 - test/short_fillings.stet runs the three analyses, with ten fillings of a 256 MiB heap, and compares the totals of their addresses, survivors and free bytes with an earlier version's. slow/ten_fillings.stet does the same at 4 GiB, which takes over a minute, so the gate leaves it out.
 
 **Checked on every call:** that an `Object` is from this heap and hasn't expired, and that a reference's index is in range.
