@@ -4,7 +4,8 @@
 None.
 
 ## Rules that must always hold
-1. An object that I can still reach is never freed, moved or changed by a collection.
+1. An object that I can still reach is never freed or changed by a collection, and is never moved by
+   an ordinary one.
 2. After a collection, every byte outside the objects that I can reach is free.
 3. No two free stretches touch, so a gap is never too broken up for an object that would fit in it.
 4. A dead object is never read.
@@ -15,6 +16,12 @@ None.
    one such use gets through is below one in 10^15.
 9. Chance decides no address, report or free list, so if I give each heap only its own Objects, I get
    the same answers on every run.
+10. Compacting and making room change only addresses. From my roots I reach the same objects, with the
+    same data and the same links, as after an ordinary collection.
+11. After I make room for a size, an object of that size is refused only if all the free bytes
+    together are too few.
+12. Compacting and making room each count as one collection, and the rules above on collections, free
+    stretches and dead objects hold for them too.
 
 ## Other rules
 - The workspace is sized in stretches, and has filled when it holds that many and a split needs one
@@ -34,3 +41,11 @@ None.
   given, follows 16 references at a time, and goes on with the nearest of their objects. That needs
   little workspace where it leads through the survivors roughly in order of address. Any other order
   is used only where it can't change the report.
+- Survivors only slide down, and keep their order of address. Where they end up doesn't depend on the
+  workspace. Compacting packs them all from address 0.
+- Making room looks at the runs of consecutive free stretches that total at least the size. It takes
+  the one with the fewest bytes of survivors between its first stretch and its last, and the lowest of
+  equals. Just those survivors slide, to the run's start. If there's no such run, nothing moves.
+- Neither compacting nor making room needs a second heap or a copy of the survivors' data. Unless the
+  collection switches, their time and memory depend on the survivors and not on the heap's size. When
+  nothing has to move, making room costs about what collecting does.
