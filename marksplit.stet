@@ -14,6 +14,7 @@ import ./gc/collector { is_outcome }
 import ./gc/graph as graphs { Graph, word_at }
 import ./gc/layout { Shape, decode_reference, encode_reference, no_reference }
 import ./gc/memory { HeapBytes }
+import ./gc/slide { Moved }
 import ./gc/stretch { are_apart, covers, word_size }
 import ./gc/workspace { Workspace }
 
@@ -55,6 +56,10 @@ NoRoom is Shown {
   fn text(self) -> Text { "the heap has no free stretch of {@size} bytes" }
 }
 
+// What the collection found, how many objects then changed address, and their total size with
+// headers and padding.
+pub data CompactReport { method: Method, survivors: Size, moved_objects: Size, moved_bytes: Size }
+
 // It's unique so that a slip can't copy gigabytes, and no copy can share its stamp.
 pub unique type ObjectHeap {
   arena: Arena,
@@ -69,10 +74,10 @@ pub unique type ObjectHeap {
 
   // Only a collection changes the stamp, and then by one.
   claim every pub method except [bytes] { @first_stamp() == (old self).first_stamp() }
-  claim every pub method except [collect, bytes] { @collections == old @collections }
+  claim every pub method except [collect, compact, bytes] { @collections == old @collections }
 
   // Those that are left out take Objects, and do the same if the heap owns those.
-  claim every pub method except [collect, set_reference, bytes] {
+  claim every pub method except [collect, compact, set_reference, bytes] {
     if (old self).is_intact() { @is_intact() }
   }
 
@@ -220,6 +225,14 @@ pub fn ObjectHeap.collect(edit self, edit roots: [Object]) -> Report {
   report
 }
 
+// Collects, and then packs all the survivors from address 0, in the order that they had. The roots
+// are renewed with their new addresses.
+pub fn ObjectHeap.compact(edit self, edit roots: [Object]) -> CompactReport {
+  Report { method, survivors } = @collect(edit roots)
+  moved = @slide(edit roots, Stretch { start: 0, end: @arena.memory.size() })
+  CompactReport { method, survivors, moved_objects: moved.objects, moved_bytes: moved.bytes }
+}
+
 // Says whether an Object is from this heap, and hasn't expired. If not, its bytes may belong to
 // another object, so the other methods panic before they change anything.
 pub fn ObjectHeap.is_usable(self, object: Object) -> Bool { object.stamp == @stamp }
@@ -293,6 +306,13 @@ pub fn ObjectHeap.free_bytes(self) -> Size {
   claim result == @arena.stretches().sum(stretch => stretch.end - stretch.start)
 
   @arena.free_bytes()
+}
+
+// Slides the survivors in a region down to its start, just after a collection from these roots.
+fn ObjectHeap.slide(edit self, edit roots: [Object], region: Stretch) -> Moved {
+  plan = @arena.plan_slide(region) else return Moved {}
+  for edit root in roots { root.address = plan.new_address(root.address) }
+  @arena.slide(plan)
 }
 
 fn ObjectHeap.check(self, object: Object) {

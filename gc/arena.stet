@@ -9,6 +9,7 @@ import ./free_list { FreeList }
 import ./graph { Graph }
 import ./layout { Shape }
 import ./memory { HeapBytes }
+import ./slide { Moved, Slide }
 import ./stretch { Stretch, are_apart, covers, word_size }
 import ./workspace { Workspace }
 
@@ -147,6 +148,19 @@ pub fn Arena.collect(edit self, roots: [u64], edit workspace: Workspace) -> Repo
   @free = free
   @last_survivors = report.survivors
   report
+}
+
+// Plans to slide the survivors in a region, or returns none if they're in place already. This and
+// `slide` are for just after a collection, when there's no buffer and all that isn't free is live.
+pub fn Arena.plan_slide(self, region: Stretch) -> Slide? {
+  Slide.plan(@free.stretches, @memory.size(), region)
+}
+
+// Moves the survivors, and makes the free list anew.
+pub fn Arena.slide(edit self, plan: Slide) -> Moved {
+  @free.clear()
+  plan.list_free(edit @free)
+  plan.run(edit @memory)
 }
 
 // Gets a buffer of at least `size` bytes, or returns false if no stretch is that large.
