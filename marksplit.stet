@@ -28,6 +28,9 @@ pub type HeapSize = Size where it % 8 == 0
 // An object's header has 32 bits for its number of references, and 32 for its bytes of data.
 pub type Count = Int where 0 <= it < 1 << 32
 
+// A size to make room for, which may be larger than any heap.
+pub type RoomSize = Int where it >= 0
+
 // This many stretches take about 5 MB.
 pub const default_workspace = 65_536
 
@@ -60,6 +63,15 @@ NoRoom is Shown {
 // headers and padding.
 pub data CompactReport { method: Method, survivors: Size, moved_objects: Size, moved_bytes: Size }
 
+// The same, and whether there's now room for the size that was asked for.
+pub data RoomReport {
+  method: Method,
+  survivors: Size,
+  moved_objects: Size,
+  moved_bytes: Size,
+  has_room: Bool,
+}
+
 // It's unique so that a slip can't copy gigabytes, and no copy can share its stamp.
 pub unique type ObjectHeap {
   arena: Arena,
@@ -74,10 +86,12 @@ pub unique type ObjectHeap {
 
   // Only a collection changes the stamp, and then by one.
   claim every pub method except [bytes] { @first_stamp() == (old self).first_stamp() }
-  claim every pub method except [collect, compact, bytes] { @collections == old @collections }
+  claim every pub method except [collect, compact, make_room, bytes] {
+    @collections == old @collections
+  }
 
   // Those that are left out take Objects, and do the same if the heap owns those.
-  claim every pub method except [collect, compact, set_reference, bytes] {
+  claim every pub method except [collect, compact, make_room, set_reference, bytes] {
     if (old self).is_intact() { @is_intact() }
   }
 
@@ -231,6 +245,16 @@ pub fn ObjectHeap.compact(edit self, edit roots: [Object]) -> CompactReport {
   Report { method, survivors } = @collect(edit roots)
   moved = @slide(edit roots, Stretch { start: 0, end: @arena.memory.size() })
   CompactReport { method, survivors, moved_objects: moved.objects, moved_bytes: moved.bytes }
+}
+
+// Collects, and then slides as few bytes of survivors as it can to leave a free stretch of `size`
+// bytes. If all the free bytes together are too few, nothing moves.
+pub fn ObjectHeap.make_room(edit self, edit roots: [Object], size: RoomSize) -> RoomReport {
+  Report { method, survivors } = @collect(edit roots)
+  run = @arena.cheapest_run(size)
+  moved = if run is some(region) { @slide(edit roots, region) } else { Moved {} }
+  has_room = size == 0 or run is not none
+  RoomReport { method, survivors, moved_objects: moved.objects, moved_bytes: moved.bytes, has_room }
 }
 
 // Says whether an Object is from this heap, and hasn't expired. If not, its bytes may belong to

@@ -9,6 +9,7 @@ import ./free_list { FreeList }
 import ./graph { Graph }
 import ./layout { Shape }
 import ./memory { HeapBytes }
+import ./room { cheapest_run }
 import ./slide { Moved, Slide }
 import ./stretch { Stretch, are_apart, covers, word_size }
 import ./workspace { Workspace }
@@ -150,8 +151,11 @@ pub fn Arena.collect(edit self, roots: [u64], edit workspace: Workspace) -> Repo
   report
 }
 
-// Plans to slide the survivors in a region, or returns none if they're in place already. This and
-// `slide` are for just after a collection, when there's no buffer and all that isn't free is live.
+// This and the next two are for just after a collection, when there's no buffer and all that isn't
+// free is live.
+pub fn Arena.cheapest_run(self, size: Int) -> Stretch? { cheapest_run(@free.stretches, size) }
+
+// Plans to slide the survivors in a region, or returns none if they're in place already.
 pub fn Arena.plan_slide(self, region: Stretch) -> Slide? {
   Slide.plan(@free.stretches, @memory.size(), region)
 }

@@ -1,6 +1,8 @@
 // Compacting and making room, on small heaps that are worked by hand.
 
-import marksplit { CompactReport, Method, Object, ObjectHeap, default_workspace }
+import marksplit {
+  CompactReport, Method, NoRoom, Object, ObjectHeap, RoomReport, default_workspace,
+}
 import runtime
 import sim
 import tasks
@@ -86,6 +88,7 @@ test "compacting packs the survivors from address 0, by either method" {
 
   roots.push(expect_zeros_at(edit heap, 128, 120))
   expect heap.compact(edit roots).survivors == 5 and heap.free_list().is_empty()
+  expect heap.make_room(edit roots, 0).has_room and not heap.make_room(edit roots, 1).has_room
   expect addresses(heap, roots[0]) == [0, 24, 88, 112]
 }
 
@@ -98,6 +101,80 @@ test "compacting is one collection, and renews a root that's given twice" {
   expect addresses(heap, roots[1]) == [0, 24, 88, 112]
 }
 
+test "making room moves nothing if one stretch is enough, or all of them are too little" {
+  (size, has_room) =
+    each((0, true), (40, true), (129, false), (1 << 40, false), (Int.max_value(), false))
+  var Sample { heap, a, .. } = sample()
+  var roots = [a]
+  expect heap.make_room(edit roots, size)
+    == RoomReport { method: :splitting, survivors: 4, moved_objects: 0, moved_bytes: 0, has_room }
+  expect addresses(heap, roots[0]) == [16, 80, 168, 224] and heap.collections == 1
+  expect heap.free_list() == stretches([(0, 16), (40, 80), (144, 168), (192, 224), (240, 256)])
+}
+
+// Makes room in the sample, checks the report, and returns the heap and its survivors' addresses.
+fn with_room(
+  size: Int,
+  method: Method,
+  moved_objects: Int,
+  moved_bytes: Int,
+) -> (ObjectHeap, List<Int>) {
+  var Sample { heap, a, .. } = sample(workspace_for(method))
+  var roots = [a]
+  expect heap.make_room(edit roots, size)
+    == RoomReport { method, survivors: 4, moved_objects, moved_bytes, has_room: true }
+  found = addresses(heap, roots[0])
+  (heap, found)
+}
+
+test "making room moves just the survivors in the cheapest run, by either method" {
+  var (heap, found) = with_room(each(41, 48), each(Method.all), 1, 16)
+  expect found == [16, 80, 168, 192]
+  expect heap.free_list() == stretches([(0, 16), (40, 80), (144, 168), (208, 256)])
+  _ = expect_zeros_at(edit heap, 208, 40)
+}
+
+test "of two runs that cost the same, making room takes the lower" {
+  (heap, found) = with_room(each(49, 56), :splitting, 1, 24)
+  expect found == [0, 80, 168, 224]
+  expect heap.free_list() == stretches([(24, 80), (144, 168), (192, 224), (240, 256)])
+}
+
+test "making room can join three stretches" {
+  (heap, found) = with_room(64, :splitting, 2, 40)
+  expect found == [16, 80, 144, 168]
+  expect heap.free_list() == stretches([(0, 16), (40, 80), (184, 256)])
+}
+
+test "making room for all the free bytes gives what compacting does" {
+  (heap, found) = with_room(128, :splitting, 4, 128)
+  expect found == [0, 24, 88, 112] and heap.free_list() == stretches([(128, 256)])
+}
+
+test "making room expires even an Object that didn't move" {
+  var Sample { heap, a, b, .. } = sample()
+  var roots = [a]
+  _ = heap.make_room(edit roots, 48)
+  expect addresses(heap, roots[0])[1] == b.address and not heap.is_usable(b)
+  expect heap.collections == 1
+}
+
+test "a refused allocation succeeds after making room for the size that it gives" {
+  var Sample { heap, a, .. } = sample()
+  var roots = [a]
+  _ = heap.collect(edit roots)
+  object = heap.allocate(1, 41) catch NoRoom { size } {
+    expect size == 64 and heap.make_room(edit roots, size).has_room
+    heap.allocate(1, 41)
+  }
+
+  expect object.address == 184 and heap.collections == 2
+
+  // The next search starts from the lowest stretch again.
+  _ = heap.make_room(edit roots, 0)
+  _ = expect_zeros_at(edit heap, 0, 8)
+}
+
 test "an object can slide by less than its size, and still refer to itself" {
   var heap = ObjectHeap.new(1024)
   add_dead(edit heap, 0)
@@ -106,6 +183,7 @@ test "an object can slide by less than its size, and still refer to itself" {
   heap.set_reference(roots[0], 0, roots[0])
   heap.bytes(roots[0]).copy_from(data)
 
+  expect heap.make_room(edit roots, 8).moved_objects == 0 and roots[0].address == 8
   report = heap.compact(edit roots)
   expect (report.moved_objects, report.moved_bytes) == (1, 1016) and roots[0].address == 0
   expect heap.bytes(roots[0]) == data and heap.reference(roots[0], 0) == roots[0]
@@ -119,18 +197,19 @@ test "a heap of no bytes" {
   var heap = ObjectHeap.new(0), roots = List<Object>()
   expect heap.compact(edit roots)
     == CompactReport { method: :splitting, survivors: 0, moved_objects: 0, moved_bytes: 0 }
+  expect heap.make_room(edit roots, 0).has_room and not heap.make_room(edit roots, 1).has_room
   expect heap.free_list().is_empty()
 }
 
 test "a root that's expired, or another heap's, panics" {
-  is_expired = each(true, false)
+  (is_expired, compacts) = (each(true, false), each(true, false))
   sim.allow_panics(1)
   expect tasks.isolated(() => {
     var Sample { heap, a, b, .. } = sample()
     var kept = [a]
     _ = heap.collect(edit kept)
     var roots = [kept[0], if is_expired { b } else { sample().b }]
-    _ = heap.compact(edit roots)
+    if compacts { _ = heap.compact(edit roots) } else { _ = heap.make_room(edit roots, 48) }
   }) fails tasks.StopReport { .. }
 
   expect runtime.last_stop() is some(stop) and stop.message.contains("another heap, or expired")
