@@ -66,3 +66,31 @@ pub fn plain_order(objects: [Placed], roots: [Int]) -> List<Placed> {
 
   marked.keys().map(index => objects[index])
 }
+
+// Tries every run, and adds up the survivors between its stretches.
+pub fn plain_cheapest_run(free: [Stretch], size: Int) -> Stretch? {
+  var runs = List<(Int, Stretch)>()
+  for first in 0..free.size {
+    for last in first..free.size {
+      if free[first..last + 1].sum(stretch => stretch.end - stretch.start) < size { continue }
+      var cost = 0
+      for i in first..last { cost += free[i + 1].start - free[i].end }
+      runs.push((cost, Stretch { start: free[first].start, end: free[last].end }))
+    }
+  }
+
+  runs.min_by(((cost, span)) => (cost, span.start)).map(run => run.1)
+}
+
+// Lays the survivors that are in a region end to end from its start, and leaves the others where
+// they are. Each is an address and a size. Returns each one's new address, by its old one.
+pub fn plain_slide(survivors: [(Int, Int)], region: Stretch) -> Map<Int, Int> {
+  var new_addresses = Map<Int, Int>(), next: Int = region.start
+  for (address, size) in survivors.sorted() {
+    is_inside = region.start <= address < region.end
+    new_addresses[address] = if is_inside { next } else { address }
+    if is_inside { next += size }
+  }
+
+  new_addresses
+}

@@ -1,19 +1,5 @@
 import random
-
-// Tries every run, and adds up the survivors between its stretches.
-fn plain_cheapest_run(free: [Stretch], size: Int) -> Stretch? {
-  var runs = List<(Int, Stretch)>()
-  for first in 0..free.size {
-    for last in first..free.size {
-      if free[first..last + 1].sum(stretch => stretch.end - stretch.start) < size { continue }
-      var cost = 0
-      for i in first..last { cost += free[i + 1].start - free[i].end }
-      runs.push((cost, Stretch { start: free[first].start, end: free[last].end }))
-    }
-  }
-
-  runs.min_by(((cost, span)) => (cost, span.start)).map(run => run.1)
-}
+import ./plain { plain_cheapest_run }
 
 test "it chooses what trying every run does, for every size" (seed: u32) {
   // With so few different sizes, runs often tie.

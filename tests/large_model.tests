@@ -4,7 +4,7 @@
 
 import marksplit { Method, NoRoom, Object, ObjectHeap, Report, Stretch }
 import random
-import ../gc/plain { NextFit, Placed, plain_order }
+import ../gc/plain { NextFit, Placed, plain_cheapest_run, plain_order, plain_slide }
 
 // Holds every object that was ever made. All of an object's data is its one byte in `fills`.
 type Model {
@@ -33,6 +33,12 @@ fn Model.most_stretches(self, survivors: [Placed]) -> Int {
 
 fn Model.collect(edit self, roots: [Held]) -> Report {
   survivors = plain_order(@objects, roots.map(root => root.index))
+  @free_all_but(survivors)
+  method: Method = if @most_stretches(survivors) > @capacity { :bitmap } else { :splitting }
+  Report { method, survivors: survivors.size }
+}
+
+fn Model.free_all_but(edit self, survivors: [Placed]) {
   var gaps = List<Stretch>(), start = 0
   for object in survivors.sorted_by(object => object.address) {
     if start < object.address { gaps.push(Stretch { start, end: object.address }) }
@@ -41,8 +47,48 @@ fn Model.collect(edit self, roots: [Held]) -> Report {
 
   if start < @heap_size { gaps.push(Stretch { start, end: @heap_size }) }
   @free = NextFit { free: gaps }
-  method: Method = if @most_stretches(survivors) > @capacity { :bitmap } else { :splitting }
-  Report { method, survivors: survivors.size }
+}
+
+// Moves the survivors in a region. A dead object may have one's address, and so move with it.
+fn Model.slide(edit self, roots: [Held], region: Stretch) {
+  indexes = roots.map(root => root.index)
+  to = plain_slide(
+    plain_order(@objects, indexes).map(it => (it.address, it.end() - it.address)),
+    region,
+  )
+  for edit object in @objects { object.address = to.get(object.address) else object.address }
+  @free_all_but(plain_order(@objects, indexes))
+}
+
+type Call = collect | compact | make_room
+
+// Makes the call in both, and returns what the heap reported of its collection.
+fn collect(
+  edit heap: ObjectHeap,
+  edit model: Model,
+  edit rng: random.Rng,
+  chosen: [Held],
+  edit roots: [Object],
+  call: Call,
+) -> Report {
+  expected = model.collect(chosen)
+  report = match call {
+    :collect => heap.collect(edit roots)
+    :compact => {
+      model.slide(chosen, Stretch { start: 0, end: model.heap_size })
+      compacted = heap.compact(edit roots)
+      Report { method: compacted.method, survivors: compacted.survivors }
+    }
+    :make_room => {
+      size = rng.below(model.heap_size)
+      if plain_cheapest_run(model.free.list(), size) is some(run) { model.slide(chosen, run) }
+      made = heap.make_room(edit roots, size)
+      Report { method: made.method, survivors: made.survivors }
+    }
+  }
+
+  expect report == expected
+  report
 }
 
 // Most objects are small, but a few are wide, and a few hundred large ones fill the heap.
@@ -107,6 +153,7 @@ fn run_round(
   survivors: [Held],
   count: Int,
   one_in: Int,
+  call: Call,
 ) -> (Report, List<Held>) {
   var kept = survivors.filter(_ => rng.below(one_in) == 0)
   for _ in 0..count {
@@ -119,8 +166,7 @@ fn run_round(
   rng.shuffle(edit kept)
   chosen = kept[..kept.size / 3]
   var roots = chosen.map(root => root.object)
-  report = heap.collect(edit roots)
-  expect report == model.collect(chosen)
+  report = collect(edit heap, edit model, edit rng, chosen, edit roots, call)
   expect heap.free_list() == model.free.list()
   expect heap.free_bytes() == model.free.list().sum(stretch => stretch.size())
 
@@ -128,10 +174,10 @@ fn run_round(
   (report, check_survivors(heap, model, renewed))
 }
 
-test "a large heap agrees with the model, on each side of its workspace's limit" (seed: u32) {
-  set_time_limit(120s)
+// Returns the methods that its collections finished by.
+fn run_program(seed: u32, mib: Int, call: Call) -> Set<Method> {
   var rng = random.new(seed)
-  heap_size = (each(2, 34, 73) << 20) + 8 * rng.below(1 << 16)
+  heap_size = (mib << 20) + 8 * rng.below(1 << 16)
   capacity = 60 + rng.below(40)
   var heap = ObjectHeap.new(heap_size, capacity), survivors = List<Held>(), methods = Set<Method>()
   var model = Model {
@@ -143,10 +189,20 @@ test "a large heap agrees with the model, on each side of its workspace's limit"
   // The first two rounds leave pages to map above their survivors, and the others fill the heap.
   // After a round that keeps few, the next starts with the wide tracer, and may give that up.
   for (count, one_in) in [(300, 8), (300, 2), (1500, 60), (1500, 3), (1500, 60), (1500, 12)] {
-    (report, found) = run_round(edit heap, edit model, edit rng, survivors, count, one_in)
+    (report, found) = run_round(edit heap, edit model, edit rng, survivors, count, one_in, call)
     methods.add(report.method)
     survivors = found
   }
 
-  expect methods.size == 2
+  methods
+}
+
+test "a large heap agrees with the model, on each side of its workspace's limit" (seed: u32) {
+  set_time_limit(120s)
+  expect run_program(seed, each(2, 34, 73), :collect).size == 2
+}
+
+test "a large heap agrees with the model when its survivors move" (seed: u32) {
+  set_time_limit(120s)
+  expect run_program(seed, each(2, 34), each(Call.compact, Call.make_room)).size == 2
 }

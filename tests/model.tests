@@ -2,7 +2,7 @@
 
 import marksplit { NoRoom, Object, ObjectHeap, Stretch }
 import random
-import ../gc/plain { unused_runs }
+import ../gc/plain { plain_cheapest_run, plain_slide, unused_runs }
 
 // The model names each object by its address. It takes addresses from the heap, and checks them.
 data ModelObject { size: Int, targets: List<Int?>, bytes: List<u8> }
@@ -27,6 +27,57 @@ fn Model.collect(edit self, roots: [Object]) {
   }
 
   @objects.retain((address, _) => live.has(address))
+}
+
+// Moves the objects in a region, and the roots' addresses. Returns how many moved, and their bytes.
+fn Model.slide(edit self, edit roots: [Int], region: Stretch) -> (Int, Int) {
+  to = plain_slide(@objects.map((address, object) => (address, object.size)), region)
+  var objects = Map<Int, ModelObject>(), count = 0, bytes = 0
+  for address, object in @objects {
+    targets = object.targets.map(target => target.map(it => to[it]))
+    objects[to[address]] = ModelObject { ..object, targets }
+    if to[address] != address { (count, bytes) = (count + 1, bytes + object.size) }
+  }
+
+  @objects = objects
+  for edit root in roots { root = to[root] }
+  (count, bytes)
+}
+
+type Call = collect | compact | make_room
+
+// Makes the call in both, and compares the report and the roots' addresses.
+fn collect(
+  edit heap: ObjectHeap,
+  edit model: Model,
+  edit rng: random.Rng,
+  edit roots: [Object],
+  call: Call,
+) {
+  var expected = roots.map(root => Int(root.address))
+  model.collect(roots)
+  match call {
+    :collect => expect heap.collect(edit roots).survivors == model.objects.size
+    :compact => {
+      report = heap.compact(edit roots)
+      moved = model.slide(edit expected, Stretch { start: 0, end: model.heap_size })
+      expect report.survivors == model.objects.size
+      expect (Int(report.moved_objects), Int(report.moved_bytes)) == moved
+    }
+    :make_room => {
+      free = model.free_list()
+      total = free.sum(stretch => stretch.size())
+      size = rng.below(total + 16)
+      report = heap.make_room(edit roots, size)
+      region = plain_cheapest_run(free, size) else Stretch { start: 0, end: 0 }
+      moved = model.slide(edit expected, region)
+      expect report.survivors == model.objects.size and report.has_room == (size <= total)
+      expect (Int(report.moved_objects), Int(report.moved_bytes)) == moved
+      expect report.has_room == (size == 0 or heap.free_list().any(it => it.size() >= size))
+    }
+  }
+
+  expect roots.map(root => Int(root.address)) == expected
 }
 
 // Allocates an object in both, and fills it with random data.
@@ -71,6 +122,7 @@ fn check_survivors(heap: ObjectHeap, model: Model, roots: [Object]) -> List<Obje
 }
 
 test "a heap agrees with the model, and keeps its survivors as they were" (seed: u32) {
+  calls = each([Call.collect].list(), Call.all.list())
   var rng = random.new(seed), model = Model { heap_size: 8 * (1 + rng.below(200)) }
   var heap = ObjectHeap.new(model.heap_size, workspace: 1 + rng.below(8)), usable = List<Object>()
   for _ in 0..8 {
@@ -87,8 +139,8 @@ test "a heap agrees with the model, and keeps its survivors as they were" (seed:
 
     expect heap.free_list() == model.free_list()
     var roots = usable.filter(_ => rng.below(3) == 0)
-    model.collect(roots)
-    expect heap.collect(edit roots).survivors == model.objects.size
+    call = calls[rng.below(calls.size)]
+    collect(edit heap, edit model, edit rng, edit roots, call)
     expect heap.free_list() == model.free_list()
     expect heap.free_bytes() == model.free_list().sum(stretch => stretch.size())
     usable = check_survivors(heap, model, roots)
