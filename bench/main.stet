@@ -1,5 +1,6 @@
 // Times collections of a heap that has been filled to the top. Its argument is the heap's size in
 // MiB. A workspace of one stretch switches at once, so that column times a plain bitmap and sweep.
+// A second table times making room and compacting.
 
 import marksplit { Object, ObjectHeap, Report, default_workspace }
 import random
@@ -48,7 +49,29 @@ fn time(workload: Workload, heap_size: Int, workspace: Int) -> (Duration, Report
   runs.min_by(run => run.0) else panic("there were five runs")
 }
 
+fn time_of(call: fn()) -> Duration {
+  start = Clock.monotonic()
+  call()
+  Clock.monotonic() - start
+}
+
+// Returns the times to make room when nothing has to move, to make room for one word more than the
+// largest stretch, and to compact. The last two change the heap, so they're each timed once.
+fn time_moving(workload: Workload, heap_size: Int) -> [Duration; 3] {
+  var heap = ObjectHeap.new(heap_size)
+  var roots = [fill(edit heap, workload)]
+  in_place = List.filled_by(5, _ => time_of(() => { _ = heap.make_room(edit roots, 8) }))
+  largest = heap.free_list().map(stretch => stretch.size()).max() else panic("most of it is free")
+  joining = time_of(() => { _ = heap.make_room(edit roots, largest + 8) })
+  compacting = time_of(() => { _ = heap.compact(edit roots) })
+  [in_place.min() else panic("there were five runs"), joining, compacting]
+}
+
 fn in_ms(duration: Duration) -> Text { "{(duration.float_seconds() * 1000.0).to_fixed(3)} ms" }
+
+fn print_row(name: Str, cells: [Text]) {
+  Console.print(name.pad_end(32) + cells.map(cell => cell.pad_start(12)).join(""))
+}
 
 fn parse_size() -> Int? {
   [arg] = Env.args() else return none
@@ -88,6 +111,12 @@ fn main() -> u8 {
     (split, report) = time(workload, mib << 20, default_workspace)
     times = in_ms(swept).pad_start(12) + in_ms(split).pad_start(12)
     Console.print("{workload.name.pad_end(32)}{times}  by {report.method}")
+  }
+
+  Console.print("")
+  print_row("survivors", ["no move", "make room", "compact"])
+  for workload in workloads {
+    print_row(workload.name, time_moving(workload, mib << 20).map(duration => in_ms(duration)))
   }
 
   0
