@@ -4,16 +4,18 @@
 // survivors, which moves as one, by as many bytes as are free below it in the region. So an object
 // needs no forwarding word, and no free byte is read.
 
+import ./block { Block, BlockIndex }
 import ./free_list { FreeList }
 import ./layout { Shape, no_reference, retarget, target_of }
 import ./movable { Movable }
 import ./stretch { Stretch, word_size }
 
-// The survivors from start up to end, and how far down they go.
-data Block { start: Size, end: Size, distance: Size }
-
-// There's a block on each side of every stretch, so the first and the last may be empty.
-pub type Slide { region: Stretch, blocks: List<Block> }
+pub type Slide {
+  region: Stretch,
+  // There's one on each side of every stretch, so the first and the last may be empty.
+  blocks: List<Block>,
+  index: BlockIndex,
+}
 
 // How many objects changed address, and their total size.
 pub data Moved { objects: Size = 0, bytes: Size = 0 }
@@ -31,13 +33,14 @@ pub fn Slide.plan(free: [Stretch], heap_size: Size, region: Stretch) -> Slide? {
   }
 
   blocks.push(Block { start, end: heap_size, distance })
-  Slide { region, blocks }
+  index = BlockIndex.new(blocks, heap_size)
+  Slide { region, blocks, index }
 }
 
 // Returns where the survivor at an address goes.
 pub fn Slide.new_address(self, address: Size) -> Size {
   if not @region.has(address) { return address }
-  address - @blocks[@blocks.partition_point(block => block.end <= address)].distance
+  address - @blocks[@index.find(@blocks, address)].distance
 }
 
 // Points every survivor's references at their targets' new addresses, and then moves the blocks.
