@@ -107,6 +107,41 @@ pub proof fn carving_changes_runs(before: ByteSet, after: ByteSet, taken: Stretc
   if limit > 0 { carving_changes_runs(before, after, taken, limit - 1) }
 }
 
+// Returns how many of the bytes from start up to end it has.
+pub spec fn ByteSet.count(self, start: Int, end: Int) -> Int {
+  opaque
+
+  decreases end - start
+  claim 0 <= result <= max(end - start, 0)
+
+  if end <= start { 0 } else { @count(start, end - 1) + Int(@has(end - 1)) }
+}
+
+pub proof fn counts_add(bytes: ByteSet, start: Int, middle: Int, end: Int) {
+  require start <= middle <= end
+  decreases end - middle
+  claim bytes.count(start, end) == bytes.count(start, middle) + bytes.count(middle, end)
+
+  if middle < end { counts_add(bytes, start, middle, end - 1) }
+}
+
+pub proof fn count_of_alike(bytes: ByteSet, start: Int, end: Int) {
+  require start <= end
+  decreases end - start
+  claim if bytes.has_none(start, end) { bytes.count(start, end) == 0 }
+  claim if every at in start..end { bytes.has(at) } { bytes.count(start, end) == end - start }
+
+  if start < end { count_of_alike(bytes, start, end - 1) }
+}
+
+pub proof fn count_of_words(bytes: ByteSet, start: Size, end: Size) {
+  require bytes.has_whole_words(), start % word_size == 0, start <= end
+  decreases end
+  claim bytes.count(start, end) % word_size == if bytes.has(end) { end % word_size } else { 0 }
+
+  if start < end { count_of_words(bytes, start, end - 1) }
+}
+
 // The stretches cover exactly its bytes, in order of address. None is empty, and no two touch.
 pub spec fn ByteSet.is_listed_by(self, stretches: [Stretch]) -> Bool {
   are_apart(stretches)
