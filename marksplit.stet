@@ -14,6 +14,7 @@ import ./gc/collector { is_outcome }
 import ./gc/graph as graphs { Graph, word_at }
 import ./gc/layout { Shape, decode_reference, encode_reference, no_reference }
 import ./gc/memory { HeapBytes }
+import ./gc/move as moves { Move }
 import ./gc/slide { Moved }
 import ./gc/stretch { are_apart, covers, word_size }
 import ./gc/workspace { Workspace }
@@ -108,6 +109,31 @@ pub spec fn ObjectHeap.is_intact(self) -> Bool {
 // only a collection can end it.
 pub spec fn ObjectHeap.owns(self, object: Object) -> Bool {
   @objects.has(object.address) and Shape.from_header(@layout().word(object.address)) == object.shape
+}
+
+// Only addresses have changed, and as the move says. The heap is intact, with just the objects that
+// the roots reach, and the region's free bytes are together at its end.
+spec fn ObjectHeap.has_made(
+  self,
+  move: Move,
+  roots: [Object],
+  moved_objects: Int,
+  moved_bytes: Int,
+) -> Bool {
+  @is_collected(roots)
+    and move.gives(@graph(roots))
+    and move.moves(moved_objects, moved_bytes)
+    and every at: Int { covers(@arena.stretches(), at) == move.leaves_free(at) }
+}
+
+// It's intact and owns the roots. Its objects are those that they reach, and the free stretches
+// cover exactly the other bytes.
+spec fn ObjectHeap.is_collected(self, roots: [Object]) -> Bool {
+  graph = @graph(roots)
+  @is_intact()
+    and (every root in roots { @owns(root) })
+    and (every at: Int { @objects.has(at) == graph.is_live(at) })
+    and graph.garbage().is_listed_by(@arena.stretches())
 }
 
 // Makes a heap of `size` bytes. A collection switches to a bitmap if it needs more than `workspace`
@@ -225,6 +251,8 @@ pub fn ObjectHeap.collect(edit self, edit roots: [Object]) -> Report {
     every root in roots { @owns(root) }
   }
 
+  claim @arena.has_no_buffer()
+
   references = roots.map(root => @reference_to(root))
   prove references == graph.roots
 
@@ -242,7 +270,25 @@ pub fn ObjectHeap.collect(edit self, edit roots: [Object]) -> Report {
 // Collects, and then packs all the survivors from address 0, in the order that they had. The roots
 // are renewed with their new addresses.
 pub fn ObjectHeap.compact(edit self, edit roots: [Object]) -> CompactReport {
+  spec graph = (old self).graph(old roots)
+  spec is_fair = (old self).is_intact() and every root in old roots { (old self).owns(root) }
+  spec move = Move { graph, region: Stretch { start: 0, end: (old @arena).memory.size() } }
+
+  // It's one collection, which checks the roots before anything changes, and it reports what that
+  // does.
+  claim @collections == old @collections + 1 and every root in roots { @is_usable(root) }
+  claim before ObjectHeap.slide(_, _, _) { ObjectHeap.collect returned _ }
+  claim last ObjectHeap.collect(_, _) returned found
+    and found.method == result.method
+    and found.survivors == result.survivors
+
+  // The whole heap is the region, so all its free bytes end up in one stretch at the top.
+  claim if is_fair {
+    @has_made(move, roots, result.moved_objects, result.moved_bytes)
+  }
+
   Report { method, survivors } = @collect(edit roots)
+  proof if is_fair { collecting_keeps_graph(old self, old roots, self, roots) }
   moved = @slide(edit roots, Stretch { start: 0, end: @arena.memory.size() })
   CompactReport { method, survivors, moved_objects: moved.objects, moved_bytes: moved.bytes }
 }
@@ -334,9 +380,31 @@ pub fn ObjectHeap.free_bytes(self) -> Size {
 
 // Slides the survivors in a region down to its start, just after a collection from these roots.
 fn ObjectHeap.slide(edit self, edit roots: [Object], region: Stretch) -> Moved {
-  plan = @arena.plan_slide(region) else return Moved {}
-  for edit root in roots { root.address = plan.new_address(root.address) }
-  @arena.slide(plan)
+  spec move = Move { graph: (old self).graph(old roots), region }
+  spec is_fair = (old self).is_collected(old roots) and move.is_fair()
+  proved require @arena.has_no_buffer()
+  claim @stamp == old @stamp and @collections == old @collections and roots.size == (old roots).size
+  claim every i, root in roots { root == Object { ..(old roots)[i], address: root.address } }
+  claim if is_fair { @has_made(move, roots, result.objects, result.bytes) }
+
+  plan = @arena.plan_slide(region, proof_only(move.graph)) else {
+    proof if is_fair { staying_put_is_a_move(self, roots, region) }
+    return Moved {}
+  }
+
+  proof if is_fair { roots_are_kept(self, roots, region) }
+  for i, edit root in roots {
+    invariant if is_fair {
+      every k in 0..i { roots[k].address == move.new_address((old roots)[k].address) }
+    }
+
+    root.address = plan.new_address(root.address)
+  }
+
+  moved = @arena.slide(plan)
+  @objects = proof_only(ByteSet.below(move.graph.bytes.size, at => move.is_new_address(at)))
+  proof if is_fair { slide_keeps_intact(old self, old roots, self, roots, region) }
+  moved
 }
 
 fn ObjectHeap.check(self, object: Object) {

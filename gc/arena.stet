@@ -9,6 +9,7 @@ import ./free_list { FreeList }
 import ./graph { Graph }
 import ./layout { Shape }
 import ./memory { HeapBytes }
+import ./move { Move }
 import ./room { cheapest_run }
 import ./slide { Moved, Slide }
 import ./stretch { Stretch, are_apart, covers, word_size }
@@ -50,6 +51,8 @@ pub unique type Arena {
 
 // The free stretches, with what's left of the buffer. Those that have been used up are empty.
 pub spec fn Arena.stretches(self) -> [Stretch] { @free.with_unused(@memory.limit - @memory.next) }
+
+pub spec fn Arena.has_no_buffer(self) -> Bool { @memory.next == @memory.limit }
 
 // Only a write through another heap's Object, whose stamp matched by chance, could make this false.
 pub spec fn Arena.is_buffer_zeroed(self) -> Bool {
@@ -139,7 +142,7 @@ pub fn Arena.collect(edit self, roots: [u64], edit workspace: Workspace) -> Repo
   spec graph = Graph { bytes: (old @memory).contents(), roots }
   proved require workspace.heap_size() == @memory.size()
   claim if graph.is_sound() { is_outcome(graph, result, @stretches()) }
-  claim @memory.contents() == graph.bytes and @is_buffer_zeroed()
+  claim @memory.contents() == graph.bytes and @is_buffer_zeroed() and @has_no_buffer()
 
   @memory.limit = @memory.next
   var memory = @memory.for_tracing(roots), free = replace(edit @free, FreeList.new())
@@ -156,12 +159,30 @@ pub fn Arena.collect(edit self, roots: [u64], edit workspace: Workspace) -> Repo
 pub fn Arena.cheapest_run(self, size: Int) -> Stretch? { cheapest_run(@free.stretches, size) }
 
 // Plans to slide the survivors in a region, or returns none if they're in place already.
-pub fn Arena.plan_slide(self, region: Stretch) -> Slide? {
-  Slide.plan(@free.stretches, @memory.size(), region)
+pub fn Arena.plan_slide(self, region: Stretch, graph: ProofOnly<Graph>) -> Slide? {
+  spec move = Move { graph, region }
+  spec is_fair = move.is_fair() and graph.garbage().is_listed_by(@stretches())
+  proved require @has_no_buffer() and graph.bytes.size == @memory.size()
+  claim if result is some(plan) {
+    identical(plan.move(), move) and (not is_fair or plan.is_right())
+  }
+
+  claim if is_fair and result is none { move.stays_put() }
+
+  Slide.plan(@free.stretches, @memory.size(), region, graph)
 }
 
 // Moves the survivors, and makes the free list anew.
 pub fn Arena.slide(edit self, plan: Slide) -> Moved {
+  spec move = plan.move()
+  proved require @has_no_buffer()
+  claim @has_no_buffer() and every stretch in @stretches() { stretch.start < stretch.end }
+  claim if plan.is_right() and (old @memory).contents() == move.graph.bytes {
+    move.carries_all(@memory.contents())
+      and move.moves(result.objects, result.bytes)
+      and every at: Int { covers(@stretches(), at) == move.leaves_free(at) }
+  }
+
   @free.clear()
   plan.list_free(edit @free)
   plan.run(edit @memory)

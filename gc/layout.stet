@@ -58,7 +58,11 @@ pub fn encode_reference(address: Size, references: u32) -> u64 {
 pub fn target_of(reference: u64) -> Size { Int(reference / 256) }
 
 // Returns the reference to the same object, once that has moved to an address.
-pub fn retarget(reference: u64, address: Size) -> u64 { u64(address) * 256 + reference % 256 }
+pub fn retarget(reference: u64, address: Size) -> u64 {
+  claim target_of(result) == address and result % 256 == reference % 256
+
+  u64(address) * 256 + reference % 256
+}
 
 pub fn early_slots_end(reference: u64) -> Int { target_of(reference) + Int(reference % 256) }
 

@@ -4,11 +4,18 @@
 part proofs/move
 
 import ./byte_set { ByteSet, count_of_alike, count_of_words, counts_add }
-import ./graph { Graph, closed_has_live, roots_are_live, target, target_is_live, word_at }
+import ./graph {
+  Graph, closed_has_live, live_object_fits, roots_are_live, target, target_is_live, word_at,
+}
 import ./stretch { Stretch }
 
 // A heap before the survivors in a region slide down to its start.
 pub spec data Move { graph: Graph, region: Stretch }
+
+// It's a byte of some survivor.
+pub spec fn Move.is_kept(self, at: Int) -> Bool {
+  0 <= at < @graph.bytes.size and not @graph.garbage().has(at)
+}
 
 // A byte in the region goes down by as many bytes as are free below it there. Others stay put.
 pub spec fn Move.new_address(self, at: Int) -> Int {
@@ -93,4 +100,37 @@ pub spec fn Move.packed_end(self) -> Int {
 
 pub spec fn Move.leaves_free(self, at: Int) -> Bool {
   if @region.start <= at < @region.end { at >= @packed_end() } else { @graph.garbage().has(at) }
+}
+
+// The addresses of the survivors that move.
+pub spec fn Move.moved_objects(self) -> ByteSet {
+  opaque
+
+  claim every at: Int {
+    result.has(at)
+      == (0 <= at < @graph.bytes.size and @graph.is_live(at) and @new_address(at) != at)
+  }
+
+  ByteSet.below(@graph.bytes.size, at => @graph.is_live(at) and @new_address(at) != at)
+}
+
+// All their bytes, with headers and padding.
+pub spec fn Move.moved_bytes(self) -> ByteSet {
+  opaque
+
+  claim every at: Int { result.has(at) == (@is_kept(at) and @new_address(at) != at) }
+
+  ByteSet.below(@graph.bytes.size, at => @is_kept(at) and @new_address(at) != at)
+}
+
+// So many objects change address, and they have so many bytes.
+pub spec fn Move.moves(self, objects: Int, bytes: Int) -> Bool {
+  objects == @moved_objects().count(0, @graph.bytes.size)
+    and bytes == @moved_bytes().count(0, @graph.bytes.size)
+}
+
+pub spec fn Move.stays_put(self) -> Bool {
+  every at: Int {
+    if @is_kept(at) { @new_address(at) == at }
+  }
 }

@@ -1,3 +1,4 @@
+import ./graph { Graph }
 import ./layout { encode_reference }
 import ./plain { stretches }
 
@@ -8,6 +9,9 @@ type Word = structure(u64) | data(u64)
 type LiveWords { words: Map<Int, Word> = Map() }
 
 LiveWords is Movable {
+  // Only proofs use this, and none is about a test.
+  spec fn all_bytes(self) -> [u8] { [] }
+
   fn read_word(self, address: Size) -> u64 {
     :structure(word) = @words[address] else panic("took the data at {address} for a reference")
     word
@@ -24,6 +28,10 @@ LiveWords is Movable {
       if @words.put(to + offset, word) is not none { panic("overwrote a survivor") }
     }
   }
+}
+
+fn plan(free: [Stretch], heap_size: Size, region: Stretch) -> Slide? {
+  Slide.plan(free, heap_size, region, proof_only(Graph { bytes: [], roots: [] }))
 }
 
 // Returns a ring of objects of 24 bytes, each with one reference and one word of data.
@@ -45,7 +53,7 @@ test "a slide touches only survivors, so its work doesn't depend on the heap, he
   // The data is just what a reference to an object that moves would be.
   data = encode_reference(high, 1)
   var memory = ring([high, 8, low + 24, size - 24, low], data), found = FreeList.new()
-  slide = try Slide.plan(free, size, Stretch { start: 32, end: size - 24 })
+  slide = try plan(free, size, Stretch { start: 32, end: size - 24 })
   expect slide.run(edit memory) == Moved { objects: 3, bytes: 72 }
   expect memory.words == ring([80, 8, 56, size - 24, 32], data).words
 
@@ -55,6 +63,6 @@ test "a slide touches only survivors, so its work doesn't depend on the heap, he
 
 test "there's no plan if nothing has to move" {
   whole = Stretch { start: 0, end: 64 }
-  expect Slide.plan([], 64, whole) is none and Slide.plan(stretches([(24, 64)]), 64, whole) is none
-  expect Slide.plan(stretches([(0, 8), (24, 64)]), 64, Stretch { start: 0, end: 8 }) is none
+  expect plan([], 64, whole) is none and plan(stretches([(24, 64)]), 64, whole) is none
+  expect plan(stretches([(0, 8), (24, 64)]), 64, Stretch { start: 0, end: 8 }) is none
 }

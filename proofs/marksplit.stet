@@ -321,3 +321,136 @@ proof fn collection_keeps_intact(before: ObjectHeap, after: ObjectHeap, graph: G
 
   prove every at: Int { after.is_in_object(at) == graph.is_live_byte(at) }
 }
+
+proof fn collecting_keeps_graph(
+  before: ObjectHeap,
+  given: [Object],
+  after: ObjectHeap,
+  roots: [Object],
+) {
+  require before.is_intact(), every root in given { before.owns(root) }
+  require after.contents() == before.contents(), roots.size == given.size
+  require every i, root in roots {
+    root.address == given[i].address and root.shape == given[i].shape
+  }
+
+  claim identical(after.graph(roots), before.graph(given)) and before.graph(given).is_sound()
+
+  prove after.graph(roots).roots == before.graph(given).roots
+
+  intact_is_sound(before, given)
+}
+
+proof fn roots_are_kept(heap: ObjectHeap, roots: [Object], region: Stretch) {
+  spec move = Move { graph: heap.graph(roots), region }
+
+  require heap.is_collected(roots), move.is_fair()
+
+  claim every i in 0..roots.size { move.is_kept(roots[i].address) }
+
+  prove every i in 0..roots.size { move.is_kept(roots[i].address) } by {
+    moves.object_is_kept(move, roots[i].address)
+  }
+}
+
+proof fn staying_put_is_a_move(heap: ObjectHeap, roots: [Object], region: Stretch) {
+  spec move = Move { graph: heap.graph(roots), region }
+
+  require heap.is_collected(roots), move.is_fair(), move.stays_put()
+
+  claim heap.has_made(move, roots, 0, 0)
+
+  moves.staying_put_changes_nothing(move)
+}
+
+proof fn root_is_carried(
+  before: ObjectHeap,
+  given: Object,
+  after: ObjectHeap,
+  root: Object,
+  move: Move,
+) {
+  require move.is_fair(), move.graph.bytes == before.contents(), move.carries_all(after.contents())
+  require before.owns(given), move.graph.is_live(given.address)
+  require root.address == move.new_address(given.address), root.shape == given.shape
+  claim move.follows(word_for(given), word_for(root))
+  claim Shape.from_header(after.layout().word(root.address)) == root.shape
+
+  moves.object_is_kept(move, given.address)
+  moves.object_moves_whole(move, given.address)
+  prove move.carries(given.address, after.contents())
+}
+
+// A sound heap is intact if it has just the live objects.
+proof fn sound_is_intact(heap: ObjectHeap, graph: Graph) {
+  require graph.is_sound(), graph.bytes == heap.contents(), heap.arena.has_no_buffer()
+  require every object: Int { heap.objects.has(object) == graph.is_live(object) }
+  require every object: Int {
+    if graph.is_live(object) { graph.end(object) <= heap.arena.mapped }
+  }
+
+  require graph.garbage().is_listed_by(heap.arena.stretches())
+  claim heap.is_intact()
+
+  prove every object: Int {
+    every at in object + word_size..graph.slots_end(object) {
+      if graph.is_live(object) and at % word_size == 0 and graph.word(at) != 0 {
+        graph.is_live_reference(graph.word(at))
+      }
+    }
+  } by {
+    graphs.live_object_fits(graph, object)
+  }
+
+  prove are_well_formed(heap.layout(), heap.objects)
+  prove every at: Int { heap.is_in_object(at) == graph.is_live_byte(at) }
+}
+
+proof fn slide_keeps_intact(
+  before: ObjectHeap,
+  given: [Object],
+  after: ObjectHeap,
+  roots: [Object],
+  region: Stretch,
+) {
+  spec move = Move { graph: before.graph(given), region }
+  spec graph = after.graph(roots)
+
+  require before.is_collected(given), move.is_fair(), move.carries_all(after.contents())
+  require after.arena.has_no_buffer(), after.arena.mapped >= before.arena.mapped
+  require roots.size == given.size,
+    every i, root in roots {
+      root.address == move.new_address(given[i].address) and root.shape == given[i].shape
+    }
+
+  require every at: Int {
+    after.objects.has(at) == (0 <= at < move.graph.bytes.size and move.is_new_address(at))
+  }
+
+  require every at: Int { covers(after.arena.stretches(), at) == move.leaves_free(at) }
+  require every stretch in after.arena.stretches() { stretch.start < stretch.end }
+
+  claim after.is_collected(roots) and move.gives(graph)
+
+  prove every i in 0..roots.size {
+    move.follows(move.graph.roots[i], graph.roots[i])
+      and move.is_new_address(roots[i].address)
+      and Shape.from_header(after.layout().word(roots[i].address)) == roots[i].shape
+  } by {
+    prove before.owns(given[i])
+    root_is_carried(before, given[i], after, roots[i], move)
+  }
+
+  moves.moving_keeps_graph(move, graph)
+  moves.garbage_after(move, graph)
+  prove every object: Int {
+    if move.graph.is_live(object) { graph.end(move.new_address(object)) <= after.arena.mapped }
+  } by {
+    moves.object_moves_whole(move, object)
+    prove move.carries(object, after.contents())
+    prove before.objects.has(object) and before.layout().end(object) <= before.arena.mapped
+  }
+
+  prove every object: Int { after.objects.has(object) == graph.is_live(object) }
+  sound_is_intact(after, graph)
+}

@@ -2,11 +2,6 @@
 
 part of move
 
-// It's a byte of some survivor.
-pub spec fn Move.is_kept(self, at: Int) -> Bool {
-  0 <= at < @graph.bytes.size and not @graph.garbage().has(at)
-}
-
 pub proof fn bytes_keep_order(move: Move, low: Int, high: Int) {
   require move.is_fair(), move.is_kept(low), low < high
   claim move.new_address(low) < move.new_address(high)
@@ -377,4 +372,47 @@ pub proof fn garbage_after(move: Move, after: Graph) {
 
   prove every at: Int { after.is_live_byte(at) == move.is_filled(at) }
   unfilled_is_free(move)
+}
+
+proof fn staying_put_carries(move: Move, object: Int) {
+  spec graph = move.graph
+
+  require move.is_fair(),
+    move.stays_put(),
+    graph.is_live(object),
+    Int.min_value() <= object <= Int.max_value()
+
+  claim move.carries(object, graph.bytes)
+
+  object_is_kept(move, object)
+  prove move.is_kept(object)
+  live_object_fits(graph, object)
+  prove every at in object + 8..graph.slots_end(object) {
+    if at % 8 == 0 and graph.word(at) != 0 { move.is_kept(target(graph.word(at))) }
+  } by {
+    object_is_kept(move, target(graph.word(at)))
+  }
+}
+
+pub proof fn staying_put_changes_nothing(move: Move) {
+  spec graph = move.graph
+
+  require move.is_fair(), move.stays_put()
+
+  claim move.gives(graph) and move.moves(0, 0)
+  claim every at: Int { graph.garbage().has(at) == move.leaves_free(at) }
+
+  prove every object: Int {
+    if graph.is_live(object) { move.is_kept(object) and move.carries(object, graph.bytes) }
+  } by {
+    object_is_kept(move, object)
+    staying_put_carries(move, object)
+  }
+
+  roots_are_live(graph)
+  prove move.renews(graph.roots)
+  moving_keeps_graph(move, graph)
+  garbage_after(move, graph)
+  count_of_alike(move.moved_objects(), 0, graph.bytes.size)
+  count_of_alike(move.moved_bytes(), 0, graph.bytes.size)
 }
