@@ -15,8 +15,9 @@ import ./gc/graph as graphs { Graph, word_at }
 import ./gc/layout { Shape, decode_reference, encode_reference, no_reference }
 import ./gc/memory { HeapBytes }
 import ./gc/move as moves { Move }
+import ./gc/room { is_choice }
 import ./gc/slide { Moved }
-import ./gc/stretch { are_apart, covers, word_size }
+import ./gc/stretch { are_apart, covers, no_bytes, word_size }
 import ./gc/workspace { Workspace }
 
 pub type Stretch = stretch.Stretch
@@ -296,9 +297,47 @@ pub fn ObjectHeap.compact(edit self, edit roots: [Object]) -> CompactReport {
 // Collects, and then slides as few bytes of survivors as it can to leave a free stretch of `size`
 // bytes. If all the free bytes together are too few, nothing moves.
 pub fn ObjectHeap.make_room(edit self, edit roots: [Object], size: RoomSize) -> RoomReport {
+  spec graph = (old self).graph(old roots)
+  spec is_fair = (old self).is_intact() and every root in old roots { (old self).owns(root) }
+
+  // It's one collection, which checks the roots before anything changes, and it reports what that
+  // does.
+  claim @collections == old @collections + 1 and every root in roots { @is_usable(root) }
+  claim before ObjectHeap.slide(_, _, _) { ObjectHeap.collect returned _ }
+  claim last ObjectHeap.collect(_, _) returned found
+    and found.method == result.method
+    and found.survivors == result.survivors
+
+  // The region is the cheapest run in the free list that the collection left.
+  claim if is_fair {
+    any free: List<Stretch> {
+      graph.garbage().is_listed_by(free) and any region: Stretch {
+        is_choice(free, size, region)
+          and @has_made(Move { graph, region }, roots, result.moved_objects, result.moved_bytes)
+      }
+    }
+  }
+
+  // It says that there's room only if there is, and otherwise all the free bytes are too few.
+  claim if is_fair and result.has_room {
+    size == 0 or any stretch in @arena.stretches() { stretch.size() >= size }
+  }
+
+  claim if is_fair and not result.has_room {
+    @arena.stretches().sum(stretch => stretch.end - stretch.start) < size
+  }
+
   Report { method, survivors } = @collect(edit roots)
+  proof if is_fair { collecting_keeps_graph(old self, old roots, self, roots) }
+  spec free = @arena.free.stretches
   run = @arena.cheapest_run(size)
-  moved = if run is some(region) { @slide(edit roots, region) } else { Moved {} }
+  region = run else no_bytes
+  proof if is_fair { room.choice_fits(graph.garbage(), free, size, region) }
+  moved = @slide(edit roots, region)
+  proof if is_fair {
+    room_is_made(Move { graph, region }, free, @arena.stretches())
+  }
+
   has_room = size == 0 or run is not none
   RoomReport { method, survivors, moved_objects: moved.objects, moved_bytes: moved.bytes, has_room }
 }

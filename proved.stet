@@ -6,7 +6,7 @@ import ./gc/collector { collect, collect_few, collect_in_order }
 import ./gc/free_list { FreeList }
 import ./gc/memory { HeapBytes }
 import ./gc/workspace { Workspace }
-import ./marksplit { Object, ObjectHeap, data_keeps_intact }
+import ./marksplit { Count, Object, ObjectHeap, data_keeps_intact }
 
 // The workspaces may be of any sizes, so one may fill while the other doesn't.
 pub fn free_list_is_the_same_after_a_switch(
@@ -77,4 +77,20 @@ pub proof fn heaps_are_apart(giver: ObjectHeap, given: Object, heap: ObjectHeap,
   require giver.is_usable(given), heap.is_usable(own)
   require heap.first_stamp() - giver.first_stamp() != giver.collections - heap.collections
   claim not heap.is_usable(given) and given != own
+}
+
+// After making room for an object's size, it's refused only if all the free bytes are too few.
+pub fn making_room_is_enough(
+  edit heap: ObjectHeap,
+  edit roots: [Object],
+  references: Count,
+  data_size: Count,
+) -> Bool {
+  claim if (old heap).is_intact() and every root in old roots { (old heap).owns(root) } { result }
+
+  size = 8 + 8 * references + data_size.round_up(8)
+  _ = heap.make_room(edit roots, size)
+  free_bytes = heap.free_bytes()
+  _ = heap.allocate(references, data_size) catch _ { return free_bytes < size }
+  true
 }

@@ -10,9 +10,9 @@ import ./graph { Graph }
 import ./layout { Shape }
 import ./memory { HeapBytes }
 import ./move { Move }
-import ./room { cheapest_run }
+import ./room { cheapest_run, free_in, is_choice }
 import ./slide { Moved, Slide }
-import ./stretch { Stretch, are_apart, covers, word_size }
+import ./stretch { Stretch, are_apart, covers, no_bytes, word_size }
 import ./workspace { Workspace }
 
 // A buffer is small enough to be in the first-level cache still when its objects are written.
@@ -34,7 +34,7 @@ const huge_page = 2 << 20
 
 pub unique type Arena {
   pub readonly memory: HeapBytes,
-  free: FreeList,
+  pub readonly free: FreeList,
   // No byte from here up has been used yet.
   pub readonly mapped: Size = mapping_step,
   last_survivors: Size = 0,
@@ -156,7 +156,14 @@ pub fn Arena.collect(edit self, roots: [u64], edit workspace: Workspace) -> Repo
 
 // This and the next two are for just after a collection, when there's no buffer and all that isn't
 // free is live.
-pub fn Arena.cheapest_run(self, size: Int) -> Stretch? { cheapest_run(@free.stretches, size) }
+pub fn Arena.cheapest_run(self, size: Int) -> Stretch? {
+  spec free = @stretches()
+  proved require @has_no_buffer()
+  claim (result is none) == (free.size == 0 or free_in(free, free.size) < size)
+  claim is_choice(free, size, result else no_bytes)
+
+  cheapest_run(@free.stretches, size)
+}
 
 // Plans to slide the survivors in a region, or returns none if they're in place already.
 pub fn Arena.plan_slide(self, region: Stretch, graph: ProofOnly<Graph>) -> Slide? {

@@ -454,3 +454,21 @@ proof fn slide_keeps_intact(
   prove every object: Int { after.objects.has(object) == graph.is_live(object) }
   sound_is_intact(after, graph)
 }
+
+// One stretch has all the region's free bytes. If the region is empty, the list is as it was.
+proof fn room_is_made(move: Move, before: [Stretch], after: [Stretch]) {
+  spec joined = move.graph.garbage().count(move.region.start, move.region.end)
+
+  require move.graph.garbage().is_listed_by(before), are_apart(after)
+  require every stretch in after { stretch.start < stretch.end }
+  require every at: Int { covers(after, at) == move.leaves_free(at) }
+
+  claim joined == 0 or any stretch in after { stretch.size() >= joined }
+  claim if move.region.end == 0 { after == before }
+
+  if move.region.end == 0 { byte_set.list_is_unique(move.graph.garbage(), before, after) }
+  if joined > 0 {
+    prove covers(after, move.packed_end())
+    prove every stretch in after { not covers(after, stretch.end) }
+  }
+}
