@@ -14,6 +14,7 @@ import ./gc/collector { is_outcome }
 import ./gc/graph as graphs { Graph, word_at }
 import ./gc/layout { Shape, decode_reference, encode_reference, no_reference }
 import ./gc/memory { HeapBytes }
+import ./gc/movable
 import ./gc/move as moves { Move }
 import ./gc/room { is_choice }
 import ./gc/slide { Moved }
@@ -288,6 +289,13 @@ pub fn ObjectHeap.compact(edit self, edit roots: [Object]) -> CompactReport {
     @has_made(move, roots, result.moved_objects, result.moved_bytes)
   }
 
+  // The slide reads only survivors' headers and references, and copies only survivors.
+  claim never uses memory.direct_access except [movable.load, movable.store, movable.transfer]
+  claim before movable.load(_, at) { not is_fair or graph.may_read(at, word_size) }
+  claim before movable.transfer(_, from, _, count) {
+    not is_fair or graph.are_live_bytes(from, count)
+  }
+
   Report { method, survivors } = @collect(edit roots)
   proof if is_fair { collecting_keeps_graph(old self, old roots, self, roots) }
   moved = @slide(edit roots, Stretch { start: 0, end: @arena.memory.size() })
@@ -325,6 +333,13 @@ pub fn ObjectHeap.make_room(edit self, edit roots: [Object], size: RoomSize) -> 
 
   claim if is_fair and not result.has_room {
     @arena.stretches().sum(stretch => stretch.end - stretch.start) < size
+  }
+
+  // The slide reads only survivors' headers and references, and copies only survivors.
+  claim never uses memory.direct_access except [movable.load, movable.store, movable.transfer]
+  claim before movable.load(_, at) { not is_fair or graph.may_read(at, word_size) }
+  claim before movable.transfer(_, from, _, count) {
+    not is_fair or graph.are_live_bytes(from, count)
   }
 
   Report { method, survivors } = @collect(edit roots)

@@ -69,6 +69,10 @@ pub spec fn Graph.is_live_byte(self, at: Int) -> Bool {
   any object: Int { @is_live(object) and object <= at < @end(object) }
 }
 
+pub spec fn Graph.are_live_bytes(self, start: Int, count: Int) -> Bool {
+  every at in start..start + count { @is_live_byte(at) }
+}
+
 // The heap's bytes that are outside every live object.
 pub spec fn Graph.garbage(self) -> ByteSet {
   opaque

@@ -29,7 +29,18 @@ pub trait Movable {
 pub HeapBytes is Movable {
   spec fn all_bytes(self) -> [u8] { @contents() }
 
-  fn read_word(self, address: Size) -> u64 { @all().load_le64(address) }
-  fn write_word(edit self, address: Size, word: u64) { @all().store_le64(address, word) }
-  fn move_bytes(edit self, from: Size, to: Size, count: Size) { @all().copy_items(from, to, count) }
+  fn read_word(self, address: Size) -> u64 { load(self, address) }
+  fn write_word(edit self, address: Size, word: u64) { store(edit self, address, word) }
+  fn move_bytes(edit self, from: Size, to: Size, count: Size) {
+    transfer(edit self, from, to, count)
+  }
+}
+
+// The claims on dead objects name these three, and trust them to touch only what they're given.
+fn load(heap: HeapBytes, address: Size) -> u64 { heap.all().load_le64(address) }
+
+fn store(edit heap: HeapBytes, address: Size, word: u64) { heap.all().store_le64(address, word) }
+
+fn transfer(edit heap: HeapBytes, from: Size, to: Size, count: Size) {
+  heap.all().copy_items(from, to, count)
 }
