@@ -253,6 +253,7 @@ pub fn ObjectHeap.collect(edit self, edit roots: [Object]) -> Report {
     every root in roots { @owns(root) }
   }
 
+  // No buffer is out, so a slide can work from the free list alone.
   claim @arena.has_no_buffer()
 
   references = roots.map(root => @reference_to(root))
@@ -276,8 +277,8 @@ pub fn ObjectHeap.compact(edit self, edit roots: [Object]) -> CompactReport {
   spec is_fair = (old self).is_intact() and every root in old roots { (old self).owns(root) }
   spec move = Move { graph, region: Stretch { start: 0, end: (old @arena).memory.size() } }
 
-  // It's one collection, which checks the roots before anything changes, and it reports what that
-  // does.
+  // It's one collection, which checks the roots first, and whose report it passes on.
+  claim every root in old roots { (old self).is_usable(root) }
   claim @collections == old @collections + 1 and every root in roots { @is_usable(root) }
   claim before ObjectHeap.slide(_, _, _) { ObjectHeap.collect returned _ }
   claim last ObjectHeap.collect(_, _) returned found
@@ -308,8 +309,8 @@ pub fn ObjectHeap.make_room(edit self, edit roots: [Object], size: RoomSize) -> 
   spec graph = (old self).graph(old roots)
   spec is_fair = (old self).is_intact() and every root in old roots { (old self).owns(root) }
 
-  // It's one collection, which checks the roots before anything changes, and it reports what that
-  // does.
+  // It's one collection, which checks the roots first, and whose report it passes on.
+  claim every root in old roots { (old self).is_usable(root) }
   claim @collections == old @collections + 1 and every root in roots { @is_usable(root) }
   claim before ObjectHeap.slide(_, _, _) { ObjectHeap.collect returned _ }
   claim last ObjectHeap.collect(_, _) returned found
