@@ -3,7 +3,7 @@
 
 part proofs/move
 
-import ./byte_set { ByteSet, count_of_alike, count_of_words, counts_add }
+import ./byte_set { ByteSet, count_of_alike, count_of_words }
 import ./graph {
   Graph, closed_has_live, live_object_fits, roots_are_live, target, target_is_live, word_at,
 }

@@ -2,7 +2,7 @@
 
 part proofs/room
 
-import ./byte_set { ByteSet, count_of_alike, counts_add }
+import ./byte_set { ByteSet, count_of_alike }
 import ./stretch { Stretch, are_apart, covers }
 
 // Returns the total size of the first few stretches.

@@ -7,15 +7,12 @@
 part proofs/slide
 
 import ./block { Block, BlockIndex, are_in_order }
-import ./byte_set { ByteSet, count_of_alike, counts_add }
+import ./byte_set { count_of_alike, counts_add }
 import ./free_list { FreeList }
 import ./graph { Graph, live_object_fits, target, word_at }
 import ./layout { Shape, no_reference, retarget, target_of }
 import ./movable { Movable }
-import ./move {
-  Move, bytes_keep_order, neighbors_move_together, object_is_kept, object_moves_whole,
-  unfilled_is_free,
-}
+import ./move { Move, bytes_keep_order, object_moves_whole, unfilled_is_free }
 import ./stretch { Stretch, are_apart, covers, word_size }
 
 pub type Slide {
@@ -63,7 +60,6 @@ pub fn Slide.plan(
   blocks.reserve(free.size + 1)
   for i, stretch in free {
     invariant blocks.size == i and start == block_start(free, i)
-    invariant distance == 0 or region.has(start)
     invariant every k, block in blocks {
       block.start == block_start(free, k) and block.end == free[k].start
     }

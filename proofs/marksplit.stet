@@ -336,8 +336,6 @@ proof fn collecting_keeps_graph(
 
   claim identical(after.graph(roots), before.graph(given)) and before.graph(given).is_sound()
 
-  prove after.graph(roots).roots == before.graph(given).roots
-
   intact_is_sound(before, given)
 }
 
@@ -347,10 +345,6 @@ proof fn roots_are_kept(heap: ObjectHeap, roots: [Object], region: Stretch) {
   require heap.is_collected(roots), move.is_fair()
 
   claim every i in 0..roots.size { move.is_kept(roots[i].address) }
-
-  prove every i in 0..roots.size { move.is_kept(roots[i].address) } by {
-    moves.object_is_kept(move, roots[i].address)
-  }
 }
 
 proof fn staying_put_is_a_move(heap: ObjectHeap, roots: [Object], region: Stretch) {
@@ -361,24 +355,6 @@ proof fn staying_put_is_a_move(heap: ObjectHeap, roots: [Object], region: Stretc
   claim heap.has_made(move, roots, 0, 0)
 
   moves.staying_put_changes_nothing(move)
-}
-
-proof fn root_is_carried(
-  before: ObjectHeap,
-  given: Object,
-  after: ObjectHeap,
-  root: Object,
-  move: Move,
-) {
-  require move.is_fair(), move.graph.bytes == before.contents(), move.carries_all(after.contents())
-  require before.owns(given), move.graph.is_live(given.address)
-  require root.address == move.new_address(given.address), root.shape == given.shape
-  claim move.follows(word_for(given), word_for(root))
-  claim Shape.from_header(after.layout().word(root.address)) == root.shape
-
-  moves.object_is_kept(move, given.address)
-  moves.object_moves_whole(move, given.address)
-  prove move.carries(given.address, after.contents())
 }
 
 // A sound heap is intact if it has just the live objects.
@@ -401,9 +377,6 @@ proof fn sound_is_intact(heap: ObjectHeap, graph: Graph) {
   } by {
     graphs.live_object_fits(graph, object)
   }
-
-  prove are_well_formed(heap.layout(), heap.objects)
-  prove every at: Int { heap.is_in_object(at) == graph.is_live_byte(at) }
 }
 
 proof fn slide_keeps_intact(
@@ -436,9 +409,6 @@ proof fn slide_keeps_intact(
     move.follows(move.graph.roots[i], graph.roots[i])
       and move.is_new_address(roots[i].address)
       and Shape.from_header(after.layout().word(roots[i].address)) == roots[i].shape
-  } by {
-    prove before.owns(given[i])
-    root_is_carried(before, given[i], after, roots[i], move)
   }
 
   moves.moving_keeps_graph(move, graph)
@@ -446,12 +416,9 @@ proof fn slide_keeps_intact(
   prove every object: Int {
     if move.graph.is_live(object) { graph.end(move.new_address(object)) <= after.arena.mapped }
   } by {
-    moves.object_moves_whole(move, object)
-    prove move.carries(object, after.contents())
     prove before.objects.has(object) and before.layout().end(object) <= before.arena.mapped
   }
 
-  prove every object: Int { after.objects.has(object) == graph.is_live(object) }
   sound_is_intact(after, graph)
 }
 

@@ -5,47 +5,12 @@ part of move
 pub proof fn bytes_keep_order(move: Move, low: Int, high: Int) {
   require move.is_fair(), move.is_kept(low), low < high
   claim move.new_address(low) < move.new_address(high)
-
-  spec free = move.graph.garbage()
-  if move.region.start <= low and high < move.region.end {
-    counts_add(free, move.region.start, low, high)
-    counts_add(free, low, low + 1, high)
-    count_of_alike(free, low, low + 1)
-  }
-}
-
-pub proof fn neighbors_move_together(move: Move, start: Int, at: Int) {
-  require move.is_fair(), start <= at, every other in start..at + 1 { move.is_kept(other) }
-  claim move.new_address(at) == move.new_address(start) + (at - start)
-
-  spec free = move.graph.garbage()
-  prove move.is_kept(start) and move.is_kept(at)
-  prove not start < move.region.start <= at by {
-    prove if start < move.region.start <= at { move.is_kept(move.region.start) }
-  }
-
-  prove not start < move.region.end <= at by {
-    prove if start < move.region.end <= at { move.is_kept(move.region.end - 1) }
-  }
-
-  if move.region.start <= start {
-    counts_add(free, move.region.start, start, at)
-    prove every other in start..at { not free.has(other) } by { prove move.is_kept(other) }
-    count_of_alike(free, start, at)
-  }
 }
 
 pub proof fn object_is_kept(move: Move, object: Int) {
   require move.is_fair(), move.graph.is_live(object), Int.min_value() <= object <= Int.max_value()
   claim 0 <= object and object % 8 == 0 and move.graph.end(object) <= move.graph.bytes.size
   claim every at in object..move.graph.end(object) { move.is_kept(at) }
-}
-
-proof fn garbage_is_whole_words(graph: Graph) {
-  require graph.is_sound()
-  claim graph.garbage().has_whole_words()
-
-  prove every at: Size { graph.is_live_byte(at) == graph.is_live_byte(at - at % 8) }
 }
 
 pub proof fn object_moves_whole(move: Move, object: Int) {
@@ -57,16 +22,8 @@ pub proof fn object_moves_whole(move: Move, object: Int) {
 
   object_is_kept(move, object)
   prove move.is_kept(object)
-  garbage_is_whole_words(move.graph)
-  prove move.region.start % 8 == 0
   if move.region.start <= object {
     count_of_words(move.graph.garbage(), move.region.start, object)
-  }
-
-  prove every at in object..move.graph.end(object) {
-    move.new_address(at) == move.new_address(object) + (at - object)
-  } by {
-    neighbors_move_together(move, object, at)
   }
 }
 
@@ -81,9 +38,6 @@ proof fn objects_keep_order(move: Move) {
       }
     }
   } by {
-    object_is_kept(move, low)
-    object_moves_whole(move, low)
-    prove move.graph.end(low) <= high
     bytes_keep_order(move, move.graph.end(low) - 1, high)
   }
 }
@@ -112,21 +66,11 @@ proof fn links_are_kept(move: Move, after: Graph, object: Size) {
     }
   }
 
-  object_is_kept(move, object)
   object_moves_whole(move, object)
-  prove after.word(moved) == graph.word(object)
-  prove after.slots_end(moved) - moved == graph.slots_end(object) - object
   prove every at in object + 8..graph.slots_end(object) {
     if at % 8 == 0 and graph.word(at) != 0 {
       after.refers(moved, after.word(at - (object - moved)))
         and move.follows(graph.word(at), after.word(at - (object - moved)))
-    }
-  }
-
-  prove every at in moved + 8..after.slots_end(moved) {
-    if at % 8 == 0 and after.word(at) != 0 {
-      move.follows(graph.word(at + (object - moved)), after.word(at))
-        and graph.refers(object, graph.word(at + (object - moved)))
     }
   }
 }
@@ -145,7 +89,6 @@ proof fn targets_are_carried(move: Move, after: Graph, object: Size, followed: u
   } by {
     target_is_live(move.graph, object, reference)
     prove move.carries(target(reference), after.bytes)
-    prove move.graph.is_exact(reference)
   }
 }
 
@@ -156,16 +99,6 @@ proof fn roots_are_carried(move: Move, after: Graph) {
       and target(after.roots[i]) == move.new_address(target(move.graph.roots[i]))
       and after.is_exact(after.roots[i])
   }
-
-  roots_are_live(move.graph)
-  prove every i in 0..after.roots.size {
-    move.graph.is_live(target(move.graph.roots[i]))
-      and target(after.roots[i]) == move.new_address(target(move.graph.roots[i]))
-      and after.is_exact(after.roots[i])
-  } by {
-    prove move.graph.is_exact(move.graph.roots[i])
-    prove move.carries(target(move.graph.roots[i]), after.bytes)
-  }
 }
 
 proof fn nothing_is_gained(move: Move, after: Graph) {
@@ -175,16 +108,7 @@ proof fn nothing_is_gained(move: Move, after: Graph) {
   }
 
   spec arrived = ByteSet.below(move.graph.bytes.size, at => move.is_new_address(at))
-  prove every object: Int {
-    if move.graph.is_live(object) {
-      0 <= object < move.graph.bytes.size and arrived.has(move.new_address(object))
-    }
-  } by {
-    object_is_kept(move, object)
-    object_moves_whole(move, object)
-  }
 
-  roots_are_carried(move, after)
   prove every object: Size {
     every followed: u64 {
       if move.graph.is_live(object) and after.refers(move.new_address(object), followed) {
@@ -205,14 +129,7 @@ proof fn target_is_reached(move: Move, after: Graph, object: Size, reference: u6
     and target(reference) < move.graph.bytes.size
 
   links_are_kept(move, after, object)
-  object_moves_whole(move, object)
   target_is_live(move.graph, object, reference)
-  object_is_kept(move, target(reference))
-  prove every followed: u64 {
-    if after.refers(move.new_address(object), followed) { after.is_live(target(followed)) }
-  } by {
-    target_is_live(after, move.new_address(object), followed)
-  }
 }
 
 proof fn nothing_is_lost(move: Move, after: Graph) {
@@ -222,12 +139,7 @@ proof fn nothing_is_lost(move: Move, after: Graph) {
   }
 
   spec reached = ByteSet.below(move.graph.bytes.size, at => after.is_live(move.new_address(at)))
-  roots_are_carried(move, after)
   roots_are_live(after)
-  prove every i in 0..after.roots.size { reached.has(target(move.graph.roots[i])) } by {
-    object_is_kept(move, target(move.graph.roots[i]))
-    prove after.is_live(target(after.roots[i]))
-  }
 
   prove every object: Size {
     every reference: u64 {
@@ -262,12 +174,7 @@ proof fn carried_is_sound(move: Move, after: Graph, object: Int) {
     Int.min_value() <= object <= Int.max_value()
   claim is_sound_at(after, move.new_address(object))
 
-  object_is_kept(move, object)
   object_moves_whole(move, object)
-  links_are_kept(move, after, object)
-  prove every other in move.new_address(object) + 1..after.end(move.new_address(object)) {
-    not move.is_new_address(other)
-  }
 
   prove every followed: u64 {
     if after.refers(move.new_address(object), followed) { after.is_exact(followed) }
@@ -283,16 +190,11 @@ pub proof fn moving_keeps_graph(move: Move, after: Graph) {
   nothing_is_gained(move, after)
   nothing_is_lost(move, after)
   objects_keep_order(move)
-  prove move.gives(after)
   roots_are_carried(move, after)
   prove every object: Int {
     if move.graph.is_live(object) { is_sound_at(after, move.new_address(object)) }
   } by {
     carried_is_sound(move, after, object)
-  }
-
-  prove every object: Int {
-    if after.is_live(object) { is_sound_at(after, object) }
   }
 }
 
@@ -309,8 +211,6 @@ proof fn packing_leaves_no_gap(move: Move, end: Int, at: Int) {
 
   if at < end - 1 - move.graph.garbage().count(move.region.start, end - 1) {
     packing_leaves_no_gap(move, end - 1, at)
-  } else {
-    prove move.is_kept(end - 1) and move.new_address(end - 1) == at
   }
 }
 
@@ -320,23 +220,8 @@ pub proof fn unfilled_is_free(move: Move) {
     move.leaves_free(at) == (0 <= at < move.graph.bytes.size and not move.is_filled(at))
   }
 
-  spec free = move.graph.garbage()
   prove every at in move.region.start..move.packed_end() { move.is_filled(at) } by {
     packing_leaves_no_gap(move, move.region.end, at)
-  }
-
-  prove every at in move.region.start..move.region.end {
-    if move.is_kept(at) { move.new_address(at) < move.packed_end() }
-  } by {
-    counts_add(free, move.region.start, at, move.region.end)
-    counts_add(free, at, at + 1, move.region.end)
-    count_of_alike(free, at, at + 1)
-  }
-
-  prove every at: Int {
-    if not move.region.start <= at < move.region.end { move.is_filled(at) == move.is_kept(at) }
-  } by {
-    prove move.new_address(at) == at
   }
 }
 
@@ -352,10 +237,7 @@ pub proof fn garbage_after(move: Move, after: Graph) {
       if graph.is_live(object) { after.is_live_byte(move.new_address(from)) }
     }
   } by {
-    object_is_kept(move, object)
     object_moves_whole(move, object)
-    prove move.carries(object, after.bytes)
-    prove after.is_live(move.new_address(object))
   }
 
   prove every object: Int {
@@ -363,14 +245,11 @@ pub proof fn garbage_after(move: Move, after: Graph) {
       if graph.is_live(object) { move.is_filled(at) }
     }
   } by {
-    object_is_kept(move, object)
     object_moves_whole(move, object)
-    prove move.carries(object, after.bytes)
     spec from = at + (object - move.new_address(object))
     prove move.is_kept(from) and move.new_address(from) == at
   }
 
-  prove every at: Int { after.is_live_byte(at) == move.is_filled(at) }
   unfilled_is_free(move)
 }
 
@@ -385,13 +264,7 @@ proof fn staying_put_carries(move: Move, object: Int) {
   claim move.carries(object, graph.bytes)
 
   object_is_kept(move, object)
-  prove move.is_kept(object)
   live_object_fits(graph, object)
-  prove every at in object + 8..graph.slots_end(object) {
-    if at % 8 == 0 and graph.word(at) != 0 { move.is_kept(target(graph.word(at))) }
-  } by {
-    object_is_kept(move, target(graph.word(at)))
-  }
 }
 
 pub proof fn staying_put_changes_nothing(move: Move) {
@@ -405,14 +278,10 @@ pub proof fn staying_put_changes_nothing(move: Move) {
   prove every object: Int {
     if graph.is_live(object) { move.is_kept(object) and move.carries(object, graph.bytes) }
   } by {
-    object_is_kept(move, object)
     staying_put_carries(move, object)
   }
 
   roots_are_live(graph)
-  prove move.renews(graph.roots)
-  moving_keeps_graph(move, graph)
   garbage_after(move, graph)
   count_of_alike(move.moved_objects(), 0, graph.bytes.size)
-  count_of_alike(move.moved_bytes(), 0, graph.bytes.size)
 }

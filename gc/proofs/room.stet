@@ -14,15 +14,6 @@ proof fn totals_rise(free: [Stretch]) {
   claim every j in 0..free.size {
     every i in 0..j { kept_below(free, i) <= kept_below(free, j) }
   }
-
-  prove every i in 0..free.size { free_in(free, i + 1) == free_in(free, i) + free[i].size() }
-  prove every j in 0..free.size + 1 {
-    every i in 0..j { free_in(free, i) <= free_in(free, j) }
-  }
-
-  prove every j in 0..free.size {
-    every i in 0..j { kept_below(free, i) <= kept_below(free, j) }
-  }
 }
 
 proof fn run_has_its_total(bytes: ByteSet, free: [Stretch], first: Int, last: Int) {
@@ -31,18 +22,12 @@ proof fn run_has_its_total(bytes: ByteSet, free: [Stretch], first: Int, last: In
   claim bytes.count(free[first].start, free[last].end)
     == free_in(free, last + 1) - free_in(free, first)
 
-  totals_rise(free)
   prove every at in free[last].start..free[last].end { bytes.has(at) } by { prove covers(free, at) }
+
   count_of_alike(bytes, free[last].start, free[last].end)
   if first < last {
     run_has_its_total(bytes, free, first, last - 1)
-    prove every at in free[last - 1].end..free[last].start { not bytes.has(at) } by {
-      prove not covers(free, at)
-    }
-
-    count_of_alike(bytes, free[last - 1].end, free[last].start)
-    counts_add(bytes, free[first].start, free[last - 1].end, free[last].start)
-    counts_add(bytes, free[first].start, free[last].start, free[last].end)
+    prove every at in free[last - 1].end..free[last].start { not bytes.has(at) }
   }
 }
 
@@ -70,7 +55,5 @@ pub proof fn choice_fits(bytes: ByteSet, free: [Stretch], size: Int, region: Str
     }
   } by {
     run_has_its_total(bytes, free, first, last)
-    prove covers(free, region.start) and not covers(free, region.start - 1)
-    prove covers(free, region.end - 1) and not covers(free, region.end)
   }
 }

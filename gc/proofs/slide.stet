@@ -43,21 +43,6 @@ spec fn block_end(move: Move, free: [Stretch], i: Int) -> Int {
   if 0 <= i < free.size { free[i].start } else { move.graph.bytes.size }
 }
 
-proof fn between_stretches(move: Move, free: [Stretch], i: Int) {
-  spec (start, end) = (block_start(free, i), block_end(move, free, i))
-
-  require move.is_fair(), move.graph.garbage().is_listed_by(free), 0 <= i <= free.size
-
-  claim start <= end <= move.graph.bytes.size
-    and not move.is_kept(start - 1)
-    and not move.is_kept(end)
-  claim every at in start..end { move.is_kept(at) }
-
-  if i > 0 { prove covers(free, free[i - 1].end - 1) }
-  if i < free.size { prove covers(free, free[i].start) }
-  prove every at in start..end { not covers(free, at) }
-}
-
 proof fn passing_a_stretch(move: Move, free: [Stretch], i: Int) {
   require move.is_fair(), move.graph.garbage().is_listed_by(free), 0 <= i < free.size
   claim if move.region.has(free[i].end) {
@@ -66,18 +51,11 @@ proof fn passing_a_stretch(move: Move, free: [Stretch], i: Int) {
   }
 
   spec (garbage, start, stretch) = (move.graph.garbage(), block_start(free, i), free[i])
-  between_stretches(move, free, i)
-  between_stretches(move, free, i + 1)
-  prove every at in stretch.start..stretch.end { garbage.has(at) } by { prove covers(free, at) }
-  prove every at in start..stretch.start { not garbage.has(at) } by { prove move.is_kept(at) }
   if move.region.has(stretch.end) {
-    prove move.region.start <= stretch.start
     spec from = max(start, move.region.start)
-    prove move.region.start <= start or move.region.start == stretch.start
     counts_add(garbage, move.region.start, stretch.start, stretch.end)
     counts_add(garbage, move.region.start, from, stretch.start)
     count_of_alike(garbage, from, stretch.start)
-    count_of_alike(garbage, stretch.start, stretch.end)
   }
 }
 
@@ -93,35 +71,12 @@ proof fn blocks_are_right(move: Move, free: [Stretch], blocks: [Block]) {
   }
 
   claim describes(blocks, move)
-
-  prove every i in 0..blocks.size { is_block(move, blocks[i]) } by {
-    between_stretches(move, free, i)
-    prove every at in blocks[i].start..blocks[i].end {
-      move.new_address(at) == at - blocks[i].distance
-    } by {
-      neighbors_move_together(move, blocks[i].start, at)
-    }
-  }
-
-  prove every i in 1..blocks.size {
-    every at in passed(blocks, i)..blocks[i].start { not move.is_kept(at) }
-  } by {
-    prove covers(free, at)
-  }
 }
 
 proof fn nothing_to_move(move: Move, free: [Stretch]) {
   require move.is_fair(), move.graph.garbage().is_listed_by(free)
   require every stretch in free { not move.region.has(stretch.end) }
   claim move.stays_put()
-
-  prove every at in move.region.start..move.region.end {
-    if move.is_kept(at) { move.new_address(at) == at }
-  } by {
-    prove not covers(free, at)
-    prove every below in move.region.start..at { not covers(free, below) }
-    count_of_alike(move.graph.garbage(), move.region.start, at)
-  }
 }
 
 // Where a block goes, or for one past the last, the end of the heap.
@@ -141,7 +96,6 @@ proof fn gap_is_free(move: Move, blocks: [Block], i: Int) {
 
   spec block = blocks[i]
   unfilled_is_free(move)
-  prove is_block(move, block)
   prove every at in landing(blocks, i)..block.end - block.distance { move.is_filled(at) } by {
     prove move.is_kept(at + block.distance) and move.new_address(at + block.distance) == at
   }
@@ -155,15 +109,7 @@ proof fn gap_is_free(move: Move, blocks: [Block], i: Int) {
   if i + 1 < blocks.size {
     spec next = blocks[i + 1]
     prove is_block(move, next)
-    prove every from in next.start + 1..move.graph.bytes.size {
-      if move.is_kept(from) { move.new_address(from) > landing(blocks, i + 1) }
-    } by {
-      prove next.start < next.end
-      bytes_keep_order(move, next.start, from)
-    }
   }
-
-  prove every at in block.end - block.distance..landing(blocks, i + 1) { not move.is_filled(at) }
 }
 
 // It's a byte of one of a survivor's references.
@@ -203,10 +149,6 @@ proof fn gap_has_nothing(move: Move, blocks: [Block], i: Int, bytes: [u8]) {
   claim move.moved_objects().count(0, blocks[i].start)
     == move.moved_objects().count(0, passed(blocks, i))
 
-  prove every at in passed(blocks, i)..blocks[i].start { not move.graph.is_live_byte(at) } by {
-    prove not move.is_kept(at)
-  }
-
   prove every at in passed(blocks, i)..blocks[i].start {
     not is_in_slot(move.graph, at) and not move.graph.is_live(at)
   } by {
@@ -214,7 +156,6 @@ proof fn gap_has_nothing(move: Move, blocks: [Block], i: Int, bytes: [u8]) {
   }
 
   counts_add(move.moved_objects(), 0, passed(blocks, i), blocks[i].start)
-  count_of_alike(move.moved_objects(), passed(blocks, i), blocks[i].start)
 }
 
 // If the block moves, it has this many objects below an address.
@@ -226,13 +167,6 @@ spec fn has_counted(move: Move, block: Block, end: Int, count: Int) -> Bool {
 proof fn block_begins(move: Move, block: Block) {
   require move.is_fair(), is_block(move, block)
   claim block.start == block.end or move.graph.is_live(block.start)
-
-  prove block.start == block.end or move.is_kept(block.start)
-  prove every object in 0..block.start {
-    if move.graph.is_live(object) { move.graph.end(object) < block.start }
-  } by {
-    object_is_kept(move, object)
-  }
 }
 
 proof fn block_goes_on(move: Move, block: Block, object: Size, count: Int) {
@@ -244,12 +178,9 @@ proof fn block_goes_on(move: Move, block: Block, object: Size, count: Int) {
   claim end == block.end or (end < block.end and move.graph.is_live(end))
   claim has_counted(move, block, end, count + 1)
 
-  object_is_kept(move, object)
-  prove end <= block.end
   prove end == block.end or move.is_kept(end)
   counts_add(move.moved_objects(), 0, object, end)
   counts_add(move.moved_objects(), object, object + 1, end)
-  count_of_alike(move.moved_objects(), object, object + 1)
   count_of_alike(move.moved_objects(), object + 1, end)
 }
 
@@ -259,20 +190,11 @@ proof fn slots_are_apart(move: Move, object: Size) {
   claim every at in object..move.graph.end(object) {
     is_in_slot(move.graph, at) == (object + 8 <= at < move.graph.slots_end(object))
   }
-
-  prove every other: Int {
-    if move.graph.is_live(other) and other != object {
-      move.graph.end(other) <= object or move.graph.end(object) <= other
-    }
-  }
 }
 
 proof fn object_begins(move: Move, bytes: [u8], object: Size) {
   require move.is_fair(), move.graph.is_live(object), is_relinked(move, bytes, object)
   claim word_at(bytes, object) == move.graph.word(object) and is_relinked(move, bytes, object + 8)
-
-  slots_are_apart(move, object)
-  same_word(bytes, object, move.graph.bytes, object)
 }
 
 proof fn object_ends(move: Move, bytes: [u8], object: Size) {
@@ -280,8 +202,6 @@ proof fn object_ends(move: Move, bytes: [u8], object: Size) {
     move.graph.is_live(object),
     is_relinked(move, bytes, move.graph.slots_end(object))
   claim is_relinked(move, bytes, move.graph.end(object))
-
-  slots_are_apart(move, object)
 }
 
 proof fn slot_is_ready(move: Move, bytes: [u8], object: Size, slot: Int) {
@@ -293,10 +213,7 @@ proof fn slot_is_ready(move: Move, bytes: [u8], object: Size, slot: Int) {
   claim word_at(bytes, slot) == reference
   claim reference == 0 or (move.is_kept(target(reference)) and reference % 256 != 0)
 
-  slots_are_apart(move, object)
-  same_word(bytes, slot, move.graph.bytes, slot)
   live_object_fits(move.graph, object)
-  if reference != 0 { object_is_kept(move, target(reference)) }
 }
 
 proof fn slot_is_done(move: Move, before: [u8], after: [u8], object: Size, slot: Int) {
@@ -307,10 +224,7 @@ proof fn slot_is_done(move: Move, before: [u8], after: [u8], object: Size, slot:
   require move.follows(move.graph.word(slot), word_at(after, slot))
   claim is_relinked(move, after, slot + 8)
 
-  slots_are_apart(move, object)
-  prove every at in 0..slot - 7 { word_at(after, at) == word_at(before, at) } by {
-    same_word(after, at, before, at)
-  }
+  prove every at in 0..slot - 7 { word_at(after, at) == word_at(before, at) }
 }
 
 // The survivors' bytes below a limit are at their new addresses, and no byte from there up has
@@ -346,7 +260,6 @@ proof fn block_has_moved(
   claim move.moved_bytes().count(0, end)
     == move.moved_bytes().count(0, passed(blocks, i)) + if distance > 0 { end - start } else { 0 }
 
-  prove is_block(move, blocks[i])
   prove every at in 0..start {
     if move.is_kept(at) { move.new_address(at) < start - distance }
   } by {
@@ -354,7 +267,6 @@ proof fn block_has_moved(
   }
 
   counts_add(move.moved_bytes(), 0, passed(blocks, i), end)
-  counts_add(move.moved_bytes(), passed(blocks, i), start, end)
   count_of_alike(move.moved_bytes(), passed(blocks, i), start)
   count_of_alike(move.moved_bytes(), start, end)
 }
@@ -367,17 +279,12 @@ proof fn moving_carries(move: Move, relinked: [u8], after: [u8], object: Size) {
   claim move.carries(object, after)
 
   spec distance = object - move.new_address(object)
-  object_is_kept(move, object)
   object_moves_whole(move, object)
   slots_are_apart(move, object)
-  prove every at in object..move.graph.end(object) { after[at - distance] == relinked[at] } by {
-    prove move.is_kept(at) and move.new_address(at) == at - distance
-  }
+  prove every at in object..move.graph.end(object) { after[at - distance] == relinked[at] }
 
   prove every at in object..move.graph.end(object) - 7 {
     word_at(after, at - distance) == word_at(relinked, at)
-  } by {
-    same_word(relinked, at, after, at - distance)
   }
 
   same_word(relinked, object, move.graph.bytes, object)
@@ -392,7 +299,6 @@ proof fn moving_carries_all(move: Move, relinked: [u8], after: [u8]) {
   prove every object: Int {
     if move.graph.is_live(object) { move.carries(object, after) }
   } by {
-    object_is_kept(move, object)
     moving_carries(move, relinked, after, object)
   }
 }
