@@ -41,11 +41,6 @@ None.
   given, follows 16 references at a time, and goes on with the nearest of their objects. That needs
   little workspace where it leads through the survivors roughly in order of address. Any other order
   is used only where it can't change the report.
-- Survivors only slide down, and keep their order of address. Where they end up doesn't depend on the
-  workspace. Compacting packs them all from address 0.
-- Making room looks at the runs of consecutive free stretches that total at least the size. It takes
-  the one with the fewest bytes of survivors between its first stretch and its last, and the lowest of
-  equals. Just those survivors slide, to the run's start. If there's no such run, nothing moves.
-- Neither compacting nor making room needs a second heap or a copy of the survivors' data. Unless the
-  collection switches, their time and memory depend on the survivors and not on the heap's size. When
-  nothing has to move, making room costs about what collecting does.
+- Neither compacting nor making room may need a second heap or a copy of the survivors' data. Unless
+  the collection switches, their time and memory depend on the survivors and not on the heap's size.
+  When nothing has to move, making room costs about what collecting does.

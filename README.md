@@ -3,6 +3,8 @@ A heap with a mark-split garbage collector, for programs that make a great many 
 
 The stretches are in a workspace of a fixed size. If survivors are so scattered that it fills, or are reached in so scattered an order, the collector converts its progress to a bitmap, finishes there and sweeps. That gives the identical free list, but the sweep's time does grow with the heap.
 
+An ordinary collection moves nothing. If a few scattered survivors leave no stretch that's large enough, you can ask for them to be slid together.
+
 ## Using it
 Add it with `stet add DIR plant/marksplit`, where DIR is this folder. Each heap draws a random number to tell its objects from other heaps', so add this line to your package.stet, just below the one that begins `package plant/marksplit`. It needs no other grant.
 
@@ -50,6 +52,8 @@ free: 8952..1048576
 | `reference(object, i)`, `set_reference(object, i, target)`, `reference_count(object)` | Read and write an object's references. |
 | `bytes(object)` | Returns its data, which you can change in place. |
 | `collect(edit roots)` | Frees all that the roots don't reach. It reports the number of survivors, and whether it finished by `:splitting` or in the `:bitmap`. |
+| `make_room(edit roots, size)` | Collects, and then slides as few bytes of survivors as it can to leave a stretch of `size` bytes, which may be any Int from 0 up. Its report adds `moved_objects`, `moved_bytes` and `has_room`. |
+| `compact(edit roots)` | Collects, and then packs all the survivors from address 0, which leaves the rest of the heap as one stretch. Its report adds `moved_objects` and `moved_bytes`. |
 | `free_list()`, `free_bytes()` | Return the free stretches in order of address, and their total size. |
 
 **An `Object` lasts until the next collection,** which renews the ones in `roots`. Get any other survivor again by following references from a root. Using an expired one panics, where it might otherwise corrupt the heap, and `is_usable(object)` tells you beforehand.
@@ -58,9 +62,43 @@ free: 8952..1048576
 
 That rests on chance. A heap draws one of 2^62 *stamps* when it's made, adds one at each collection, and accepts only Objects that carry its current stamp. So one use of another heap's `Object` gets through with a chance of at most 1 in 2^62, which is less than 1 in 4 × 10^18, whatever the heaps' sizes, contents and numbers of collections. The same goes for one comparison. Chance decides no address, report or free list, and a heap always refuses its own expired Objects.
 
-Objects never move. Each takes 8 bytes for a header, 8 for each reference, and its data rounded up to 8. An `Object` that you hold takes 24.
+Only `make_room` and `compact` move objects. Each object takes 8 bytes for a header, 8 for each reference, and its data rounded up to 8. An `Object` that you hold takes 24.
 
 demo/main.stet analyzes three wafers, and draws what each leaves in the heap. Build it with `stet build demo/main.stet -o tmp/demo`, and run `tmp/demo`.
+
+## Making room
+When an allocation is refused, make room for the size that the refusal gives, and try again. It's then refused only if all the free bytes together are too few, which `has_room` tells you beforehand.
+
+```stet
+import plant/marksplit { NoRoom, Object, ObjectHeap }
+
+fn main() {
+  // This fills the heap with objects of 64 bytes, and keeps one in every 4 KiB.
+  var heap = ObjectHeap.new(1 << 20), roots = List<Object>()
+  for i in 0..16_384 {
+    reading = heap.allocate(0, 56)
+    if i % 64 == 0 { roots.push(reading) }
+  }
+
+  map = heap.allocate(0, 10_000) catch NoRoom { size } {
+    report = heap.make_room(edit roots, size)
+    Console.print("moved {report.moved_objects} of {report.survivors} survivors")
+    heap.allocate(0, 10_000)
+  }
+
+  Console.print("the map is at {map.address}, and the second root is now at {roots[1].address}")
+}
+```
+```text
+moved 2 of 256 survivors
+the map is at 192, and the second root is now at 64
+```
+
+**Addresses that you've noted down go stale** at `make_room` or `compact`, and nothing checks them. That includes one that you use as a key, or keep in an object's data, since data is never taken for a reference. The roots that you pass are renewed with their new addresses, and every reference follows its target.
+
+Each call counts as one collection, so every other `Object` expires, even if it didn't move. Survivors keep their order of address, their shape and their data, and `moved_bytes` includes their headers and padding. Allocation then starts from the lowest stretch.
+
+`make_room` looks at the runs of consecutive free stretches that total at least `size`. It takes the one with the fewest bytes of survivors between its stretches, or the lowest of equals, and slides just those to the run's start. So nothing moves if one stretch is large enough already. Nothing moves if there's no such run either, and the collection still stands. There's always room for 0.
 
 ## Speed
 - **Allocating** takes bytes from a small zeroed buffer, and prefetches the ones after it. A heap's pages take memory only once the allocator nears them, and past the first 16 MiB all the cores map them, 16 MiB at a time.
@@ -68,6 +106,7 @@ demo/main.stet analyzes three wafers, and draws what each leaves in the heap. Bu
 - **Splitting** keeps the stretches in a B+ tree, with a cursor on the last one that was carved, so a survivor's neighbor needs no search. They also serve as the marks, so a collection writes nothing to the heap.
 - **Scattered survivors** are followed along 32 paths at once, so that their cache misses overlap. That's done only where the order can't change the report: when they're too few to fill the workspace, and after it has filled. One long list is still one miss after another.
 - **The bitmap,** when it's needed, takes 1/64 of the heap's size until that collection ends, and all the cores sweep it. The free list takes 16 bytes for each stretch.
+- **Sliding** works from the free list. It visits every survivor once to mend its references, however few of them move, and then copies each run of neighbors within the heap. It takes about 32 bytes for each free stretch until it ends, and nothing that grows with the heap's size. If nothing has to move, it visits no survivor.
 
 The times here are from a four-core AMD EPYC virtual machine, whose runs differ by a third or more.
 
@@ -91,16 +130,37 @@ bench/main.stet times one collection of a 4 GiB heap that's full of 64-byte obje
 
 In a 16 GiB heap, the first row is 13 ms against 0.03 ms.
 
-## What's proved, and what's tested
-The proofs cover heaps and workspaces of every size, and every sequence of calls in which a heap accepts only its own `Object`s. Most of the claims are on the methods in marksplit.stet, and proved.stet has the rest. gc/graph.stet says what "reachable" means in them. Proving a program that imports the package proves some of them again, which takes about 20 seconds the first time.
+bench/main.stet also times the calls that move, on the same 4 GiB heaps. These times are the middle of three runs on a slower machine, a four-core Intel Xeon, and each includes the collection. "Making room" asks for 8 bytes more than the largest stretch.
 
-**Proved of a collection:**
+| Survivors | Collecting | Making room, with nothing to move | Making room | Compacting |
+|-|-:|-:|-:|-:|
+| 1,000 scattered, in a list | 0.03 ms | 0.03 ms | 0.05 ms | 0.06 ms |
+| 50,000 scattered, in a list | 8.6 ms | 8.1 ms | 10 ms | 8.1 ms |
+| 50,000 scattered, linked at random | 3.2 ms | 3.3 ms | 4.8 ms | 6.7 ms |
+| 1,000,000 neighbors, in a list | 35 ms | 36 ms | 46 ms | 59 ms |
+| 1,000,000 scattered, linked at random | 61 ms | 70 ms | 120 ms | 220 ms |
+
+In a 16 GiB heap, the first row is the same. Compacting 4 GiB in which every second object survives, 33 million in all, took 2.8 s.
+
+## What's proved, and what's tested
+The proofs cover heaps and workspaces of every size, and every sequence of calls in which a heap accepts only its own `Object`s. Most of the claims are on the methods in marksplit.stet, and proved.stet has the rest. gc/graph.stet says what "reachable" means in them, and gc/move.stet says what a slide has to do. Proving a program that imports the package proves some of them again, which takes about 20 seconds the first time.
+
+**Proved of an ordinary collection,** which is also how `make_room` and `compact` begin:
 - The free stretches then cover exactly the bytes outside reachable objects, in order of address, and no two touch. The report counts exactly the reachable objects.
 - It changes no byte of the heap, and moves no object.
 - It reads and prefetches only the headers and references of reachable objects, before and after a switch.
 - It switches to the bitmap only when the workspace holds as many stretches as you allowed, and a reachable object lies in the middle of one. The workspace's count is the true number of stretches.
 - The free list is identical for any two workspaces, whether or not either fills.
 - The first attempt, which follows 32 paths at once, never fills the workspace. If it finishes, its report is the one that marking in order gives.
+
+**Proved of making room and compacting:**
+- Only addresses change. The renewed roots reach the same objects as before, in the same order of address, with the same shapes, data and links.
+- The free stretches then cover exactly the bytes outside those objects, and no two touch. All else that's proved here goes on holding afterward, such as that a new object starts as zeros.
+- Compacting packs the survivors from address 0. Making room packs those in the cheapest run, or the lowest of equals, and moves no others. Neither depends on the workspace.
+- If `has_room` is true, the size is 0 or one stretch has that many bytes, and otherwise all the free bytes are too few. So after making room for an object's size, it's refused only in that case.
+- The report has the collection's method and survivors, and exactly the objects and bytes that changed address.
+- Sliding reads only the headers and references of reachable objects, and copies only reachable objects.
+- Each counts as one collection. It slides only after that has accepted the roots.
 
 **Proved of the other calls:**
 - A new object's bytes were free, and no others are taken or freed. It overlaps no other object, has the shape that you asked for, and starts as zeros. It's refused only if no free stretch can hold it.
@@ -110,23 +170,24 @@ The proofs cover heaps and workspaces of every size, and every sequence of calls
 - `free_list` and `free_bytes` give those same free stretches, and their total.
 
 **Proved of stamps:**
-- A new heap's stamp is a fresh draw from 2^62 numbers, and its `collections` is 0. A collection adds one to each, and no other call changes them.
+- A new heap's stamp is a fresh draw from 2^62 numbers, and its `collections` is 0. A collection adds one to each, whether or not it moves anything, and no other call changes them.
 - Every `Object` that a heap gives out or renews has its current stamp, and Objects whose stamps differ aren't equal.
 - Given an `Object` with any other stamp, `is_usable` is false and no other call returns. `set_reference` stops before it touches the heap's bytes, and `collect` before it starts to collect.
 - For any `Object` and any number of collections, at most one of a heap's 2^62 possible draws lets it through.
 
 **Where the proofs stop:**
-- They're about calls that return. That a fair call never panics, and that a collection ends, are only tested. That includes the workspace's tree having enough nodes.
+- They're about calls that return. That a fair call never panics, and that a collection or a slide ends, are only tested. That includes the workspace's tree having enough nodes.
 - That two heaps' stamps differ is chance, and isn't proved. The figure of 1 in 2^62 assumes that the system's random numbers are uniform and independent, which a fake `Random` that repeats itself isn't. An `Object` from another heap whose stamp did match would get through, and could corrupt this one. So if you give a heap such Objects, all that's proved of its contents rests on that chance.
-- The rule on reads is proved at each call of the three one-line functions in gc/memory.stet, which are trusted to touch only the address that they're given. The compiler refuses a collection that gets at the bytes by the allocator's route. It also checks that carving out a survivor never allocates memory, so the workspace can't grow.
+- The rule on reads is proved at each call of the three one-line functions in gc/memory.stet, and the two in gc/movable.stet that load and copy. Those, and the one there that stores, are trusted to touch only the addresses that they're given. The compiler refuses a collection or a slide that gets at the bytes by the allocator's route. It also checks that carving out a survivor never allocates memory, so the workspace can't grow.
 - They assume Stet's own library, and that a parallel loop gives a plain loop's result.
 
 **Only tested,** against plain models on random graphs and random programs, in heaps of up to 73 MiB:
 - Marking goes in the order that NOTES.md gives, so a collection switches exactly when that order needs one more stretch than the workspace holds. A script checks each side of the default limit, in a heap of over 4 GiB.
-- A new object goes where a plain next fit puts it. A script checks that this stays fast among 200,000 holes.
+- A new object goes where a plain next fit puts it, also after survivors have moved. A script checks that this stays fast among 200,000 holes.
 - Among several heaps that are made, moved, replaced and collected, an `Object` is usable in just the one that gave it. The lowest and highest draws give the same answers.
-- Unless it switches, a collection's work depends on its survivors, and not on the heap's size.
-- A script adds the package to a new project, gives it just the grant above, and checks what the example prints.
+- Unless it switches, a collection's work depends on its survivors, and not on the heap's size. So does a slide's.
+- A script makes room and compacts in a heap of 4 GiB, and with three million roots, under a time limit. The times and the extra memory given above are only measured.
+- A script adds the package to a new project, gives it just the grant above, and checks what both examples print.
 - test/short_fillings.stet runs the three analyses, with ten fillings of a 256 MiB heap, and compares the totals of their addresses, survivors and free bytes with an earlier version's. slow/ten_fillings.stet does the same at 4 GiB, which takes over a minute, so the gate leaves it out.
 
 **Checked on every call:** that an `Object` is from this heap and hasn't expired, and that a reference's index is in range.
