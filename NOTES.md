@@ -22,6 +22,9 @@ None.
     together are too few.
 12. Compacting and making room each count as one collection, and the rules above on collections, free
     stretches and dead objects hold for them too.
+13. Trimming keeps an object's address, its links, and the data that I asked to keep.
+14. After the next collection, a trimmed object takes no more room than one that was allocated at that
+    size.
 
 ## Other rules
 - The workspace is sized in stretches, and has filled when it holds that many and a split needs one
@@ -44,3 +47,11 @@ None.
 - Neither compacting nor making room may need a second heap or a copy of the survivors' data. Unless
   the collection switches, their time and memory depend on the survivors and not on the heap's size.
   When nothing has to move, making room costs about what collecting does.
+- The newest object is one that no successful allocation and no collection has followed. When it's
+  trimmed, its spare bytes are free at once, as part of the stretch that it came from, and allocation
+  goes on as if the smaller size had got that address. Any other object's are free only after the
+  next collection.
+- Trimming expires nothing. Every Object for a trimmed object has the new size, whenever I got it,
+  and they're all still equal.
+- A trim's time doesn't grow with the heap or its free list, and programs that never trim don't pay
+  for it in speed. It may take a little memory outside the heap, until the next collection.
