@@ -3,6 +3,10 @@
 import ./size_index { SizeIndex }
 import ./stretch { Stretch, are_apart }
 
+// How large the index allows the cursor's stretch to be. A search that finds nothing sees it
+// without the bytes that were lent, so giving some back after that leaves the index out of date.
+type Allowance = with_lent | without_lent | outgrown
+
 pub type FreeList {
   // These are in order of address. One that's used up stays in the list, empty.
   pub readonly stretches: List<Stretch> = [],
@@ -10,8 +14,9 @@ pub type FreeList {
   pub readonly cursor: Size = 0,
   pub readonly bytes: Size = 0,
   // How many bytes just below that stretch were last borrowed, and haven't been given back.
-  pub readonly lent: ProofOnly<Size> = proof_only(0),
+  pub readonly lent: Size = 0,
   index: SizeIndex = SizeIndex.new(),
+  allowance: Allowance = :with_lent,
 }
   claim @bytes == @stretches.sum(stretch => stretch.end - stretch.start)
   claim @lent == 0 or (@cursor < @stretches.size and @lent <= @stretches[@cursor].start)
@@ -55,7 +60,8 @@ pub fn FreeList.clear(edit self) {
   @index = SizeIndex.new()
   @cursor = 0
   @bytes = 0
-  @lent = proof_only(0)
+  @lent = 0
+  @allowance = :with_lent
 }
 
 // Adds a stretch that's above all the others.
@@ -77,13 +83,15 @@ pub fn FreeList.list(self, unused: Size) -> List<Stretch> {
 }
 
 // Takes `size` bytes from the start of the next stretch that has so many, and up to `extra` more.
-// What was borrowed before can't be given back after this.
+// What was borrowed before can't be given back after this, unless it refuses.
 pub fn FreeList.borrow(edit self, size: Size, extra: Size) -> Stretch? {
   spec before = old @stretches
 
   // It refuses only if no stretch is large enough, and then it takes nothing.
   claim (result is none) == before.all(stretch => stretch.size() < size)
-  claim if result is none { @stretches == before and @cursor == old @cursor }
+  claim if result is none {
+    @stretches == before and @cursor == old @cursor and @lent == old @lent
+  }
 
   // The bytes were free and no longer are, and all the other free bytes still are.
   claim if result is some(taken) {
@@ -104,17 +112,19 @@ pub fn FreeList.borrow(edit self, size: Size, extra: Size) -> Stretch? {
     }
   }
 
-  @lent = proof_only(0)
+  if @allowance is :outgrown { @index.forget(@stretches.size, @cursor) }
+  @allowance = :without_lent
   @cursor = try (@index.find(@stretches, @cursor, size) else @index.find(@stretches, 0, size))
   stretch = @stretches[@cursor]
   taken = Stretch { start: stretch.start, end: min(stretch.end, stretch.start + size + extra) }
   @stretches[@cursor] = Stretch { start: taken.end, end: stretch.end }
   @bytes -= taken.size()
-  @lent = proof_only(taken.size())
+  @lent = taken.size()
+  @allowance = :with_lent
   taken
 }
 
-// Puts back the last few of the bytes that were just borrowed.
+// Puts back the last few of the bytes that were last borrowed.
 pub fn FreeList.give_back(edit self, count: Size) {
   proved require count <= @lent
 
@@ -126,7 +136,8 @@ pub fn FreeList.give_back(edit self, count: Size) {
   stretch = @stretches[@cursor]
   @stretches[@cursor] = Stretch { start: stretch.start - count, end: stretch.end }
   @bytes += count
-  @lent = proof_only(@lent - count)
+  @lent -= count
+  if @allowance is :without_lent { @allowance = :outgrown }
 }
 
 spec fn is_passed(stretch: Int, from: Int, to: Int) -> Bool {

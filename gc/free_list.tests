@@ -60,3 +60,40 @@ test "it agrees with plain next fit when the stretches that fit are far apart" (
     expect free.list(0) == plain.list()
   }
 }
+
+test "bytes that are given back after a refusal are found again, from far away" {
+  place = each(100, 333, 500, 899)
+  var sizes = List.filled(1000, 8)
+  sizes[place] = 100
+  sizes[999] = 200
+  var free = free_list(List.filled_by(1000, i => (1000 * i, 1000 * i + sizes[i])))
+  expect free.allocate(100) == 1000 * place and free.allocate(201) is none
+  free.give_back(92)
+  expect free.allocate(200) == 999_000
+  expect free.allocate(92) == 1000 * place + 8
+}
+
+test "it agrees with plain next fit when bytes come back between refusals" (seed: u32) {
+  var rng = random.new(seed), free = FreeList.new()
+  for i in 0..1 + rng.below(1000) {
+    size = 1 + rng.below(if rng.below(100) == 0 { 99 } else { 4 })
+    free.push(Stretch { start: 100 * i, end: 100 * i + size })
+  }
+
+  var plain = NextFit { free: free.list(0) }, spare = 0
+  for _ in 0..300 {
+    size = 1 + rng.below(120)
+    address = free.allocate(size)
+    expect address == plain.allocate(size)
+    if address is not none {
+      spare = size - 1
+    } else {
+      count = rng.below(spare + 1)
+      free.give_back(count)
+      plain.take_back(count)
+      spare -= count
+    }
+  }
+
+  expect free.list(0) == plain.list()
+}

@@ -35,6 +35,12 @@ pub fn NextFit.allocate(edit self, size: Int) -> Int? {
   none
 }
 
+// Puts back the last bytes of the object that it last handed out.
+pub fn NextFit.take_back(edit self, count: Int) {
+  Stretch { start, end } = @free[@cursor]
+  @free[@cursor] = Stretch { start: start - count, end }
+}
+
 pub fn NextFit.list(self) -> List<Stretch> { @free.filter(stretch => stretch.start < stretch.end) }
 
 // An object in a test's own terms. Each target is an index in the list of objects.

@@ -1,8 +1,9 @@
 // Finds a free stretch that's large enough, without looking again at runs of those that aren't.
 //
 // A search halves the list, and remembers the largest stretch in each part where it found nothing.
-// Stretches only shrink between collections, so that stays an upper limit, and allocating needn't
-// update it. A limit that has become too high is lowered by the first search that it misleads.
+// Allocating only shrinks stretches, so that stays an upper limit, and needn't be updated. A limit
+// that has become too high is lowered by the first search that it misleads. If trimming makes a
+// stretch grow, the limits on it have to be forgotten.
 
 import ./stretch { Stretch }
 
@@ -35,6 +36,20 @@ pub fn SizeIndex.find(edit self, stretches: [Stretch], from: Size, size: Size) -
   // There's usually one close by, which is quicker to look for than to look up.
   near = min(from + leaf_size, stretches.size)
   scan(stretches, from, near, size) else @search(stretches, 1, 0, stretches.size, near, size)
+}
+
+// Drops the limit on each part that has this one of `count` stretches.
+pub fn SizeIndex.forget(edit self, count: Size, grown: Size) {
+  var part: Size = 1, start: Size = 0, end = count
+  while part < @limits.size {
+    @limits[part] = no_limit
+    middle = (start + end) / 2
+    if grown < middle {
+      (part, end) = (2 * part, middle)
+    } else {
+      (part, start) = (2 * part + 1, middle)
+    }
+  }
 }
 
 // Looks in one part, which has the stretches from start up to end, but at none before `from`.
