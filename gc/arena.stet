@@ -123,6 +123,28 @@ pub inline fn Arena.allocate(edit self, shape: Shape) -> Size? {
   address
 }
 
+// Gives the object at an address a smaller shape. If it's the newest, its spare bytes are free at
+// once.
+pub fn Arena.trim(edit self, address: Size, before: Shape, after: Shape) {
+  require after.size() <= before.size()
+
+  @memory.all().store_le64(address, after.header())
+  end = address + before.size()
+  if not @is_newest(address, end) { return }
+
+  // The buffer now starts where the object ends. It stays small, so there's little to zero.
+  next = address + after.size()
+  limit = min(@memory.limit, next + buffer_size)
+  @memory.all()[next..min(end, limit)].fill(0)
+  @free.give_back(@memory.limit - limit)
+  (@memory.next, @memory.limit) = (next, limit)
+}
+
+// Says whether these bytes were the last to be handed out, with no collection since.
+pub fn Arena.is_newest(self, start: Int, end: Int) -> Bool {
+  end == @memory.next and @memory.limit - start <= @free.lent
+}
+
 pub fn Arena.bytes(self) -> edit [u8] { @memory.all() }
 
 pub fn Arena.free_list(self) -> List<Stretch> {
