@@ -13,7 +13,7 @@ import ./gc/byte_set { ByteSet }
 import ./gc/collector { is_outcome }
 import ./gc/graph as graphs { Graph, word_at }
 import ./gc/layout { Shape, decode_reference, encode_reference, no_reference }
-import ./gc/memory { HeapBytes }
+import ./gc/memory { HeapBytes, Memory }
 import ./gc/movable
 import ./gc/move as moves { Move }
 import ./gc/room { is_choice }
@@ -49,7 +49,8 @@ pub type Object {
   pub readonly address: Size,
   // Its heap's, when it was given out or renewed.
   stamp: Stamp,
-  // A copy of its header, so that using the object doesn't have to wait for that.
+  // A copy of its header, so that using the object doesn't have to wait for that. It leaves out any
+  // trim since the last collection, so that all the Objects for one object are equal.
   shape: Shape,
 }
 
@@ -81,6 +82,9 @@ pub unique type ObjectHeap {
   workspace: Workspace,
   pub readonly collections: Size = 0,
   stamp: Stamp,
+  // For each object that's been trimmed since the last collection, by its address, the size of data
+  // that its Objects still carry.
+  untrimmed_sizes: Map<Size, u32> = Map(),
   // The addresses of the objects that haven't been freed.
   objects: ProofOnly<ByteSet> = proof_only(ByteSet.empty()),
 }
@@ -215,6 +219,17 @@ pub inline fn ObjectHeap.allocate(edit self, references: Count, data_size: Count
   Object { address, stamp: @stamp, shape }
 }
 
+// Cuts an object's data down to its first `data_size` bytes. If no successful allocation and no
+// collection has followed the object, its spare bytes are free at once, and otherwise after the
+// next collection. No Object expires.
+pub fn ObjectHeap.trim(edit self, object: Object, data_size: Count) {
+  before = @shape_of(object)
+  if data_size > before.data_size { panic("an object can't be trimmed to more than its size") }
+  if data_size == before.data_size { return }
+  @arena.trim(object.address, before, Shape { ..before, data_size: u32(data_size) })
+  @untrimmed_sizes[object.address] = object.shape.data_size
+}
+
 // Frees everything that the roots don't reach, and renews the roots. Every other Object expires.
 pub fn ObjectHeap.collect(edit self, edit roots: [Object]) -> Report {
   // It reaches the heap's bytes only through the tracers.
@@ -263,6 +278,12 @@ pub fn ObjectHeap.collect(edit self, edit roots: [Object]) -> Report {
   report = @arena.collect(references, edit @workspace)
   @objects = proof_only(ByteSet.below(graph.bytes.size, at => graph.is_live(at)))
   proof if is_fair { collection_keeps_intact(old self, self, graph) }
+
+  if not @untrimmed_sizes.is_empty() {
+    @untrimmed_sizes = Map()
+    var memory = @arena.memory.for_tracing(references)
+    for edit root in roots { root.shape = memory.header(root.address) }
+  }
 
   @collections += 1
   @stamp += 1
@@ -379,7 +400,8 @@ pub fn ObjectHeap.reference(self, object: Object, index: Int) -> Object? {
   }
 
   address = try decode_reference(@arena.bytes().load_le64(@slot(object, index)))
-  shape = Shape.from_header(@arena.bytes().load_le64(address))
+  var shape = @header(address)
+  if not @untrimmed_sizes.is_empty() { shape.data_size = @untrimmed_size(address, shape) }
   Object { address, stamp: @stamp, shape }
 }
 
@@ -415,8 +437,9 @@ pub fn ObjectHeap.set_reference(edit self, object: Object, index: Int, target: O
 
 // Returns an object's data, which can be changed in place.
 pub fn ObjectHeap.bytes(self, object: Object) -> edit [u8] {
-  start = @address_of(object) + word_size * (1 + Int(object.shape.references))
-  @arena.bytes()[start..start + object.shape.data_size]
+  data_size = @shape_of(object).data_size
+  start = object.address + word_size * (1 + Int(object.shape.references))
+  @arena.bytes()[start..start + data_size]
 }
 
 // Returns the free stretches in order of address.
@@ -471,6 +494,21 @@ fn ObjectHeap.check(self, object: Object) {
 fn ObjectHeap.address_of(self, object: Object) -> Size {
   @check(object)
   object.address
+}
+
+fn ObjectHeap.header(self, address: Size) -> Shape {
+  Shape.from_header(@arena.bytes().load_le64(address))
+}
+
+// Returns the shape that an object has now. Reading its header every time would make `bytes`
+// several times slower for programs that never trim.
+fn ObjectHeap.shape_of(self, object: Object) -> Shape {
+  @check(object)
+  if @untrimmed_sizes.is_empty() { object.shape } else { @header(object.address) }
+}
+
+fn ObjectHeap.untrimmed_size(self, address: Size, shape: Shape) -> u32 {
+  @untrimmed_sizes.get(address) else shape.data_size
 }
 
 fn ObjectHeap.reference_to(self, object: Object) -> u64 {

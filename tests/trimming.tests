@@ -1,0 +1,191 @@
+// Trimming, on small heaps that are worked by hand.
+
+import marksplit {
+  CompactReport, Method, NoRoom, Object, ObjectHeap, Report, RoomReport, default_workspace,
+}
+import runtime
+import sim
+import tasks
+import ../gc/plain { stretches }
+
+fn counting(first: Int, last: Int) -> List<u8> {
+  List.filled_by(last + 1 - first, i => u8(first + i))
+}
+
+// The heap holds only a, at 0..120.
+fn with_a(size: Int = 256, workspace: Int = default_workspace) -> (ObjectHeap, Object) {
+  var heap = ObjectHeap.new(size, workspace)
+  a = heap.allocate(1, 100)
+  heap.bytes(a).copy_from(counting(1, 100))
+  (heap, a)
+}
+
+// This is at 120..136, and a refers to it.
+fn add_b(edit heap: ObjectHeap, a: Object) -> Object {
+  b = heap.allocate(0, 8)
+  heap.bytes(b).copy_from(counting(11, 18))
+  heap.set_reference(a, 0, b)
+  b
+}
+
+fn expect_zeros_at(edit heap: ObjectHeap, address: Int, data_size: Int) {
+  object = heap.allocate(0, data_size)
+  expect object.address == address and heap.bytes(object) == List.filled(data_size, u8(0))
+}
+
+test "the newest object's spare bytes are free at once" {
+  var (heap, a) = with_a()
+  heap.trim(a, 20)
+  expect a.address == 0 and heap.reference_count(a) == 1 and heap.bytes(a) == counting(1, 20)
+  expect heap.free_list() == stretches([(40, 256)]) and heap.free_bytes() == 216
+  expect heap.collections == 0
+  expect_zeros_at(edit heap, 40, 72)
+}
+
+test "a trimmed object's data is padded to a whole word" {
+  (size, end) = each((100, 120), (97, 120), (96, 112), (50, 72), (0, 16))
+  var (heap, a) = with_a()
+  heap.trim(a, size)
+  expect heap.reference_count(a) == 1 and heap.bytes(a) == counting(1, size)
+  expect heap.free_list() == stretches([(end, 256)])
+}
+
+test "an object can be trimmed again" {
+  var (heap, a) = with_a()
+  heap.trim(a, 50)
+  heap.trim(a, 20)
+  expect heap.bytes(a) == counting(1, 20) and heap.free_list() == stretches([(40, 256)])
+}
+
+test "an older object's spare bytes are free after a collection, by either method" {
+  method = each(Method.all)
+  var (heap, a) = with_a(workspace: if method is :bitmap { 1 } else { default_workspace })
+  b = add_b(edit heap, a)
+  heap.trim(a, 20)
+  expect heap.free_list() == stretches([(136, 256)])
+  expect heap.is_usable(b) and heap.reference(a, 0) == b
+
+  var roots = [a]
+  expect heap.collect(edit roots) == Report { method, survivors: 2 }
+  expect heap.free_list() == stretches([(40, 120), (136, 256)])
+  expect_zeros_at(edit heap, 40, 72)
+  expect heap.bytes(roots[0]) == counting(1, 20)
+}
+
+test "compacting and making room slide a survivor into the spare bytes" {
+  var (heap, a) = with_a()
+  _ = add_b(edit heap, a)
+  heap.trim(a, 20)
+  var roots = [a]
+  if each(true, false) {
+    expect heap.compact(edit roots)
+      == CompactReport { method: :splitting, survivors: 2, moved_objects: 1, moved_bytes: 16 }
+  } else {
+    expect heap.make_room(edit roots, 200) == room_report(1, 16, true)
+  }
+
+  b = try heap.reference(roots[0], 0)
+  expect b.address == 40 and heap.bytes(b) == counting(11, 18)
+  expect heap.bytes(roots[0]) == counting(1, 20) and heap.free_list() == stretches([(56, 256)])
+}
+
+fn room_report(moved_objects: Int, moved_bytes: Int, has_room: Bool) -> RoomReport {
+  RoomReport { method: :splitting, survivors: 2, moved_objects, moved_bytes, has_room }
+}
+
+test "making room moves nothing if even the spare bytes are too few" {
+  var (heap, a) = with_a()
+  _ = add_b(edit heap, a)
+  heap.trim(a, 20)
+  var roots = [a]
+  expect heap.make_room(edit roots, 201) == room_report(0, 0, false)
+  expect heap.free_list() == stretches([(40, 120), (136, 256)])
+}
+
+test "a reference leads to the trimmed data" {
+  var (heap, a) = with_a()
+  b = add_b(edit heap, a)
+  heap.trim(b, 3)
+  expect heap.bytes(try heap.reference(a, 0)) == [11, 12, 13]
+  expect heap.free_list() == stretches([(136, 256)])
+  heap.trim(b, 0)
+  expect heap.free_list() == stretches([(128, 256)])
+}
+
+test "an object is still the newest after a refusal" {
+  var (heap, a) = with_a(128)
+  expect heap.allocate(0, 8) fails NoRoom { size: 16 }
+  heap.trim(a, 20)
+  expect heap.free_list() == stretches([(40, 128)])
+  expect_zeros_at(edit heap, 40, 80)
+  expect heap.free_list().is_empty()
+}
+
+test "no object is the newest after a collection, even with a refusal" {
+  var (heap, a) = with_a()
+  var roots = [a]
+  _ = heap.collect(edit roots)
+  if each(false, true) { expect heap.allocate(0, 256) fails NoRoom { .. } }
+  heap.trim(roots[0], 20)
+  expect heap.free_list() == stretches([(120, 256)])
+  _ = heap.collect(edit roots)
+  expect heap.free_list() == stretches([(40, 256)])
+}
+
+test "all the Objects for a trimmed object agree, and stay the same key" {
+  var (heap, a) = with_a()
+  heap.set_reference(a, 0, a)
+  earlier = try heap.reference(a, 0)
+  seen = Set.of([a])
+  heap.trim(a, 50)
+  between = try heap.reference(a, 0)
+  heap.trim(between, 20)
+  var roots = [a, earlier, between, try heap.reference(a, 0)]
+  expect roots.all(it => it == a and seen.has(it) and heap.bytes(it) == counting(1, 20))
+
+  _ = heap.collect(edit roots)
+  later = try heap.reference(roots[0], 0)
+  expect roots.all(it => it == later and heap.bytes(it) == counting(1, 20))
+}
+
+test "an object at a dead one's address has nothing of its trim" {
+  var (heap, a) = with_a()
+  heap.trim(a, 20)
+  var roots = List<Object>()
+  _ = heap.collect(edit roots)
+  object = heap.allocate(1, 60)
+  heap.trim(heap.allocate(0, 8), 0)
+  heap.set_reference(object, 0, object)
+  expect object.address == 0 and heap.reference(object, 0) == object
+  expect heap.bytes(object).size == 60
+}
+
+table Misuse         | message: Str {
+  larger             | "more than its size"
+  larger_than_before | "more than its size"
+  expired            | "another heap, or expired"
+  from_another_heap  | "another heap, or expired"
+}
+
+test "a larger size panics, and so does an Object that isn't usable" {
+  misuse = each(Misuse.all)
+  sim.allow_panics(1)
+  expect tasks.isolated(() => {
+    var (heap, a) = with_a()
+    match misuse {
+      :larger => heap.trim(a, 101)
+      :larger_than_before => {
+        heap.trim(a, 20)
+        heap.trim(a, 21)
+      }
+      :expired => {
+        var roots = [a]
+        _ = heap.collect(edit roots)
+        heap.trim(a, 100)
+      }
+      :from_another_heap => heap.trim(with_a().1, 20)
+    }
+  }) fails tasks.StopReport { .. }
+
+  expect runtime.last_stop() is some(stop) and stop.message.contains(misuse.message)
+}
