@@ -7,6 +7,7 @@ pub module
 part proofs/marksplit
 
 import clock { random_id }
+import hint
 import ./gc/arena { Arena }
 import ./gc/bitmap { Bitmap }
 import ./gc/byte_set { ByteSet }
@@ -223,7 +224,7 @@ pub inline fn ObjectHeap.allocate(edit self, references: Count, data_size: Count
 // collection has followed the object, its spare bytes are free at once, and otherwise after the
 // next collection. No Object expires.
 pub fn ObjectHeap.trim(edit self, object: Object, data_size: Count) {
-  before = @shape_of(object)
+  before = @header(@address_of(object))
   if data_size > before.data_size { panic("an object can't be trimmed to more than its size") }
   if data_size == before.data_size { return }
   @arena.trim(object.address, before, Shape { ..before, data_size: u32(data_size) })
@@ -401,7 +402,11 @@ pub fn ObjectHeap.reference(self, object: Object, index: Int) -> Object? {
 
   address = try decode_reference(@arena.bytes().load_le64(@slot(object, index)))
   var shape = @header(address)
-  if not @untrimmed_sizes.is_empty() { shape.data_size = @untrimmed_size(address, shape) }
+  if not @untrimmed_sizes.is_empty() {
+    hint.cold_path()
+    shape.data_size = @untrimmed_sizes.get(address) else shape.data_size
+  }
+
   Object { address, stamp: @stamp, shape }
 }
 
@@ -437,9 +442,15 @@ pub fn ObjectHeap.set_reference(edit self, object: Object, index: Int, target: O
 
 // Returns an object's data, which can be changed in place.
 pub fn ObjectHeap.bytes(self, object: Object) -> edit [u8] {
-  data_size = @shape_of(object).data_size
-  start = object.address + word_size * (1 + Int(object.shape.references))
-  @arena.bytes()[start..start + data_size]
+  start = @address_of(object) + word_size * (1 + Int(object.shape.references))
+  end = start + object.shape.data_size
+
+  // Reading the header every time would be several times slower for programs that never trim.
+  if @untrimmed_sizes.is_empty() { return @arena.bytes()[start..end] }
+
+  // With each path slicing the same bytes, the compiler still drops their guards in most callers.
+  header = @arena.bytes()[object.address..start].load_le64(0)
+  @arena.bytes()[start..end][..Shape.from_header(header).data_size]
 }
 
 // Returns the free stretches in order of address.
@@ -498,17 +509,6 @@ fn ObjectHeap.address_of(self, object: Object) -> Size {
 
 fn ObjectHeap.header(self, address: Size) -> Shape {
   Shape.from_header(@arena.bytes().load_le64(address))
-}
-
-// Returns the shape that an object has now. Reading its header every time would make `bytes`
-// several times slower for programs that never trim.
-fn ObjectHeap.shape_of(self, object: Object) -> Shape {
-  @check(object)
-  if @untrimmed_sizes.is_empty() { object.shape } else { @header(object.address) }
-}
-
-fn ObjectHeap.untrimmed_size(self, address: Size, shape: Shape) -> u32 {
-  @untrimmed_sizes.get(address) else shape.data_size
 }
 
 fn ObjectHeap.reference_to(self, object: Object) -> u64 {
