@@ -13,6 +13,7 @@ type Model {
   free: NextFit,
   objects: List<Placed> = [],
   fills: List<u8> = [],
+  newest: Int? = none,
 }
 
 // An object in the heap, and its index in the model.
@@ -34,6 +35,7 @@ fn Model.most_stretches(self, survivors: [Placed]) -> Int {
 fn Model.collect(edit self, roots: [Held]) -> Report {
   survivors = plain_order(@objects, roots.map(root => root.index))
   @free_all_but(survivors)
+  @newest = none
   method: Method = if @most_stretches(survivors) > @capacity { :bitmap } else { :splitting }
   Report { method, survivors: survivors.size }
 }
@@ -112,7 +114,16 @@ fn allocate(edit heap: ObjectHeap, edit model: Model, edit rng: random.Rng) -> H
     data_size,
   })
 
+  model.newest = model.objects.size - 1
   Held { object, index: model.objects.size - 1 }
+}
+
+fn trim(edit heap: ObjectHeap, edit model: Model, edit rng: random.Rng, held: Held) {
+  before = model.objects[held.index]
+  after = Placed { ..before, data_size: rng.below(before.data_size + 1) }
+  heap.trim(held.object, after.data_size)
+  model.objects[held.index] = after
+  if model.newest == held.index { model.free.take_back(before.end() - after.end()) }
 }
 
 fn link(edit heap: ObjectHeap, edit model: Model, edit rng: random.Rng, kept: [Held]) {
@@ -154,10 +165,17 @@ fn run_round(
   count: Int,
   one_in: Int,
   call: Call,
+  trims: Bool,
 ) -> (Report, List<Held>) {
-  var kept = survivors.filter(_ => rng.below(one_in) == 0)
+  var kept = survivors.filter(_ => rng.below(one_in) == 0), latest: Held? = none
   for _ in 0..count {
+    if trims and rng.below(4) == 0 {
+      if latest is some(it) { trim(edit heap, edit model, edit rng, it) }
+      if rng.choice(kept) is some(it) { trim(edit heap, edit model, edit rng, it) }
+    }
+
     held = allocate(edit heap, edit model, edit rng) else continue
+    latest = held
     if rng.below(one_in) == 0 { kept.push(held) }
   }
 
@@ -175,7 +193,7 @@ fn run_round(
 }
 
 // Returns the methods that its collections finished by.
-fn run_program(seed: u32, mib: Int, call: Call) -> Set<Method> {
+fn run_program(seed: u32, mib: Int, call: Call, trims: Bool = false) -> Set<Method> {
   var rng = random.new(seed)
   heap_size = (mib << 20) + 8 * rng.below(1 << 16)
   capacity = 60 + rng.below(40)
@@ -189,7 +207,8 @@ fn run_program(seed: u32, mib: Int, call: Call) -> Set<Method> {
   // The first two rounds leave pages to map above their survivors, and the others fill the heap.
   // After a round that keeps few, the next starts with the wide tracer, and may give that up.
   for (count, one_in) in [(300, 8), (300, 2), (1500, 60), (1500, 3), (1500, 60), (1500, 12)] {
-    (report, found) = run_round(edit heap, edit model, edit rng, survivors, count, one_in, call)
+    (report, found) =
+      run_round(edit heap, edit model, edit rng, survivors, count, one_in, call, trims)
     methods.add(report.method)
     survivors = found
   }
@@ -205,4 +224,9 @@ test "a large heap agrees with the model, on each side of its workspace's limit"
 test "a large heap agrees with the model when its survivors move" (seed: u32) {
   set_time_limit(120s)
   expect run_program(seed, each(2, 34), each(Call.compact, Call.make_room)).size == 2
+}
+
+test "a large heap agrees with the model when its objects are trimmed" (seed: u32) {
+  set_time_limit(120s)
+  expect run_program(seed, each(2, 20), each(Call.all), trims: true).size == 2
 }

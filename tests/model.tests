@@ -7,11 +7,18 @@ import ../gc/plain { plain_cheapest_run, plain_slide, unused_runs }
 // The model names each object by its address. It takes addresses from the heap, and checks them.
 data ModelObject { size: Int, targets: List<Int?>, bytes: List<u8> }
 
-type Model { heap_size: Int, objects: Map<Int, ModelObject> = Map() }
+type Model {
+  heap_size: Int,
+  objects: Map<Int, ModelObject> = Map(),
+  newest: Int? = none,
+  // What was trimmed from other objects, and isn't free until the next collection.
+  spare: List<Stretch> = [],
+}
 
 fn Model.free_list(self) -> List<Stretch> {
   var is_used = List.filled(@heap_size, false)
   for address, object in @objects { is_used[address..address + object.size].fill(true) }
+  for stretch in @spare { is_used[stretch.start..stretch.end].fill(true) }
   unused_runs(is_used, 1)
 }
 
@@ -27,6 +34,19 @@ fn Model.collect(edit self, roots: [Object]) {
   }
 
   @objects.retain((address, _) => live.has(address))
+  @newest = none
+  @spare.clear()
+}
+
+fn Model.trim(edit self, address: Int, data_size: Int) {
+  edit object = @objects.get(address) else panic("the model has no such object")
+  size = 8 + 8 * object.targets.size + data_size.round_up(8)
+  if @newest != address {
+    @spare.push(Stretch { start: address + size, end: address + object.size })
+  }
+
+  object.size = size
+  object.bytes.truncate(data_size)
 }
 
 // Moves the objects in a region, and the roots' addresses. Returns how many moved, and their bytes.
@@ -102,7 +122,20 @@ fn allocate(edit heap: ObjectHeap, edit model: Model, edit rng: random.Rng) -> O
     bytes,
   }
 
+  model.newest = object.address
   object
+}
+
+// Trims an object in both. All the Objects that are held must then agree with the model, and with
+// those that references lead to.
+fn trim(edit heap: ObjectHeap, edit model: Model, edit rng: random.Rng, usable: [Object]) {
+  object = (if rng.below(2) == 0 { usable.last() } else { rng.choice(usable) }) else return
+  data_size = rng.below(heap.bytes(object).size + 1)
+  heap.trim(object, data_size)
+  model.trim(object.address, data_size)
+  expect heap.free_list() == model.free_list()
+  expect heap.free_bytes() == model.free_list().sum(stretch => stretch.size())
+  expect check_survivors(heap, model, usable).size == usable.size
 }
 
 // Walks the heap from the roots, and compares each object with the model's. Returns them all.
@@ -123,11 +156,13 @@ fn check_survivors(heap: ObjectHeap, model: Model, roots: [Object]) -> List<Obje
 
 test "a heap agrees with the model, and keeps its survivors as they were" (seed: u32) {
   calls = each([Call.collect].list(), Call.all.list())
+  trims = each(false, true)
   var rng = random.new(seed), model = Model { heap_size: 8 * (1 + rng.below(200)) }
   var heap = ObjectHeap.new(model.heap_size, workspace: 1 + rng.below(8)), usable = List<Object>()
   for _ in 0..8 {
     for _ in 0..rng.below(30) {
       if allocate(edit heap, edit model, edit rng) is some(object) { usable.push(object) }
+      while trims and rng.below(4) == 0 { trim(edit heap, edit model, edit rng, usable) }
       source = rng.choice(usable) else continue
       if heap.reference_count(source) == 0 { continue }
       index = rng.below(heap.reference_count(source))
