@@ -88,6 +88,8 @@ pub unique type ObjectHeap {
   untrimmed_sizes: Map<Size, u32> = Map(),
   // The addresses of the objects that haven't been freed.
   objects: ProofOnly<ByteSet> = proof_only(ByteSet.empty()),
+  // The bytes that were trimmed from them, and that won't be free until the next collection.
+  spare: ProofOnly<ByteSet> = proof_only(ByteSet.empty()),
 }
   claim @workspace.heap_size() == @arena.memory.size()
   claim every pub method except [bytes] { @workspace.capacity == (old @workspace).capacity }
@@ -99,7 +101,7 @@ pub unique type ObjectHeap {
   }
 
   // Those that are left out take Objects, and do the same if the heap owns those.
-  claim every pub method except [collect, compact, make_room, set_reference, bytes] {
+  claim every pub method except [collect, compact, make_room, set_reference, trim, bytes] {
     if (old self).is_intact() { @is_intact() }
   }
 
@@ -107,15 +109,26 @@ pub unique type ObjectHeap {
 pub spec fn ObjectHeap.first_stamp(self) -> Int { @stamp - @collections }
 
 // Its objects lie apart and refer only to each other, and the free stretches cover just the other
-// bytes. Every call keeps that true, if the heap `owns` the Objects that it's given.
+// bytes, apart from trimmed ones that wait for a collection. Every call keeps that true, if the
+// heap `owns` the Objects that it's given.
 pub spec fn ObjectHeap.is_intact(self) -> Bool {
-  are_well_formed(@layout(), @objects) and @frees_all_but_objects() and @arena.is_buffer_zeroed()
+  are_well_formed(@layout(), @objects)
+    and @frees_all_but_objects()
+    and @arena.is_buffer_zeroed()
+    and @has_trimmed_only_objects()
+    and @buffer_cuts_no_object()
 }
 
 // The Object stands for one of this heap's. That's so of each that a call returns or renews, and
 // only a collection can end it.
 pub spec fn ObjectHeap.owns(self, object: Object) -> Bool {
-  @objects.has(object.address) and Shape.from_header(@layout().word(object.address)) == object.shape
+  @objects.has(object.address) and object.shape == @untrimmed_shape(object.address)
+}
+
+// No successful allocation and no collection has followed the object. The claims on those calls say
+// just when that changes.
+pub spec fn ObjectHeap.is_newest(self, object: Object) -> Bool {
+  @arena.is_newest(object.address, @end_of(object))
 }
 
 // Only addresses have changed, and as the move says. The heap is intact, with just the objects that
@@ -138,6 +151,7 @@ spec fn ObjectHeap.has_made(
 spec fn ObjectHeap.is_collected(self, roots: [Object]) -> Bool {
   graph = @graph(roots)
   @is_intact()
+    and @has_no_trims()
     and (every root in roots { @owns(root) })
     and (every at: Int { @objects.has(at) == graph.is_live(at) })
     and graph.garbage().is_listed_by(@arena.stretches())
@@ -199,14 +213,21 @@ pub inline fn ObjectHeap.allocate(edit self, references: Count, data_size: Count
   claim if (old self).is_intact() and succeeds {
     @owns(result) and every other: Object {
       if (old self).owns(other) {
-        other.address + other.shape.size() <= result.address
-          or result.address + size <= other.address
+        (old self).end_of(other) <= result.address or result.address + size <= other.address
       }
     }
   }
 
   claim if (old self).is_intact() and succeeds {
     every at in result.address + word_size..result.address + size { @contents()[at] == 0 }
+  }
+
+  // It's now the newest, and a refusal leaves that as it was.
+  claim if (old self).is_intact() and succeeds { @is_newest(result) }
+  claim if (old self).is_intact() {
+    every other: Object {
+      if (old self).owns(other) { @is_newest(other) == (fails and (old self).is_newest(other)) }
+    }
   }
 
   shape = Shape { references: u32(references), data_size: u32(data_size) }
@@ -224,11 +245,71 @@ pub inline fn ObjectHeap.allocate(edit self, references: Count, data_size: Count
 // collection has followed the object, its spare bytes are free at once, and otherwise after the
 // next collection. No Object expires.
 pub fn ObjectHeap.trim(edit self, object: Object, data_size: Count) {
+  spec is_fair = (old self).is_intact() and (old self).owns(object)
+  spec data_start = object.address + word_size * (1 + Int(object.shape.references))
+  spec end = data_start + word_size * data_size.ceil_div(word_size)
+  spec old_end = (old self).end_of(object)
+
+  // It changes the heap, and returns, only if the Object is usable and has that much data.
+  spec is_allowed =
+    (old self).is_usable(object) and data_size <= (old self).shape_at(object.address).data_size
+  claim is_allowed
+  claim before Arena.trim(_, _, _, _) { is_allowed }
+
+  // Every Object still stands for what it did. This one ends where a new one of that size would.
+  claim if is_fair { @is_intact() and @owns_all_of(old self) }
+  claim if is_fair {
+    @shape_at(object.address) == Shape { ..object.shape, data_size: u32(data_size) }
+      and @end_of(object) == end
+  }
+
+  // Only its header and its spare bytes change, and those are now outside every object.
+  claim if is_fair {
+    every at, byte in (old self).contents() {
+      0 <= at - object.address < word_size or end <= at < old_end or @contents()[at] == byte
+    }
+  }
+
+  claim if is_fair {
+    every at in end..old_end { 0 <= at < @contents().size and not @is_in_object(at) }
+  }
+
+  claim if is_fair {
+    every other: Object {
+      if (old self).owns(other) and other.address != object.address {
+        @has_bytes_of(old self, other.address)
+      }
+    }
+  }
+
+  // They're free at once just if it's the newest, and no others are taken or freed.
+  claim if is_fair {
+    every at: Int {
+      @is_free(at)
+        == ((old self).is_free(at) or ((old self).is_newest(object) and end <= at < old_end))
+    }
+  }
+
+  claim if is_fair { @has_newest_of(old self) }
+
+  proof if is_fair { header_is_outside_buffer(self, object.address) }
   before = @header(@address_of(object))
   if data_size > before.data_size { panic("an object can't be trimmed to more than its size") }
   if data_size == before.data_size { return }
+  prove if is_fair {
+    object.address + before.size() == old_end
+      and object.address + Shape { ..before, data_size: u32(data_size) }.size() == end
+  }
+
   @arena.trim(object.address, before, Shape { ..before, data_size: u32(data_size) })
   @untrimmed_sizes[object.address] = object.shape.data_size
+  @spare = proof_only(
+    ByteSet.below(
+      @contents().size,
+      at => @spare.has(at) or (end <= at < old_end and not (old self).is_newest(object)),
+    )
+  )
+  proof if is_fair { trim_keeps_intact(old self, self, object, u32(data_size)) }
 }
 
 // Frees everything that the roots don't reach, and renews the roots. Every other Object expires.
@@ -263,13 +344,27 @@ pub fn ObjectHeap.collect(edit self, edit roots: [Object]) -> Report {
 
   // No byte changes and no object moves. The roots stay usable, and no other Object does.
   claim @contents() == graph.bytes and @collections == old @collections + 1
-  claim every i, root in roots { root == Object { ..(old roots)[i], stamp: @stamp } }
+  claim every i, root in roots {
+    shape = if (old @untrimmed_sizes).is_empty() {
+      (old roots)[i].shape
+    } else {
+      @shape_at(root.address)
+    }
+
+    root == Object { address: (old roots)[i].address, stamp: @stamp, shape }
+  }
 
   claim if is_fair {
     every root in roots { @owns(root) }
   }
 
-  // No buffer is out, so a slide can work from the free list alone.
+  // So whatever was trimmed is free now.
+  claim @has_no_trims()
+  claim if is_fair {
+    every at in 0..@contents().size { @is_free(at) or (old self).is_in_object(at) }
+  }
+
+  // No buffer is out, so no object is the newest, and a slide can work from the free list alone.
   claim @arena.has_no_buffer()
 
   references = roots.map(root => @reference_to(root))
@@ -278,13 +373,21 @@ pub fn ObjectHeap.collect(edit self, edit roots: [Object]) -> Report {
   proof if is_fair { intact_is_sound(self, roots) }
   report = @arena.collect(references, edit @workspace)
   @objects = proof_only(ByteSet.below(graph.bytes.size, at => graph.is_live(at)))
-  proof if is_fair { collection_keeps_intact(old self, self, graph) }
+  @spare = proof_only(ByteSet.empty())
 
+  // Every older Object expires, so the roots can now carry their trimmed sizes.
   if not @untrimmed_sizes.is_empty() {
     @untrimmed_sizes = Map()
     var memory = @arena.memory.for_tracing(references)
-    for edit root in roots { root.shape = memory.header(root.address) }
+    proof if graph.is_sound() { graphs.roots_are_live(graph) }
+    for i, edit root in roots {
+      invariant every k in 0..i { roots[k].shape == @shape_at(roots[k].address) }
+
+      root.shape = memory.header(root.address)
+    }
   }
+
+  proof if is_fair { collection_keeps_intact(old self, self, graph) }
 
   @collections += 1
   @stamp += 1
@@ -302,6 +405,7 @@ pub fn ObjectHeap.compact(edit self, edit roots: [Object]) -> CompactReport {
   // It's one collection, which checks the roots first, and whose report it passes on.
   claim every root in old roots { (old self).is_usable(root) }
   claim @collections == old @collections + 1 and every root in roots { @is_usable(root) }
+  claim @arena.has_no_buffer()
   claim before ObjectHeap.slide(_, _, _) { ObjectHeap.collect returned _ }
   claim last ObjectHeap.collect(_, _) returned found
     and found.method == result.method
@@ -334,6 +438,7 @@ pub fn ObjectHeap.make_room(edit self, edit roots: [Object], size: RoomSize) -> 
   // It's one collection, which checks the roots first, and whose report it passes on.
   claim every root in old roots { (old self).is_usable(root) }
   claim @collections == old @collections + 1 and every root in roots { @is_usable(root) }
+  claim @arena.has_no_buffer()
   claim before ObjectHeap.slide(_, _, _) { ObjectHeap.collect returned _ }
   claim last ObjectHeap.collect(_, _) returned found
     and found.method == result.method
@@ -397,10 +502,11 @@ pub fn ObjectHeap.reference(self, object: Object, index: Int) -> Object? {
   claim if @is_intact() and @owns(object) { @owns_any(result) }
 
   proof if @is_intact() and @owns(object) {
-    shape_is_header(@layout(), object.address, object.shape)
+    shape_is_header(@layout(), object.address, @shape_at(object.address))
   }
 
   address = try decode_reference(@arena.bytes().load_le64(@slot(object, index)))
+  prove if @is_intact() and @owns(object) { @objects.has(address) }
   var shape = @header(address)
   if not @untrimmed_sizes.is_empty() {
     hint.cold_path()
@@ -430,7 +536,7 @@ pub fn ObjectHeap.set_reference(edit self, object: Object, index: Int, target: O
     word_size,
   )
   claim if (old self).is_intact() and (old self).owns(object) and (old self).owns_any(target) {
-    @is_intact() and @owns_all_of(old self)
+    @is_intact() and @owns_all_of(old self) and @has_newest_of(old self)
   }
 
   word = if target is some(found) { @reference_to(found) } else { no_reference }
@@ -472,6 +578,7 @@ fn ObjectHeap.slide(edit self, edit roots: [Object], region: Stretch) -> Moved {
   spec move = Move { graph: (old self).graph(old roots), region }
   spec is_fair = (old self).is_collected(old roots) and move.is_fair()
   proved require @arena.has_no_buffer()
+  claim @arena.has_no_buffer()
   claim @stamp == old @stamp and @collections == old @collections and roots.size == (old roots).size
   claim every i, root in roots { root == Object { ..(old roots)[i], address: root.address } }
   claim if is_fair { @has_made(move, roots, result.objects, result.bytes) }

@@ -6,7 +6,7 @@ import ./gc/collector { collect, collect_few, collect_in_order }
 import ./gc/free_list { FreeList }
 import ./gc/memory { HeapBytes }
 import ./gc/workspace { Workspace }
-import ./marksplit { Count, Object, ObjectHeap, data_keeps_intact }
+import ./marksplit { Count, Object, ObjectHeap, data_keeps_intact, trim_keeps_data }
 
 // The workspaces may be of any sizes, so one may fill while the other doesn't.
 pub fn free_list_is_the_same_after_a_switch(
@@ -55,7 +55,10 @@ pub fn reading_data_gives_all_of_it(heap: ObjectHeap, object: Object) -> List<u8
 // Whatever is stored there becomes that object's data, and changes nothing else.
 pub fn writing_data_harms_nothing(edit heap: ObjectHeap, object: Object, data: [u8]) {
   spec is_fair = (old heap).is_intact() and (old heap).owns(object)
-  claim if is_fair { heap.is_intact() and heap.owns_all_of(old heap) }
+  claim if is_fair {
+    heap.is_intact() and heap.owns_all_of(old heap) and heap.has_newest_of(old heap)
+  }
+
   claim heap.is_usable(object) and heap.changes_only_data_of(old heap, object)
   claim heap.has_data(object, data)
   claim heap.first_stamp() == (old heap).first_stamp() and heap.collections == old heap.collections
@@ -93,4 +96,87 @@ pub fn making_room_is_enough(
   free_bytes = heap.free_bytes()
   _ = heap.allocate(references, data_size) catch _ { return free_bytes < size }
   true
+}
+
+// Through any Object for it, a trimmed object has the start of the data that it had. Every other
+// object has all of its own.
+pub fn trimming_keeps_data(
+  edit heap: ObjectHeap,
+  object: Object,
+  data_size: Count,
+  seen: Object,
+) -> Bool {
+  spec is_fair = (old heap).is_intact() and (old heap).owns(object) and (old heap).owns(seen)
+  claim if is_fair { result }
+
+  data = reading_data_gives_all_of_it(heap, seen)
+  heap.trim(object, data_size)
+  kept = if seen.address == object.address { data_size } else { data.size }
+  proof if is_fair { trim_keeps_data(old heap, heap, object, seen, data, kept) }
+  kept <= data.size and reading_data_gives_all_of_it(heap, seen) == data[..kept]
+}
+
+// Every reference gives an Object that's equal to the one that it gave before.
+pub fn trimming_keeps_links(
+  edit heap: ObjectHeap,
+  object: Object,
+  data_size: Count,
+  source: Object,
+  index: Int,
+) -> Bool {
+  claim if (old heap).is_intact() and (old heap).owns(object) and (old heap).owns(source) { result }
+
+  target = heap.reference(source, index)
+  heap.trim(object, data_size)
+  heap.reference(source, index) == target
+}
+
+pub proof fn objects_at_one_address_are_equal(heap: ObjectHeap, one: Object, other: Object) {
+  require heap.owns(one), heap.owns(other), heap.is_usable(one), heap.is_usable(other)
+  claim (one == other) == (one.address == other.address)
+}
+
+// Returns where a new object of that size would end. After a collection, the rest of what the
+// trimmed one had is free.
+pub fn trimming_gives_room_back(
+  edit heap: ObjectHeap,
+  object: Object,
+  data_size: Count,
+  edit roots: [Object],
+) -> Int {
+  spec is_fair = (old heap).is_intact()
+    and (old heap).owns(object)
+    and every root in old roots { (old heap).owns(root) }
+  claim if is_fair {
+    every at in result..(old heap).end_of(object) { heap.is_free(at) }
+  }
+
+  size = 8 + 8 * heap.reference_count(object) + data_size.round_up(8)
+  heap.trim(object, data_size)
+  _ = heap.collect(edit roots)
+  object.address + size
+}
+
+// Trimming a new object leaves just the smaller size taken, even if another allocation was refused.
+pub fn trimming_the_newest_frees_at_once(
+  edit heap: ObjectHeap,
+  references: Count,
+  asked: Count,
+  refused: Count,
+  data_size: Count,
+) -> Object? {
+  spec size = 8 + 8 * references + 8 * data_size.ceil_div(8)
+  claim if (old heap).is_intact() and result is some(object) {
+    every at: Int {
+      heap.is_free(at) == ((old heap).is_free(at) and not 0 <= at - object.address < size)
+    }
+  }
+
+  object = heap.allocate(references, asked) catch _ { return none }
+  _ = heap.allocate(0, refused) catch _ {
+    heap.trim(object, data_size)
+    return object
+  }
+
+  none
 }

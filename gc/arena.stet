@@ -41,7 +41,7 @@ pub unique type Arena {
 }
   // The buffer is the last of the bytes that the free list lent.
   claim @memory.limit - @memory.next <= @free.lent
-  claim @memory.next == @memory.limit or @free.stretches[@free.cursor].start == @memory.limit
+  claim @free.lent == 0 or @free.stretches[@free.cursor].start == @memory.limit
 
   // Every object comes from below `mapped`, and stays below it.
   claim @memory.limit <= @mapped
@@ -52,7 +52,17 @@ pub unique type Arena {
 // The free stretches, with what's left of the buffer. Those that have been used up are empty.
 pub spec fn Arena.stretches(self) -> [Stretch] { @free.with_unused(@memory.limit - @memory.next) }
 
-pub spec fn Arena.has_no_buffer(self) -> Bool { @memory.next == @memory.limit }
+pub spec fn Arena.has_no_buffer(self) -> Bool { @memory.next == @memory.limit and @free.lent == 0 }
+
+// These bytes were the last to be handed out, and there's been no collection since.
+pub spec fn Arena.is_newest(self, start: Int, end: Int) -> Bool {
+  end == @memory.next and start >= @memory.limit - @free.lent
+}
+
+pub spec fn Arena.has_newest_of(self, earlier: Arena) -> Bool {
+  @memory.next == earlier.memory.next
+    and @memory.limit - @free.lent == earlier.memory.limit - earlier.free.lent
+}
 
 // Only a write through another heap's Object, whose stamp matched by chance, could make this false.
 pub spec fn Arena.is_buffer_zeroed(self) -> Bool {
@@ -96,6 +106,11 @@ pub inline fn Arena.allocate(edit self, shape: Shape) -> Size? {
   }
 
   claim if result is some(address) { not covers(before, address - 1) }
+  claim if result is some(address) {
+    @is_newest(address, address + shape.size())
+  } else {
+    @has_newest_of(old self)
+  }
 
   // It changes no other object, even when it maps pages or zeroes a buffer.
   claim @keeps_objects_of(old self)
@@ -128,9 +143,36 @@ pub inline fn Arena.allocate(edit self, shape: Shape) -> Size? {
 pub fn Arena.trim(edit self, address: Size, before: Shape, after: Shape) {
   require after.size() <= before.size()
 
+  spec was_newest = (old self).is_newest(address, address + before.size())
+  spec spare_start = address + after.size()
+  spec spare_end = address + before.size()
+  claim every at: Int {
+    covers(@stretches(), at)
+      == (covers((old self).stretches(), at) or (was_newest and spare_start <= at < spare_end))
+  }
+
+  claim if was_newest { @is_newest(address, spare_start) } else { @has_newest_of(old self) }
+
+  // It changes only the header and the spare bytes.
+  claim @memory.contents().load_le64(address) == after.header()
+  claim every at, byte in (old @memory).contents() {
+    address <= at < address + word_size
+      or spare_start <= at < spare_end
+      or @memory.contents()[at] == byte
+  }
+
+  claim if (old self).is_buffer_zeroed()
+      and (address + word_size <= (old @memory).next
+        or address >= (old @memory).limit
+        or (old @memory).next == (old @memory).limit) {
+    @is_buffer_zeroed()
+  }
+
   @memory.all().store_le64(address, after.header())
+
+  // A collection takes back all that was lent, and a refusal leaves `next` where it was.
   end = address + before.size()
-  if not @is_newest(address, end) { return }
+  if end != @memory.next or @memory.limit - address > @free.lent { return }
 
   // The buffer now starts where the object ends. It stays small, so there's little to zero.
   next = address + after.size()
@@ -138,11 +180,6 @@ pub fn Arena.trim(edit self, address: Size, before: Shape, after: Shape) {
   @memory.all()[next..min(end, limit)].fill(0)
   @free.give_back(@memory.limit - limit)
   (@memory.next, @memory.limit) = (next, limit)
-}
-
-// Says whether these bytes were the last to be handed out, with no collection since.
-pub fn Arena.is_newest(self, start: Int, end: Int) -> Bool {
-  end == @memory.next and @memory.limit - start <= @free.lent
 }
 
 pub fn Arena.bytes(self) -> edit [u8] { @memory.all() }
@@ -221,6 +258,7 @@ pub fn Arena.slide(edit self, plan: Slide) -> Moved {
 fn Arena.refill(edit self, size: Size) -> Bool {
   claim @stretches() == (old self).stretches()
   claim result == any stretch in @stretches() { stretch.size() >= size }
+  claim result or @has_newest_of(old self)
   claim @keeps_objects_of(old self)
   claim if (old self).is_buffer_zeroed() { @is_buffer_zeroed() }
 
@@ -228,28 +266,29 @@ fn Arena.refill(edit self, size: Size) -> Bool {
   @memory.limit = @memory.next
   @free.give_back(unused)
   buffer = @free.borrow(size, buffer_size) else return false
-  if buffer.end > @mapped { @map_pages(buffer.end) }
+  if buffer.end > @mapped { @mapped = map_pages(edit @memory, @mapped, buffer.end) }
   already_zero = if buffer.start == @memory.next { unused } else { 0 }
   @memory.all()[buffer.start + already_zero..buffer.end].fill(0)
   (@memory.next, @memory.limit) = (buffer.start, buffer.end)
   true
 }
 
-// Touches each new page up to an address, and on to the end of that step.
-fn Arena.map_pages(edit self, end: Size) {
-  proved require end > @mapped
-  spec before = (old @memory).contents()
+// Touches each new page up to an address, and on to the end of that step. Returns where it stopped.
+fn map_pages(edit memory: HeapBytes, start: Size, end: Size) -> Size {
+  proved require start < end
+  spec before = (old memory).contents()
 
   // It writes only zeros, and only where no object has ever been.
   claim every at in 0..before.size {
-    @memory.contents()[at] == before[at] or (at >= old @mapped and @memory.contents()[at] == 0)
+    memory.contents()[at] == before[at] or (at >= start and memory.contents()[at] == 0)
   }
 
-  claim @mapped >= min(end, before.size)
+  claim result >= max(start, min(end, before.size))
 
-  start = @mapped
-  @mapped = min(end.round_up(mapping_step), @memory.size())
-  @memory.all()[start..@mapped].parallel_chunks(huge_page, (_, edit chunk) => {
+  mapped = min(end.round_up(mapping_step), memory.size())
+  memory.all()[start..mapped].parallel_chunks(huge_page, (_, edit chunk) => {
     for at in 0..chunk.size by page { chunk[at] = 0 }
   })
+
+  mapped
 }

@@ -28,8 +28,12 @@ pub type FreeList {
     }
   }
 
-  // The index would be right then too.
-  claim @index.describes(extended_down(@stretches, @cursor, @lent))
+  // The index is right about every other stretch, and about the cursor's as far as it allows.
+  claim match @allowance {
+    :with_lent => @index.describes(extended_down(@stretches, @cursor, @lent))
+    :without_lent => @index.describes(@stretches)
+    :outgrown => @cursor < @stretches.size and @index.describes_all_but(@stretches, @cursor)
+  }
 
 // Returns the stretches as they'd be if some bytes were given back.
 pub spec fn FreeList.with_unused(self, count: Int) -> [Stretch] {
@@ -69,6 +73,7 @@ pub fn FreeList.push(edit self, stretch: Stretch) {
   proved require @stretches.size == 0 or @stretches[@stretches.size - 1].end < stretch.start
   claim @stretches == old @stretches + [stretch] and @lent == old @lent
 
+  @index.clear()  // A longer list has other halves.
   @stretches.push(stretch)
   @bytes += stretch.size()
 }
@@ -112,7 +117,7 @@ pub fn FreeList.borrow(edit self, size: Size, extra: Size) -> Stretch? {
     }
   }
 
-  if @allowance is :outgrown { @index.forget(@stretches.size, @cursor) }
+  if @allowance is :outgrown { @index.forget(@stretches, @cursor) }
   @allowance = :without_lent
   @cursor = try (@index.find(@stretches, @cursor, size) else @index.find(@stretches, 0, size))
   stretch = @stretches[@cursor]

@@ -20,13 +20,21 @@ pub type SizeIndex { limits: List<Limit> = [] }
 
 // All that it remembers is true of these stretches.
 pub spec fn SizeIndex.describes(self, stretches: [Stretch]) -> Bool {
-  every limit in @limits {
+  @describes_all_but(stretches, -1)
+}
+
+// The same, except that one of them may have any size.
+pub spec fn SizeIndex.describes_all_but(self, stretches: [Stretch], grown: Int) -> Bool {
+  every part, limit in @limits {
     limit.end <= stretches.size
-      and every i in limit.start..limit.end { stretches[i].size() <= limit.largest }
+      and (limit == no_limit or is_part(part, stretches.size, limit.start, limit.end))
+      and every i in limit.start..limit.end { i == grown or stretches[i].size() <= limit.largest }
   }
 }
 
 pub fn SizeIndex.new() -> SizeIndex { SizeIndex {} }
+
+pub fn SizeIndex.clear(edit self) { @limits.clear() }
 
 // Returns the first stretch at or after `from` that has at least `size` bytes.
 pub fn SizeIndex.find(edit self, stretches: [Stretch], from: Size, size: Size) -> Size? {
@@ -38,10 +46,25 @@ pub fn SizeIndex.find(edit self, stretches: [Stretch], from: Size, size: Size) -
   scan(stretches, from, near, size) else @search(stretches, 1, 0, stretches.size, near, size)
 }
 
-// Drops the limit on each part that has this one of `count` stretches.
-pub fn SizeIndex.forget(edit self, count: Size, grown: Size) {
-  var part: Size = 1, start: Size = 0, end = count
+// Drops the limit on each part that has a stretch that's grown.
+pub fn SizeIndex.forget(edit self, stretches: [Stretch], grown: Size) {
+  proved require grown < stretches.size and @describes_all_but(stretches, grown)
+  claim @describes(stretches)
+
+  var part: Size = 1, start: Size = 0, end = stretches.size
   while part < @limits.size {
+    invariant is_part(part, stretches.size, start, end) and start <= grown < end
+    invariant @describes_all_but(stretches, grown)
+    invariant every earlier, limit in @limits {
+      earlier >= part or not limit.start <= grown < limit.end
+    }
+
+    prove every later in part + 1..2 * part + 2 {
+      if span(later, stretches.size).has(grown) { later / 2 == part }
+    } by {
+      if span(later, stretches.size).has(grown) { parts_nest(part, later, stretches.size, grown) }
+    }
+
     @limits[part] = no_limit
     middle = (start + end) / 2
     if grown < middle {
@@ -63,6 +86,7 @@ fn SizeIndex.search(
   size: Size,
 ) -> Size? {
   proved require @describes(stretches) and start <= end <= stretches.size
+  proved require is_part(part, stretches.size, start, end)
   decreases end - start
   claim @describes(stretches) and is_first_fit(result, stretches, max(start, from), end, size)
 
@@ -113,4 +137,37 @@ pub spec fn is_first_fit(
 
   (if found is some(i) { start <= i < end and stretches[i].size() >= size } else { true })
     and every i in start..(found else end) { stretches[i].size() < size }
+}
+
+spec data Span { start: Int, end: Int }
+
+spec fn Span.has(self, i: Int) -> Bool { @start <= i < @end }
+
+// Returns which of `count` stretches are in a part.
+spec fn span(part: Int, count: Int) -> Span {
+  decreases part
+  claim if count >= 0 { 0 <= result.start <= result.end <= count }
+
+  if part <= 1 { return Span { start: 0, end: count } }
+  Span { start, end } = span(part / 2, count)
+  middle = (start + end) / 2
+  if part % 2 == 0 { Span { start, end: middle } } else { Span { start: middle, end } }
+}
+
+spec fn is_part(part: Int, count: Int, start: Int, end: Int) -> Bool {
+  part >= 1 and span(part, count) == Span { start, end }
+}
+
+// If two parts have the same stretch, the later one comes no sooner than the other's halves.
+proof fn parts_nest(part: Int, later: Int, count: Int, i: Int) {
+  require 1 <= part < later, count >= 0, span(part, count).has(i), span(later, count).has(i)
+  decreases part
+  claim later / 2 >= part
+
+  prove span(later / 2, count).has(i)
+
+  if part > 1 {
+    prove span(part / 2, count).has(i) and part / 2 != later / 2
+    parts_nest(part / 2, later / 2, count, i)
+  }
 }

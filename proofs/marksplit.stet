@@ -11,6 +11,29 @@ spec fn ObjectHeap.graph(self, roots: [Object]) -> Graph {
   Graph { bytes: @contents(), roots: roots.map(root => word_for(root)) }
 }
 
+spec fn ObjectHeap.shape_at(self, object: Int) -> Shape {
+  Shape.from_header(@layout().word(object))
+}
+
+// The shape that an object's Objects carry.
+spec fn ObjectHeap.untrimmed_shape(self, object: Size) -> Shape {
+  shape = @shape_at(object)
+  Shape { ..shape, data_size: @untrimmed_sizes.get(object) else shape.data_size }
+}
+
+// How many bytes of data an object has now. If the heap owns it, the two cases agree.
+spec fn ObjectHeap.data_size(self, object: Object) -> Int {
+  if @untrimmed_sizes.is_empty() {
+    object.shape.data_size
+  } else {
+    @shape_at(object.address).data_size
+  }
+}
+
+pub spec fn ObjectHeap.end_of(self, object: Object) -> Int { @layout().end(object.address) }
+
+pub spec fn ObjectHeap.is_free(self, at: Int) -> Bool { covers(@arena.stretches(), at) }
+
 spec fn word_for(object: Object) -> u64 {
   if object.address < 1 << 56 {
     encode_reference(object.address, object.shape.references)
@@ -39,7 +62,7 @@ spec fn are_well_formed(layout: Graph, objects: ByteSet) -> Bool {
   }
 }
 
-spec fn ObjectHeap.is_in_object(self, at: Int) -> Bool {
+pub spec fn ObjectHeap.is_in_object(self, at: Int) -> Bool {
   any object: Int {
     @objects.has(object) and object <= at < @layout().end(object)
   }
@@ -49,9 +72,44 @@ spec fn ObjectHeap.frees_all_but_objects(self) -> Bool {
   (every object: Int {
     if @objects.has(object) { @layout().end(object) <= @arena.mapped }
   })
+    and (every at: Int {
+      covers(@arena.stretches(), at)
+        == (0 <= at < @contents().size and not @is_in_object(at) and not @spare.has(at))
+    })
     and every at: Int {
-      covers(@arena.stretches(), at) == (0 <= at < @contents().size and not @is_in_object(at))
+      if @spare.has(at) {
+        0 <= at < @contents().size
+          and not @is_in_object(at)
+          and (@spare.has(at + 1) or (at + 1) % word_size == 0)
+      }
     }
+}
+
+spec fn ObjectHeap.has_trimmed_only_objects(self) -> Bool {
+  every object: Size {
+    if @untrimmed_sizes.has(object) { @objects.has(object) }
+  }
+}
+
+// So trimming can't make an older object look like the newest.
+spec fn ObjectHeap.buffer_cuts_no_object(self) -> Bool {
+  every object in @arena.memory.limit - @arena.free.lent..@arena.memory.next {
+    if @objects.has(object) { @layout().end(object) <= @arena.memory.next }
+  }
+}
+
+spec fn ObjectHeap.has_no_trims(self) -> Bool {
+  @untrimmed_sizes.is_empty() and every at: Int { not @spare.has(at) }
+}
+
+spec fn ObjectHeap.has_trims_of(self, earlier: ObjectHeap) -> Bool {
+  identical(@untrimmed_sizes, earlier.untrimmed_sizes) and identical(@spare, earlier.spare)
+}
+
+pub spec fn ObjectHeap.has_newest_of(self, earlier: ObjectHeap) -> Bool {
+  every object: Object {
+    if earlier.owns(object) { @is_newest(object) == earlier.is_newest(object) }
+  }
 }
 
 spec fn ObjectHeap.owns_any(self, object: Object?) -> Bool {
@@ -82,18 +140,20 @@ spec fn ObjectHeap.has_allocator_of(self, earlier: ObjectHeap) -> Bool {
     and @arena.mapped == earlier.arena.mapped
     and @arena.memory.next == earlier.arena.memory.next
     and @arena.memory.limit == earlier.arena.memory.limit
+    and @arena.has_newest_of(earlier.arena)
+    and @has_trims_of(earlier)
 }
 
 pub spec fn ObjectHeap.changes_only_data_of(self, earlier: ObjectHeap, object: Object) -> Bool {
   start = object.address + word_size * (1 + Int(object.shape.references))
   @has_allocator_of(earlier)
-    and changes_only(earlier.contents(), @contents(), start, object.shape.data_size)
+    and changes_only(earlier.contents(), @contents(), start, earlier.data_size(object))
 }
 
 // The heap holds these bytes as the whole of an object's data.
 pub spec fn ObjectHeap.has_data(self, object: Object, data: [u8]) -> Bool {
   start = object.address + word_size * (1 + Int(object.shape.references))
-  data.size == object.shape.data_size
+  data.size == @data_size(object)
     and every i in 0..data.size { @contents().get(start + i) == data[i] }
 }
 
@@ -140,6 +200,7 @@ proof fn allocator_keeps_objects(before: ObjectHeap, after: ObjectHeap) {
 
 proof fn refusal_keeps_intact(before: ObjectHeap, after: ObjectHeap) {
   require before.is_intact(), after.arena.keeps_objects_of(before.arena)
+  require after.has_trims_of(before), after.arena.has_newest_of(before.arena)
   require identical(after.objects, before.objects),
     after.arena.stretches() == before.arena.stretches()
   require after.arena.mapped >= before.arena.mapped, after.arena.is_buffer_zeroed()
@@ -159,7 +220,7 @@ proof fn allocation_keeps_intact(
 ) {
   spec end = address + shape.size()
 
-  require before.is_intact(), after.arena.keeps_objects_of(before.arena)
+  require before.is_intact(), after.arena.keeps_objects_of(before.arena), after.has_trims_of(before)
   require after.arena.mapped >= before.arena.mapped, after.arena.is_buffer_zeroed()
   require every at: Int {
     after.objects.has(at) == (before.objects.has(at) or at == address)
@@ -172,7 +233,7 @@ proof fn allocation_keeps_intact(
       == (covers(before.arena.stretches(), at) and not address <= at < end)
   }
 
-  require end <= min(after.arena.mapped, after.contents().size)
+  require end <= min(after.arena.mapped, after.contents().size), after.arena.is_newest(address, end)
   require Shape.from_header(after.layout().word(address)) == shape
   require every at in address + word_size..end { after.contents()[at] == 0 }
 
@@ -182,9 +243,7 @@ proof fn allocation_keeps_intact(
   }
 
   claim every other: Object {
-    if before.owns(other) {
-      other.address + other.shape.size() <= address or end <= other.address
-    }
+    if before.owns(other) { before.end_of(other) <= address or end <= other.address }
   }
 
   allocator_keeps_objects(before, after)
@@ -221,7 +280,7 @@ proof fn write_keeps_intact(
     or (size == word_size
       and (after.layout().word(start) == 0
         or is_reference_to(before.layout(), before.objects, after.layout().word(start))))
-  claim after.is_intact() and after.owns_all_of(before)
+  claim after.is_intact() and after.owns_all_of(before) and after.has_newest_of(before)
 
   prove every at: Int {
     if at + 8 <= start or at >= start + size { after.layout().word(at) == before.layout().word(at) }
@@ -254,26 +313,150 @@ proof fn store_keeps_intact(
     (slot - object.address) % word_size == 0
   require after.layout().word(slot) == if target is some(given) { word_for(given) } else { 0 }
   claim if before.is_intact() and before.owns(object) and before.owns_any(target) {
-    after.is_intact() and after.owns_all_of(before)
+    after.is_intact() and after.owns_all_of(before) and after.has_newest_of(before)
   }
 
   if before.is_intact() and before.owns(object) and before.owns_any(target) {
-    shape_is_header(before.layout(), object.address, object.shape)
+    shape_is_header(before.layout(), object.address, before.shape_at(object.address))
     write_keeps_intact(before, after, object.address, slot, word_size)
   }
 }
 
 pub proof fn data_keeps_intact(before: ObjectHeap, after: ObjectHeap, object: Object) {
   require before.is_intact(), before.owns(object), after.changes_only_data_of(before, object)
-  claim after.is_intact() and after.owns_all_of(before)
+  claim after.is_intact() and after.owns_all_of(before) and after.has_newest_of(before)
 
   write_keeps_intact(
     before,
     after,
     object.address,
     before.layout().slots_end(object.address),
-    object.shape.data_size,
+    before.data_size(object),
   )
+}
+
+proof fn header_is_outside_buffer(heap: ObjectHeap, object: Size) {
+  spec next = heap.arena.memory.next
+  spec limit = heap.arena.memory.limit
+
+  require heap.is_intact(), heap.objects.has(object)
+
+  claim object + word_size <= next or object >= limit or next == limit
+
+  if next < limit and next < object + word_size and object < limit {
+    prove heap.is_free(max(object, next)) and heap.is_in_object(max(object, next))
+  }
+}
+
+proof fn trim_keeps_intact(before: ObjectHeap, after: ObjectHeap, object: Object, data_size: u32) {
+  spec address = object.address
+  spec shape = Shape { ..object.shape, data_size }
+  spec end = address + shape.size()
+  spec old_end = before.end_of(object)
+  spec was_newest = before.is_newest(object)
+
+  require before.is_intact(), before.owns(object), data_size <= before.shape_at(address).data_size
+  require identical(after.objects, before.objects), after.contents().size == before.contents().size
+  require after.arena.mapped >= before.arena.mapped, after.arena.is_buffer_zeroed()
+  require after.shape_at(address) == shape
+  require every at, byte in before.contents() {
+    address <= at < address + word_size or end <= at < old_end or after.contents()[at] == byte
+  }
+
+  require every at: Int {
+    after.is_free(at) == (before.is_free(at) or (was_newest and end <= at < old_end))
+  }
+
+  require every at: Int {
+    after.spare.has(at)
+      == (0 <= at < before.contents().size
+        and (before.spare.has(at) or (not was_newest and end <= at < old_end)))
+  }
+
+  require every other: Size {
+    after.untrimmed_sizes.get(other)
+      == if other == address { object.shape.data_size } else { before.untrimmed_sizes.get(other) }
+  }
+
+  require if was_newest {
+    after.arena.is_newest(address, end)
+  } else {
+    after.arena.has_newest_of(before.arena)
+  }
+
+  claim after.is_intact() and after.owns_all_of(before) and after.has_newest_of(before)
+  claim after.end_of(object) == end and end <= old_end <= after.contents().size
+  claim every at in end..old_end { not after.is_in_object(at) }
+  claim every other: Int {
+    if before.objects.has(other) and other != address { after.has_bytes_of(before, other) }
+  }
+
+  shape_is_header(before.layout(), address, before.shape_at(address))
+  shape_is_header(after.layout(), address, shape)
+  prove every at: Int {
+    if (at + 8 <= address or at >= address + 8) and (at + 8 <= end or at >= old_end) {
+      after.layout().word(at) == before.layout().word(at)
+    }
+  }
+
+  prove every other: Int {
+    if before.objects.has(other) and other != address {
+      before.layout().end(other) <= address or old_end <= other
+    }
+  }
+
+  prove every other: Int {
+    if before.objects.has(other) and other != address {
+      after.layout().word(other) == before.layout().word(other)
+    }
+  }
+
+  prove are_well_formed(after.layout(), after.objects)
+  prove every at: Int {
+    after.is_in_object(at) == (before.is_in_object(at) and not end <= at < old_end)
+  }
+
+  prove every at in end..old_end { before.is_in_object(at) }
+  prove every other: Int {
+    if before.objects.has(other) and other != address {
+      after.layout().end(other) == before.layout().end(other)
+        and not address < after.layout().end(other) <= old_end
+    }
+  }
+
+  prove after.is_newest(object) == was_newest
+}
+
+pub proof fn trim_keeps_data(
+  before: ObjectHeap,
+  after: ObjectHeap,
+  trimmed: Object,
+  seen: Object,
+  data: [u8],
+  kept: Int,
+) {
+  spec start = seen.address + word_size * (1 + Int(seen.shape.references))
+
+  require before.is_intact(), before.owns(seen), after.owns(seen), before.has_data(seen, data)
+  require if seen.address == trimmed.address {
+    kept == after.shape_at(seen.address).data_size
+      and kept <= before.shape_at(seen.address).data_size
+      and every at in start..start + kept { after.contents().get(at) == before.contents().get(at) }
+  } else {
+    kept == data.size
+      and after.has_bytes_of(before, seen.address)
+      and after.contents().size == before.contents().size
+  }
+
+  claim 0 <= kept <= data.size and after.has_data(seen, data[..kept])
+
+  shape_is_header(before.layout(), seen.address, before.shape_at(seen.address))
+  prove data.size == before.shape_at(seen.address).data_size
+  if seen.address != trimmed.address {
+    prove after.layout().word(seen.address) == before.layout().word(seen.address)
+  }
+
+  prove kept == after.data_size(seen)
 }
 
 proof fn intact_is_sound(heap: ObjectHeap, roots: [Object]) {
@@ -306,7 +489,8 @@ proof fn collection_keeps_intact(before: ObjectHeap, after: ObjectHeap, graph: G
 
   require every object: Int { after.objects.has(object) == graph.is_live(object) }
   require graph.garbage().is_listed_by(after.arena.stretches())
-  require after.arena.mapped >= before.arena.mapped, after.arena.is_buffer_zeroed()
+  require after.arena.mapped >= before.arena.mapped, after.arena.has_no_buffer()
+  require after.has_no_trims()
   claim after.is_intact()
 
   prove every object: Int {
@@ -331,7 +515,7 @@ proof fn collecting_keeps_graph(
   require before.is_intact(), every root in given { before.owns(root) }
   require after.contents() == before.contents(), roots.size == given.size
   require every i, root in roots {
-    root.address == given[i].address and root.shape == given[i].shape
+    root.address == given[i].address and root.shape.references == given[i].shape.references
   }
 
   claim identical(after.graph(roots), before.graph(given)) and before.graph(given).is_sound()
@@ -359,7 +543,10 @@ proof fn staying_put_is_a_move(heap: ObjectHeap, roots: [Object], region: Stretc
 
 // A sound heap is intact if it has just the live objects.
 proof fn sound_is_intact(heap: ObjectHeap, graph: Graph) {
-  require graph.is_sound(), graph.bytes == heap.contents(), heap.arena.has_no_buffer()
+  require graph.is_sound(),
+    graph.bytes == heap.contents(),
+    heap.arena.has_no_buffer(),
+    heap.has_no_trims()
   require every object: Int { heap.objects.has(object) == graph.is_live(object) }
   require every object: Int {
     if graph.is_live(object) { graph.end(object) <= heap.arena.mapped }
@@ -390,7 +577,9 @@ proof fn slide_keeps_intact(
   spec graph = after.graph(roots)
 
   require before.is_collected(given), move.is_fair(), move.carries_all(after.contents())
-  require after.arena.has_no_buffer(), after.arena.mapped >= before.arena.mapped
+  require after.arena.has_no_buffer(),
+    after.arena.mapped >= before.arena.mapped,
+    after.has_no_trims()
   require roots.size == given.size,
     every i, root in roots {
       root.address == move.new_address(given[i].address) and root.shape == given[i].shape
