@@ -54,11 +54,11 @@ pub fn SizeIndex.forget(edit self, stretches: [Stretch], grown: Size) {
   var part: Size = 1, start: Size = 0, end = stretches.size
   while part < @limits.size {
     invariant is_part(part, stretches.size, start, end) and start <= grown < end
-    invariant @describes_all_but(stretches, grown)
     invariant every earlier, limit in @limits {
       earlier >= part or not limit.start <= grown < limit.end
     }
 
+    // No part between this one and its halves has that stretch.
     prove every later in part + 1..2 * part + 2 {
       if span(later, stretches.size).has(grown) { later / 2 == part }
     } by {

@@ -449,14 +449,6 @@ pub proof fn trim_keeps_data(
   }
 
   claim 0 <= kept <= data.size and after.has_data(seen, data[..kept])
-
-  shape_is_header(before.layout(), seen.address, before.shape_at(seen.address))
-  prove data.size == before.shape_at(seen.address).data_size
-  if seen.address != trimmed.address {
-    prove after.layout().word(seen.address) == before.layout().word(seen.address)
-  }
-
-  prove kept == after.data_size(seen)
 }
 
 proof fn intact_is_sound(heap: ObjectHeap, roots: [Object]) {
