@@ -51,6 +51,7 @@ free: 8952..1048576
 | `allocate(references, data_size)` | Makes an object with empty references and zeroed data. It fails with `NoRoom` if no stretch is large enough, and never collects by itself. |
 | `reference(object, i)`, `set_reference(object, i, target)`, `reference_count(object)` | Read and write an object's references. |
 | `bytes(object)` | Returns its data, which you can change in place. |
+| `trim(object, data_size)` | Cuts its data down to the first `data_size` bytes, from 0 up to the size that it has. A larger size panics before anything changes. |
 | `collect(edit roots)` | Frees all that the roots don't reach. It reports the number of survivors, and whether it finished by `:splitting` or in the `:bitmap`. |
 | `make_room(edit roots, size)` | Collects, and then slides as few bytes of survivors as it can to leave a stretch of `size` bytes, which may be any Int from 0 up. Its report adds `moved_objects`, `moved_bytes` and `has_room`. |
 | `compact(edit roots)` | Collects, and then packs all the survivors from address 0, which leaves the rest of the heap as one stretch. Its report adds `moved_objects` and `moved_bytes`. |
@@ -100,8 +101,41 @@ Each call counts as one collection, so every other `Object` expires, even if it 
 
 `make_room` looks at the runs of consecutive free stretches that total at least `size`. It takes the one with the fewest bytes of survivors between its stretches, or the lowest of equals, and slides just those to the run's start. So nothing moves if one stretch is large enough already. Nothing moves if there's no such run either, and the collection still stands. There's always room for 0.
 
+## Trimming
+If you don't know how much data an object needs until you've written it, allocate plenty, and then trim it.
+
+```stet
+import plant/marksplit { ObjectHeap }
+
+fn main() {
+  var heap = ObjectHeap.new(1 << 20)
+  for wafer in 1..=3 {
+    defects = heap.allocate(0, 65_536)
+    count = 25 * wafer
+    for i in 0..count { heap.bytes(defects).store_le64(8 * i, u64(i)) }
+    heap.trim(defects, 8 * count)
+    Console.print("{heap.bytes(defects).size} bytes at {defects.address}")
+  }
+
+  for stretch in heap.free_list() { Console.print("free: {stretch.start}..{stretch.end}") }
+}
+```
+```text
+200 bytes at 0
+400 bytes at 208
+600 bytes at 616
+free: 1224..1048576
+```
+
+The object keeps its address and its references, and from then on takes as many bytes as one that was allocated at that size. You can trim it again. Nothing expires, and every `Object` for it sees the new size and stays equal to the others.
+
+The *newest* object is one that no successful allocation and no collection has followed. Its spare bytes are free at once, and allocation goes on as if you'd asked for the smaller size. Any other object's are free after the next collection.
+
+Until that collection, each object that you've trimmed takes about 25 bytes in a table outside the heap. While there are any, `bytes` reads the object's header, and `reference` looks in the table.
+
 ## Speed
 - **Allocating** takes bytes from a small zeroed buffer, and prefetches the ones after it. A heap's pages take memory only once the allocator nears them, and past the first 16 MiB all the cores map them, 16 MiB at a time.
+- **Trimming** writes a header, zeroes at most 8 KiB and adds to a hash table, which comes to about 60 ns for a small object, whatever the heap and its free list. Now and then one call has to enlarge the table, which took up to 33 ms among four million trims with no collection. A program that never trims only tests that the table is empty, in `bytes`, `reference` and `collect`.
 - **Finding a stretch** that's large enough, or that there's none, stays fast in a fragmented heap, since a search remembers which parts of the free list have only small ones.
 - **Splitting** keeps the stretches in a B+ tree, with a cursor on the last one that was carved, so a survivor's neighbor needs no search. They also serve as the marks, so a collection writes nothing to the heap.
 - **Scattered survivors** are followed along 32 paths at once, so that their cache misses overlap. That's done only where the order can't change the report: when they're too few to fill the workspace, and after it has filled. One long list is still one miss after another.
@@ -162,6 +196,13 @@ The proofs cover heaps and workspaces of every size, and every sequence of calls
 - Sliding reads only the headers and references of reachable objects, and copies only reachable objects.
 - Each counts as one collection. It slides only after that has accepted the roots.
 
+**Proved of trimming:**
+- The object keeps its address, its references and the data that you asked to keep, through any `Object` for it. No other object changes, nothing expires, and every reference gives an `Object` that's equal to the one that it gave before.
+- It then ends where a new object of that size would. After the next collection, all the rest of what it had is free.
+- Those bytes are free at once just if it's the newest, which a refused allocation doesn't change. No others are taken or freed.
+- It returns only if the `Object` is usable and has that much data, and changes none of the heap's bytes or free stretches before it has checked both.
+- All else that's proved here goes on holding afterward, such as that a new object starts as zeros, and is refused only if no free stretch can hold it.
+
 **Proved of the other calls:**
 - A new object's bytes were free, and no others are taken or freed. It overlaps no other object, has the shape that you asked for, and starts as zeros. It's refused only if no free stretch can hold it.
 - Allocating changes no other object, even when it maps pages or zeroes a buffer.
@@ -183,11 +224,12 @@ The proofs cover heaps and workspaces of every size, and every sequence of calls
 
 **Only tested,** against plain models on random graphs and random programs, in heaps of up to 73 MiB:
 - Marking goes in the order that NOTES.md gives, so a collection switches exactly when that order needs one more stretch than the workspace holds. A script checks each side of the default limit, in a heap of over 4 GiB.
-- A new object goes where a plain next fit puts it, also after survivors have moved. A script checks that this stays fast among 200,000 holes.
+- A new object goes where a plain next fit puts it, also after survivors have moved or objects have been trimmed. A script checks that this stays fast among 200,000 holes.
 - Among several heaps that are made, moved, replaced and collected, an `Object` is usable in just the one that gave it. The lowest and highest draws give the same answers.
 - Unless it switches, a collection's work depends on its survivors, and not on the heap's size. So does a slide's.
 - A script makes room and compacts in a heap of 4 GiB, and with three million roots, under a time limit. The times and the extra memory given above are only measured.
-- A script adds the package to a new project, gives it just the grant above, and checks what both examples print.
+- A script trims 100,000 objects of 64 KiB in a heap of 1 GiB, and the largest object that there can be. It also trims after each refusal among a million holes, under a time limit. A trim's own time and memory, and the speed of programs that never trim, are only measured.
+- A script adds the package to a new project, gives it just the grant above, and checks what each example prints.
 - test/short_fillings.stet runs the three analyses, with ten fillings of a 256 MiB heap, and compares the totals of their addresses, survivors and free bytes with an earlier version's. slow/ten_fillings.stet does the same at 4 GiB, which takes over a minute, so the gate leaves it out.
 
-**Checked on every call:** that an `Object` is from this heap and hasn't expired, and that a reference's index is in range.
+**Checked on every call:** that an `Object` is from this heap and hasn't expired, that a reference's index is in range, and that a trim's size is no larger than the object's.

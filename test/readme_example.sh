@@ -20,7 +20,7 @@ cd "$project"
 stet new . tool empty
 stet add "$package" plant/marksplit
 block grant 1 >> package.stet
-for example in 1 2; do
+for example in 1 2 3; do
   block stet $example > src/main.stet
   block text $example > expected.txt
   stet run > printed.txt
