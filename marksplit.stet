@@ -7,7 +7,6 @@ pub module
 part proofs/marksplit
 
 import clock { random_id }
-import hint
 import ./gc/arena { Arena }
 import ./gc/bitmap { Bitmap }
 import ./gc/byte_set { ByteSet }
@@ -509,7 +508,6 @@ pub fn ObjectHeap.reference(self, object: Object, index: Int) -> Object? {
   prove if @is_intact() and @owns(object) { @objects.has(address) }
   var shape = @header(address)
   if not @untrimmed_sizes.is_empty() {
-    hint.cold_path()
     shape.data_size = @untrimmed_sizes.get(address) else shape.data_size
   }
 
