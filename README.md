@@ -177,31 +177,31 @@ bench/main.stet also times the calls that move, on the same 4 GiB heaps. These t
 In a 16 GiB heap, the first row is the same. Compacting 4 GiB in which every second object survives, 33 million in all, took 2.8 s.
 
 ## What's proved, and what's tested
-The proofs cover heaps and workspaces of every size, and every sequence of calls in which a heap accepts only its own `Object`s. Most of the claims are on the methods in marksplit.stet, and proved.stet has the rest. gc/graph.stet says what "reachable" means in them, and gc/move.stet says what a slide has to do. Proving a program that imports the package proves some of them again, which takes about 20 seconds the first time.
+The proofs cover heaps and workspaces of every size, and every sequence of calls in which a heap accepts only its own `Object`s. So each rule still holds after objects have been moved or trimmed. Most of the claims are on the methods in marksplit.stet, and proved.stet has the rest. gc/graph.stet says what "reachable" means in them, and gc/move.stet says what a slide has to do. Proving a program that imports the package proves some of them again, which takes about 20 seconds the first time.
 
 **Proved of an ordinary collection,** which is also how `make_room` and `compact` begin:
 - The free stretches then cover exactly the bytes outside reachable objects, in order of address, and no two touch. The report counts exactly the reachable objects.
 - It changes no byte of the heap, and moves no object.
 - It reads and prefetches only the headers and references of reachable objects, before and after a switch.
-- It switches to the bitmap only when the workspace holds as many stretches as you allowed, and a reachable object lies in the middle of one. The workspace's count is the true number of stretches.
+- It switches to the bitmap only when the workspace holds as many stretches as you allowed, and a reachable object would split one of them in two.
 - The free list is identical for any two workspaces, whether or not either fills.
-- The first attempt, which follows 32 paths at once, never fills the workspace. If it finishes, its report is the one that marking in order gives.
+- Following 32 paths at once, which it may try first for speed, never causes a switch or changes the report.
 
 **Proved of making room and compacting:**
 - Only addresses change. The renewed roots reach the same objects as before, in the same order of address, with the same shapes, data and links.
-- The free stretches then cover exactly the bytes outside those objects, and no two touch. All else that's proved here goes on holding afterward, such as that a new object starts as zeros.
+- The free stretches then cover exactly the bytes outside those objects, and no two touch.
 - Compacting packs the survivors from address 0. Making room packs those in the cheapest run, or the lowest of equals, and moves no others. Neither depends on the workspace.
-- If `has_room` is true, the size is 0 or one stretch has that many bytes, and otherwise all the free bytes are too few. So after making room for an object's size, it's refused only in that case.
+- If `has_room` is true, one stretch has at least the size that you asked for, or you asked for 0. If it's false, all the free bytes together are too few.
+- After you make room for an object's size, that object is refused only if all the free bytes together are too few. That `NoRoom` gives you the right size to ask for is only tested.
 - The report has the collection's method and survivors, and exactly the objects and bytes that changed address.
 - Sliding reads only the headers and references of reachable objects, and copies only reachable objects.
-- Each counts as one collection. It slides only after that has accepted the roots.
+- Each counts as one collection.
 
 **Proved of trimming:**
 - The object keeps its address, its references and the data that you asked to keep, through any `Object` for it. No other object changes, nothing expires, and every reference gives an `Object` that's equal to the one that it gave before.
-- It then ends where a new object of that size would. After the next collection, all the rest of what it had is free.
-- Those bytes are free at once just if it's the newest, which a refused allocation doesn't change. No others are taken or freed.
-- It returns only if the `Object` is usable and has that much data, and changes none of the heap's bytes or free stretches before it has checked both.
-- All else that's proved here goes on holding afterward, such as that a new object starts as zeros, and is refused only if no free stretch can hold it.
+- It then takes as many bytes as a new object of that size, and a collection keeps no more than those for it.
+- Its spare bytes are free at once if it's the newest object, and otherwise they wait for a collection. No other bytes are taken or freed. A refused allocation doesn't change which object is the newest.
+- `trim` returns only if the `Object` is usable and has that much data.
 
 **Proved of the other calls:**
 - A new object's bytes were free, and no others are taken or freed. It overlaps no other object, has the shape that you asked for, and starts as zeros. It's refused only if no free stretch can hold it.
@@ -213,20 +213,21 @@ The proofs cover heaps and workspaces of every size, and every sequence of calls
 **Proved of stamps:**
 - A new heap's stamp is a fresh draw from 2^62 numbers, and its `collections` is 0. A collection adds one to each, whether or not it moves anything, and no other call changes them.
 - Every `Object` that a heap gives out or renews has its current stamp, and Objects whose stamps differ aren't equal.
-- Given an `Object` with any other stamp, `is_usable` is false and no other call returns. `set_reference` stops before it touches the heap's bytes, and `collect` before it starts to collect.
+- Given an `Object` with any other stamp, `is_usable` is false and no other call returns.
 - For any `Object` and any number of collections, at most one of a heap's 2^62 possible draws lets it through.
 
 **Where the proofs stop:**
-- They're about calls that return. That a fair call never panics, and that a collection or a slide ends, are only tested. That includes the workspace's tree having enough nodes.
+- They're about calls that return. That a correct call never panics, even with a full workspace, and that a collection or a slide ends, are only tested.
+- That a call changes nothing before it panics is proved only in part. The checks come before `set_reference` touches the heap's bytes, and before the main work of collecting, sliding or trimming begins. That `trim` and `collect` change nothing else before their checks isn't proved.
 - That two heaps' stamps differ is chance, and isn't proved. The figure of 1 in 2^62 assumes that the system's random numbers are uniform and independent, which a fake `Random` that repeats itself isn't. An `Object` from another heap whose stamp did match would get through, and could corrupt this one. So if you give a heap such Objects, all that's proved of its contents rests on that chance.
-- The rule on reads is proved at each call of the three one-line functions in gc/memory.stet, and the two in gc/movable.stet that load and copy. Those, and the one there that stores, are trusted to touch only the addresses that they're given. The compiler refuses a collection or a slide that gets at the bytes by the allocator's route. It also checks that carving out a survivor never allocates memory, so the workspace can't grow.
+- Collecting and sliding reach the heap's bytes through six one-line functions in gc/memory.stet and gc/movable.stet. The rules on what they read trust those to touch only the addresses that they're given. The compiler checks that neither collecting nor sliding uses the allocator's way to the bytes, and that carving out a survivor never allocates memory, so the workspace can't grow.
 - They assume Stet's own library, and that a parallel loop gives a plain loop's result.
 
 **Only tested,** against plain models on random graphs and random programs, in heaps of up to 73 MiB:
 - Marking goes in the order that NOTES.md gives, so a collection switches exactly when that order needs one more stretch than the workspace holds. A script checks each side of the default limit, in a heap of over 4 GiB.
 - A new object goes where a plain next fit puts it, also after survivors have moved or objects have been trimmed. A script checks that this stays fast among 200,000 holes.
 - Among several heaps that are made, moved, replaced and collected, an `Object` is usable in just the one that gave it. The lowest and highest draws give the same answers.
-- Unless it switches, a collection's work depends on its survivors, and not on the heap's size. So does a slide's.
+- Unless it switches, a collection's work depends on its survivors, and not on the heap's size. So does a slide's. Those tests have no trimmed objects, which do add to a collection's time, as REVIEWS.md shows.
 - A script makes room and compacts in a heap of 4 GiB, and with three million roots, under a time limit. The times and the extra memory given above are only measured.
 - A script trims 100,000 objects of 64 KiB in a heap of 1 GiB, and the largest object that there can be. It also trims after each refusal among a million holes, under a time limit. A trim's own time and memory, and the speed of programs that never trim, are only measured.
 - A script adds the package to a new project, gives it just the grant above, and checks what each example prints.
