@@ -53,3 +53,63 @@ if release '  sample = heap.allocate(1, 8)
 fi
 
 grep 'src/main.stet:9:3: error: unproved' refusal.txt
+
+# No call but `trim` may make the prover forget an object's size. So this program has a function for
+# each call, and for each way to make it between allocating an object and writing to it.
+cat > src/main.stet <<'END'
+must only panic explicitly
+
+import plant/marksplit { Object, ObjectHeap }
+END
+
+n=0
+while read -r call; do
+  n=$((n + 1))
+  allocate='var roots = [heap.allocate(1, 16), heap.allocate(1, 16)]'
+  write='heap.bytes(roots[0]).store_le64(8, 7)'
+  cat >> src/main.stet <<END
+
+fn straight_$n(edit heap: ObjectHeap) {
+  $allocate
+  $call
+  $write
+}
+
+fn looping_$n(edit heap: ObjectHeap) {
+  $allocate
+  for _ in 0..10 {
+    $call
+    $write
+  }
+}
+
+fn calling_$n(edit heap: ObjectHeap) {
+  $allocate
+  recurse_$n(edit heap, edit roots, 10)
+  $write
+}
+
+fn recurse_$n(edit heap: ObjectHeap, edit roots: [Object; 2], depth: Size) {
+  $call
+  if depth > 0 { recurse_$n(edit heap, edit roots, depth - 1) }
+}
+END
+done <<'END'
+_ = heap.allocate(1, 8)
+heap.set_reference(roots[0], 0, heap.reference(roots[1], 0))
+heap.bytes(roots[0]).fill(1)
+heap.bytes(roots[1]).fill(1)
+_ = heap.collect(edit roots)
+_ = heap.compact(edit roots)
+_ = heap.make_room(edit roots, 64)
+END
+
+{
+  printf '\nfn main() {\n  var heap = ObjectHeap.new(1 << 20)\n'
+  for i in $(seq $n); do
+    for way in straight looping calling; do echo "  ${way}_$i(edit heap)"; done
+  done
+  echo '}'
+} >> src/main.stet
+stet release --no-tests
+out/main
