@@ -1,0 +1,95 @@
+#!/bin/sh
+# Counts the instructions of programs that import the package and never trim. Each has to be within a
+# tenth of its count from before the package could trim, at commit 10c50bc.
+set -eu
+
+if [ "$(uname -m)" != x86_64 ] || ! command -v valgrind > /dev/null; then
+  echo 'the counts are from Valgrind on x86-64' > "$SKIP_FILE"
+  exit 0
+fi
+
+package=$PWD
+project=$(mktemp -d)
+trap 'rm -rf "$project"' EXIT
+
+cd "$project"
+stet new . tool empty
+stet add "$package" plant/marksplit
+echo '  may use Random' >> package.stet
+: > too_slow.txt
+
+# Takes a name and the old count in millions, and reads the program.
+count() {
+  cat > src/main.stet
+  stet build --quiet -o tmp/main
+  valgrind --tool=cachegrind --cache-sim=no --cachegrind-out-file=counts.txt -q tmp/main
+  millions=$(($(sed -n 's/^summary: //p' counts.txt) / 1000000))
+  echo "$1: $millions million instructions, and it was $2"
+  if [ $((10 * millions)) -gt $((11 * $2)) ]; then echo "$1" >> too_slow.txt; fi
+}
+
+count 'counting references' 402 <<'END'
+import plant/marksplit { ObjectHeap }
+
+fn main() {
+  var heap = ObjectHeap.new(1 << 24), total = 0
+  wide = heap.allocate(100_000, 0)
+  for i in 0..100_000 by 2 { heap.set_reference(wide, i, heap.allocate(0, 8)) }
+  for _ in 0..500 {
+    for i in 0..100_000 { if heap.reference(wide, i) is not none { total += 1 } }
+  }
+
+  Console.print("{total}")
+}
+END
+
+count 'copying references' 853 <<'END'
+import plant/marksplit { ObjectHeap }
+
+fn main() {
+  var heap = ObjectHeap.new(1 << 24)
+  wide = heap.allocate(100_000, 0)
+  other = heap.allocate(100_000, 0)
+  for i in 0..100_000 { heap.set_reference(wide, i, heap.allocate(0, 8)) }
+  for _ in 0..500 {
+    for i in 0..100_000 { heap.set_reference(other, i, heap.reference(wide, i)) }
+  }
+
+  Console.print("{heap.reference(other, 77)?.address else 0}")
+}
+END
+
+count 'summing a tree' 1693 <<'END'
+import plant/marksplit { Object, ObjectHeap }
+
+fn build(edit heap: ObjectHeap, depth: Int) -> Object {
+  node = heap.allocate(2, 8)
+  heap.bytes(node).store_le64(0, u64(depth))
+  if depth > 1 {
+    for i in 0..2 { heap.set_reference(node, i, build(edit heap, depth - 1)) }
+  }
+
+  node
+}
+
+fn sum(heap: ObjectHeap, node: Object) -> u64 {
+  var total = heap.bytes(node).load_le64(0)
+  for i in 0..2 { if heap.reference(node, i) is some(child) { total += sum(heap, child) } }
+  total
+}
+
+fn main() {
+  var heap = ObjectHeap.new(1 << 26), total = u64(0)
+  root = build(edit heap, 20)
+  for _ in 0..20 { total += sum(heap, root) }
+  Console.print("{total}")
+}
+END
+
+awk '$0 == "```" { inside = 0 } inside; $0 == "```stet" { inside = ++seen == 1 }' "$package/README.md" |
+  sed 's/0\.\.1_000_000/0..25_000_000/' > example.txt
+grep -q 25_000_000 example.txt
+count "README.md's first example" 604 < example.txt
+
+# The script fails if any is listed.
+! grep . too_slow.txt
