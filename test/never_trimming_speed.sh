@@ -91,5 +91,35 @@ awk '$0 == "```" { inside = 0 } inside; $0 == "```stet" { inside = ++seen == 1 }
 grep -q 25_000_000 example.txt
 count "README.md's first example" 604 < example.txt
 
+# These try each call alone, on a heap and an Object that the compiler knows nothing about.
+while read -r before call; do
+  count "$call" "$before" <<END
+import plant/marksplit { Object, ObjectHeap }
+
+fn repeat(edit heap: ObjectHeap, edit roots: [Object], depth: Int) -> Int {
+  var total = 0
+  for _ in 0..100_000 {
+    $call
+  }
+
+  if depth == 0 { total } else { total + repeat(edit heap, edit roots, depth - 1) }
+}
+
+fn main() {
+  var heap = ObjectHeap.new(1 << 28), roots = [heap.allocate(1, 64)].list()
+  heap.set_reference(roots[0], 0, roots[0])
+  Console.print("{repeat(edit heap, edit roots, 19)}")
+}
+END
+done <<'END'
+35 total += heap.allocate(1, 8).address
+52 roots[0] = heap.reference(roots[0], 0) else break
+34 heap.set_reference(roots[0], 0, heap.reference(roots[0], 0))
+65 for i in 0..64 { heap.bytes(roots[0])[i] +%= 1 }
+6781 total += heap.collect(edit roots).survivors
+6885 total += heap.compact(edit roots).survivors
+7003 total += heap.make_room(edit roots, 64).survivors
+END
+
 # The script fails if any is listed.
 ! grep . too_slow.txt
