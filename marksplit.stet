@@ -11,6 +11,7 @@ import ./gc/arena { Arena }
 import ./gc/bitmap { Bitmap }
 import ./gc/byte_set { ByteSet }
 import ./gc/collector { is_outcome }
+import ./gc/cuts { Cuts }
 import ./gc/graph as graphs { Graph, word_at }
 import ./gc/layout { Shape, decode_reference, encode_reference, no_reference }
 import ./gc/memory { HeapBytes, Memory }
@@ -82,9 +83,8 @@ pub unique type ObjectHeap {
   workspace: Workspace,
   pub readonly collections: Size = 0,
   stamp: Stamp,
-  // For each object that's been trimmed since the last collection, by its address, the size of data
-  // that its Objects still carry.
-  untrimmed_sizes: Map<Size, u32> = Map(),
+  // How much more data each object's Objects say that it has than it does.
+  cuts: Cuts = Cuts.new(),
   // The addresses of the objects that haven't been freed.
   objects: ProofOnly<ByteSet> = proof_only(ByteSet.empty()),
   // The bytes that were trimmed from them, and that won't be free until the next collection.
@@ -121,7 +121,10 @@ pub spec fn ObjectHeap.is_intact(self) -> Bool {
 // The Object stands for one of this heap's. That's so of each that a call returns or renews, and
 // only a collection can end it.
 pub spec fn ObjectHeap.owns(self, object: Object) -> Bool {
-  @objects.has(object.address) and object.shape == @untrimmed_shape(object.address)
+  header = @shape_at(object.address)
+  @objects.has(object.address)
+    and object.shape.references == header.references
+    and object.shape.data_size == header.data_size + @cuts.at(object.address)
 }
 
 // No successful allocation and no collection has followed the object. The claims on those calls say
@@ -237,6 +240,9 @@ pub inline fn ObjectHeap.allocate(edit self, references: Count, data_size: Count
 
   @objects = proof_only(@objects.plus(Stretch { start: address, end: address + 1 }))
   proof if (old self).is_intact() { allocation_keeps_intact(old self, self, address, shape) }
+
+  // With this test here, a caller can prove how much data the object has, even if it trims others.
+  if @cuts.at(address) != 0 { panic("a new object hasn't been trimmed") }
   Object { address, stamp: @stamp, shape }
 }
 
@@ -301,7 +307,7 @@ pub fn ObjectHeap.trim(edit self, object: Object, data_size: Count) {
   }
 
   @arena.trim(object.address, before, Shape { ..before, data_size: u32(data_size) })
-  @untrimmed_sizes[object.address] = object.shape.data_size
+  @cuts.put(object.address, object.shape.data_size - u32(data_size))
   @spare = proof_only(
     ByteSet.below(
       @contents().size,
@@ -344,11 +350,7 @@ pub fn ObjectHeap.collect(edit self, edit roots: [Object]) -> Report {
   // No byte changes and no object moves. The roots stay usable, and no other Object does.
   claim @contents() == graph.bytes and @collections == old @collections + 1
   claim every i, root in roots {
-    shape = if (old @untrimmed_sizes).is_empty() {
-      (old roots)[i].shape
-    } else {
-      @shape_at(root.address)
-    }
+    shape = if (old @cuts).is_empty() { (old roots)[i].shape } else { @shape_at(root.address) }
 
     root == Object { address: (old roots)[i].address, stamp: @stamp, shape }
   }
@@ -375,15 +377,16 @@ pub fn ObjectHeap.collect(edit self, edit roots: [Object]) -> Report {
   @spare = proof_only(ByteSet.empty())
 
   // Every older Object expires, so the roots can now carry their trimmed sizes.
-  if not @untrimmed_sizes.is_empty() {
-    @untrimmed_sizes = Map()
+  if not @cuts.is_empty() {
     var memory = @arena.memory.for_tracing(references)
     proof if graph.is_sound() { graphs.roots_are_live(graph) }
     for i, edit root in roots {
       invariant every k in 0..i { roots[k].shape == @shape_at(roots[k].address) }
 
-      root.shape = memory.header(root.address)
+      @cuts.apply(edit root.shape, memory.header(root.address))
     }
+
+    @cuts.clear()
   }
 
   proof if is_fair { collection_keeps_intact(old self, self, graph) }
@@ -507,10 +510,10 @@ pub fn ObjectHeap.reference(self, object: Object, index: Int) -> Object? {
   address = try decode_reference(@arena.bytes().load_le64(@slot(object, index)))
   prove if @is_intact() and @owns(object) { @objects.has(address) }
   var shape = @header(address)
-  if not @untrimmed_sizes.is_empty() {
-    shape.data_size = @untrimmed_sizes.get(address) else shape.data_size
-  }
 
+  // The claim above shows that this doesn't wrap. A guard would keep the compiler from dropping the
+  // lookup in a caller that doesn't use the size.
+  shape.data_size +%= @cuts.at(address)
   Object { address, stamp: @stamp, shape }
 }
 
@@ -547,14 +550,11 @@ pub fn ObjectHeap.set_reference(edit self, object: Object, index: Int, target: O
 // Returns an object's data, which can be changed in place.
 pub fn ObjectHeap.bytes(self, object: Object) -> edit [u8] {
   start = @address_of(object) + word_size * (1 + Int(object.shape.references))
-  end = start + object.shape.data_size
 
-  // Reading the header every time would be several times slower for programs that never trim.
-  if @untrimmed_sizes.is_empty() { return @arena.bytes()[start..end] }
-
-  // With each path slicing the same bytes, the compiler still drops their guards in most callers.
-  header = @arena.bytes()[object.address..start].load_le64(0)
-  @arena.bytes()[start..end][..Shape.from_header(header).data_size]
+  // Reading the header every time would be several times slower, and a caller's proof would forget
+  // the size at each write to the heap.
+  shape = if @cuts.at(object.address) == 0 { object.shape } else { @header(object.address) }
+  @arena.bytes()[start..start + shape.data_size]
 }
 
 // Returns the free stretches in order of address.
@@ -624,6 +624,8 @@ fn ObjectHeap.reference_to(self, object: Object) -> u64 {
 
 // Returns the address of one of an object's references.
 fn ObjectHeap.slot(self, object: Object, index: Int) -> Int {
+  claim @is_usable(object) and 0 <= index < object.shape.references
+
   address = @address_of(object)
   if not 0 <= index < object.shape.references { panic("the object has no reference at that index") }
   address + word_size * (1 + index)

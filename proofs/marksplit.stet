@@ -15,15 +15,9 @@ spec fn ObjectHeap.shape_at(self, object: Int) -> Shape {
   Shape.from_header(@layout().word(object))
 }
 
-// The shape that an object's Objects carry.
-spec fn ObjectHeap.untrimmed_shape(self, object: Size) -> Shape {
-  shape = @shape_at(object)
-  Shape { ..shape, data_size: @untrimmed_sizes.get(object) else shape.data_size }
-}
-
 // How many bytes of data an object has now. If the heap owns it, the two cases agree.
 spec fn ObjectHeap.data_size(self, object: Object) -> Int {
-  if @untrimmed_sizes.is_empty() {
+  if @cuts.at(object.address) == 0 {
     object.shape.data_size
   } else {
     @shape_at(object.address).data_size
@@ -87,7 +81,9 @@ spec fn ObjectHeap.frees_all_but_objects(self) -> Bool {
 
 spec fn ObjectHeap.has_trimmed_only_objects(self) -> Bool {
   every object: Size {
-    if @untrimmed_sizes.has(object) { @objects.has(object) }
+    if object % word_size == 0 and @cuts.at(object) != 0 {
+      @objects.has(object) and @shape_at(object).data_size + @cuts.at(object) < 1 << 32
+    }
   }
 }
 
@@ -99,11 +95,11 @@ spec fn ObjectHeap.buffer_cuts_no_object(self) -> Bool {
 }
 
 spec fn ObjectHeap.has_no_trims(self) -> Bool {
-  @untrimmed_sizes.is_empty() and every at: Int { not @spare.has(at) }
+  @cuts.is_empty() and every at: Int { not @spare.has(at) }
 }
 
 spec fn ObjectHeap.has_trims_of(self, earlier: ObjectHeap) -> Bool {
-  identical(@untrimmed_sizes, earlier.untrimmed_sizes) and identical(@spare, earlier.spare)
+  identical(@cuts, earlier.cuts) and identical(@spare, earlier.spare)
 }
 
 pub spec fn ObjectHeap.has_newest_of(self, earlier: ObjectHeap) -> Bool {
@@ -246,10 +242,12 @@ proof fn allocation_keeps_intact(
     if before.owns(other) { before.end_of(other) <= address or end <= other.address }
   }
 
+  claim after.cuts.at(address) == 0
+
   allocator_keeps_objects(before, after)
   shape_is_header(after.layout(), address, shape)
   prove covers(before.arena.stretches(), address)
-  prove address % word_size == 0
+  prove address % word_size == 0 and not before.objects.has(address)
   prove every other: Int {
     if before.objects.has(other) { before.layout().end(other) <= address or end <= other }
   }
@@ -374,8 +372,12 @@ proof fn trim_keeps_intact(before: ObjectHeap, after: ObjectHeap, object: Object
   }
 
   require every other: Size {
-    after.untrimmed_sizes.get(other)
-      == if other == address { object.shape.data_size } else { before.untrimmed_sizes.get(other) }
+    after.cuts.at(other)
+      == if other / word_size == address / word_size {
+        object.shape.data_size - data_size
+      } else {
+        before.cuts.at(other)
+      }
   }
 
   require if was_newest {

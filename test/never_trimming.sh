@@ -43,6 +43,13 @@ release '  first = heap.allocate(0, 8)
 release '  sample = heap.allocate(0, 800)
   for i in 0..100 { heap.bytes(sample).store_le64(8 * i, reading) }'
 
+# A program that does trim knows the size of an object that it hasn't trimmed since allocating it.
+release '  heap.trim(heap.allocate(0, 8), 4)
+  sample = heap.allocate(1, 800)
+  heap.set_reference(sample, 0, none)
+  for i in 0..100 { heap.bytes(sample).store_le64(8 * i, reading) }
+  heap.trim(sample, 8)'
+
 # A write to bytes that were trimmed off is refused.
 if release '  sample = heap.allocate(1, 8)
   heap.set_reference(sample, 0, none)

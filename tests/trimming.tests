@@ -160,6 +160,28 @@ test "an object at a dead one's address has nothing of its trim" {
   expect heap.bytes(object).size == 60
 }
 
+test "an object that refers to itself stays one key, and so does the next at its address" {
+  var (heap, a) = with_a()
+  heap.set_reference(a, 0, a)
+  names = Map.of_pairs([(a, "a")])
+  heap.trim(a, 50)
+  heap.trim(a, 20)
+  followed = try heap.reference(a, 0)
+  expect followed == a and names.get(followed) == "a"
+  expect heap.bytes(a).size == 20 and heap.bytes(followed).size == 20
+  expect heap.free_list() == stretches([(40, 256)])
+
+  var roots = List<Object>()
+  _ = heap.collect(edit roots)
+  b = heap.allocate(1, 60)
+  heap.set_reference(b, 0, b)
+  expect b.address == 0 and heap.reference(b, 0) == b
+  expect heap.bytes(try heap.reference(b, 0)).size == 60
+  heap.trim(b, 8)
+  expect heap.reference(b, 0) == b and heap.bytes(try heap.reference(b, 0)).size == 8
+  expect heap.free_list() == stretches([(24, 256)])
+}
+
 table Misuse         | message: Str {
   larger             | "more than its size"
   larger_than_before | "more than its size"

@@ -1,0 +1,80 @@
+// How many bytes of data have been cut from each object since the last collection.
+//
+// A program that never trims mustn't pay for this, in speed or in what it can prove. So cuts take
+// effect only through stored functions, which do nothing until `put` replaces them. The compiler
+// and the prover consider just the functions that a program can store. If it never calls `put`,
+// they both see that every cut is 0, and that `apply` changes nothing.
+
+import ./layout { Shape }
+import ./stretch { word_size }
+
+pub type Cuts { table: CutTable, mode: Mode = without_cuts }
+  claim @mode == without_cuts or @mode.has_effect()
+
+type CutTable = Map<Int, u32>
+
+data Mode { at: fn(CutTable, Size) -> u32, apply: fn(edit Shape, Shape) }
+
+const without_cuts = Mode { at: no_cut, apply: keep_shape }
+
+pub fn Cuts.new() -> Cuts {
+  claim result.is_empty()
+
+  Cuts { table: Map() }
+}
+
+pub fn Cuts.is_empty(self) -> Bool { @mode == without_cuts }
+
+// Returns the cut of the object at an address, which is 0 if it hasn't been trimmed.
+pub fn Cuts.at(self, address: Size) -> u32 {
+  claim if @is_empty() { result == 0 }
+
+  @mode.at(@table, address)
+}
+
+pub fn Cuts.put(edit self, address: Size, cut: u32) {
+  claim every other: Size {
+    @at(other) == if other / word_size == address / word_size { cut } else { (old self).at(other) }
+  }
+
+  if @is_empty() { @table.clear() }
+  @table[address / word_size] = cut
+
+  // Make this nowhere else. In a constant or a claim, it would count as stored by every program.
+  @mode = Mode { at: find_cut, apply: replace_shape }
+}
+
+// Brings an Object's copy of a header up to date. With no cuts, it is already.
+pub fn Cuts.apply(self, edit shape: Shape, header: Shape) {
+  claim shape == if @is_empty() { old shape } else { header }
+
+  @mode.apply(edit shape, header)
+}
+
+pub fn Cuts.clear(edit self) {
+  claim @is_empty()
+
+  @table = Map()
+  @mode = without_cuts
+}
+
+fn no_cut(_table: CutTable, _address: Size) -> u32 { 0 }
+
+fn find_cut(table: CutTable, address: Size) -> u32 { table.get(address / word_size) else 0 }
+
+fn keep_shape(edit _shape: Shape, _header: Shape) {}
+
+fn replace_shape(edit shape: Shape, header: Shape) { shape = header }
+
+// Its functions do what those that `put` stores do.
+spec fn Mode.has_effect(self) -> Bool {
+  (every table: CutTable, address: Size { @at(table, address) == find_cut(table, address) })
+    and every shape: Shape, header: Shape { @applied(shape, header) == header }
+}
+
+// This is for that claim, which can't make a call that edits.
+fn Mode.applied(self, shape: Shape, header: Shape) -> Shape {
+  var edited = shape
+  @apply(edit edited, header)
+  edited
+}
