@@ -254,8 +254,9 @@ pub fn Arena.slide(edit self, plan: Slide) -> Moved {
   plan.run(edit @memory)
 }
 
-// Gets a buffer of at least `size` bytes, or returns false if no stretch is that large.
-fn Arena.refill(edit self, size: Size) -> Bool {
+// Gets a buffer of at least `size` bytes, or returns false if no stretch is that large. It's
+// `simd` only to keep it from being inlined, where it would take registers from the caller's loop.
+simd fn Arena.refill(edit self, size: Size) -> Bool {
   claim @stretches() == (old self).stretches()
   claim result == any stretch in @stretches() { stretch.size() >= size }
   claim result or @has_newest_of(old self)
