@@ -3,9 +3,9 @@
 import marksplit { NoRoom, Object, ObjectHeap, Report, Stretch }
 import unix { Process }
 
-// Each object is trimmed at once, or just after the next has been allocated. Or else it's
-// allocated at its final size.
-pub type Order = newest | previous | untrimmed
+// Each object is trimmed at once, or just after the next has been allocated, or last to first once
+// the heap is full. Or else it's allocated at its final size.
+pub type Order = newest | previous | backward | untrimmed
 
 pub data Load { order: Order, references: Int = 1, asked: Int, kept: Int }
 
@@ -38,10 +38,17 @@ pub fn fill(edit heap: ObjectHeap, load: Load) -> Filling {
     match load.order {
       :newest => heap.trim(object, load.kept)
       :previous => if last is some(previous) { heap.trim(previous, load.kept) }
+      :backward => heap.set_reference(object, 0, last)
       :untrimmed => {}
     }
 
     last = object
+    watch.tick()
+  }
+
+  while load.order is :backward and last is some(object) {
+    heap.trim(object, load.kept)
+    last = heap.reference(object, 0)
     watch.tick()
   }
 
