@@ -84,7 +84,7 @@ pub unique type ObjectHeap {
   pub readonly collections: Size = 0,
   stamp: Stamp,
   // How much more data each object's Objects say that it has than it does.
-  cuts: Cuts = Cuts.new(),
+  cuts: Cuts,
   // The addresses of the objects that haven't been freed.
   objects: ProofOnly<ByteSet> = proof_only(ByteSet.empty()),
   // The bytes that were trimmed from them, and that won't be free until the next collection.
@@ -174,7 +174,12 @@ pub fn ObjectHeap.new(size: HeapSize, workspace: Capacity = default_workspace) -
   // A heap can't have more stretches than words, so any more room would never be used.
   capacity = min(workspace, size / word_size + 1)
   stamp = random_id(first_stamp_count)
-  ObjectHeap { arena: Arena.new(size), workspace: Workspace.new(size, capacity), stamp }
+  ObjectHeap {
+    arena: Arena.new(size),
+    workspace: Workspace.new(size, capacity),
+    stamp,
+    cuts: Cuts.new(size),
+  }
 }
 
 // Makes an object whose references are all none and whose data is all zeros. It never collects,

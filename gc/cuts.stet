@@ -5,22 +5,21 @@
 // and the prover consider just the functions that a program can store. If it never calls `put`,
 // they both see that every cut is 0, and that `apply` changes nothing.
 
+import ./cut_table { CutTable }
 import ./layout { Shape }
 import ./stretch { word_size }
 
 pub type Cuts { table: CutTable, mode: Mode = without_cuts }
   claim @mode == without_cuts or @mode.has_effect()
 
-type CutTable = Map<Int, u32>
-
 data Mode { at: fn(CutTable, Size) -> u32, apply: fn(edit Shape, Shape) }
 
 const without_cuts = Mode { at: no_cut, apply: keep_shape }
 
-pub fn Cuts.new() -> Cuts {
+pub fn Cuts.new(heap_size: Size) -> Cuts {
   claim result.is_empty()
 
-  Cuts { table: Map() }
+  Cuts { table: CutTable.new(heap_size) }
 }
 
 pub fn Cuts.is_empty(self) -> Bool { @mode == without_cuts }
@@ -37,11 +36,12 @@ pub fn Cuts.put(edit self, address: Size, cut: u32) {
     @at(other) == if other / word_size == address / word_size { cut } else { (old self).at(other) }
   }
 
+  // The table may still have the cuts from before the last `clear`.
   if @is_empty() { @table.clear() }
-  @table[address / word_size] = cut
+  @table.put(address, cut)
 
   // Make this nowhere else. In a constant or a claim, it would count as stored by every program.
-  @mode = Mode { at: find_cut, apply: replace_shape }
+  @mode = Mode { at: CutTable.get, apply: replace_shape }
 }
 
 // Brings an Object's copy of a header up to date. With no cuts, it is already.
@@ -54,13 +54,10 @@ pub fn Cuts.apply(self, edit shape: Shape, header: Shape) {
 pub fn Cuts.clear(edit self) {
   claim @is_empty()
 
-  @table = Map()
   @mode = without_cuts
 }
 
 fn no_cut(_table: CutTable, _address: Size) -> u32 { 0 }
-
-fn find_cut(table: CutTable, address: Size) -> u32 { table.get(address / word_size) else 0 }
 
 fn keep_shape(edit _shape: Shape, _header: Shape) {}
 
@@ -68,7 +65,7 @@ fn replace_shape(edit shape: Shape, header: Shape) { shape = header }
 
 // Its functions do what those that `put` stores do.
 spec fn Mode.has_effect(self) -> Bool {
-  (every table: CutTable, address: Size { @at(table, address) == find_cut(table, address) })
+  (every table: CutTable, address: Size { @at(table, address) == table.get(address) })
     and every shape: Shape, header: Shape { @applied(shape, header) == header }
 }
 
