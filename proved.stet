@@ -174,6 +174,11 @@ pub fn trimming_the_newest_frees_at_once(
 
   object = heap.allocate(references, asked) catch _ { return none }
   _ = heap.allocate(0, refused) catch _ {
+    prove if (old heap).is_intact() {
+      heap.is_newest(object)
+        and heap.end_of(object) == object.address + 8 + 8 * references + 8 * asked.ceil_div(8)
+    }
+
     heap.trim(object, data_size)
     return object
   }
