@@ -124,7 +124,7 @@ pub spec fn ObjectHeap.owns(self, object: Object) -> Bool {
   header = @shape_at(object.address)
   @objects.has(object.address)
     and object.shape.references == header.references
-    and object.shape.data_size == header.data_size + @cuts.at(object.address)
+    and object.shape.data_size == header.data_size + @cuts.of(object.address)
 }
 
 // No successful allocation and no collection has followed the object. The claims on those calls say

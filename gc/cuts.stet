@@ -9,8 +9,8 @@ import ./cut_table { CutTable }
 import ./layout { Shape }
 import ./stretch { word_size }
 
-pub type Cuts { table: CutTable, mode: Mode = without_cuts }
-  claim @mode == without_cuts or @mode.has_effect()
+pub type Cuts { table: CutTable, has_cuts: Bool = false, mode: Mode = without_cuts }
+  claim if @has_cuts { @mode.has_effect() } else { @mode == without_cuts }
 
 data Mode { at: fn(CutTable, Size) -> u32, apply: fn(edit Shape, Shape) }
 
@@ -22,23 +22,29 @@ pub fn Cuts.new(heap_size: Size) -> Cuts {
   Cuts { table: CutTable.new(heap_size) }
 }
 
-pub fn Cuts.is_empty(self) -> Bool { @mode == without_cuts }
+pub fn Cuts.is_empty(self) -> Bool { not @has_cuts }
 
-// Returns the cut of the object at an address, which is 0 if it hasn't been trimmed.
+// The cut of the object at an address, which is 0 if it hasn't been trimmed. Claims use this and
+// not `at`, since they'd have to assume that a stored function returns.
+pub spec fn Cuts.of(self, address: Size) -> u32 {
+  if @is_empty() { 0 } else { @table.get(address) }
+}
+
 pub fn Cuts.at(self, address: Size) -> u32 {
-  claim if @is_empty() { result == 0 }
+  claim result == @of(address)
 
   @mode.at(@table, address)
 }
 
 pub fn Cuts.put(edit self, address: Size, cut: u32) {
   claim every other: Size {
-    @at(other) == if other / word_size == address / word_size { cut } else { (old self).at(other) }
+    @of(other) == if other / word_size == address / word_size { cut } else { (old self).of(other) }
   }
 
   // The table may still have the cuts from before the last `clear`.
   if @is_empty() { @table.clear() }
   @table.put(address, cut)
+  @has_cuts = true
 
   // Make this nowhere else. In a constant or a claim, it would count as stored by every program.
   @mode = Mode { at: CutTable.get, apply: replace_shape }
@@ -54,6 +60,7 @@ pub fn Cuts.apply(self, edit shape: Shape, header: Shape) {
 pub fn Cuts.clear(edit self) {
   claim @is_empty()
 
+  @has_cuts = false
   @mode = without_cuts
 }
 

@@ -17,7 +17,7 @@ spec fn ObjectHeap.shape_at(self, object: Int) -> Shape {
 
 // How many bytes of data an object has now. If the heap owns it, the two cases agree.
 spec fn ObjectHeap.data_size(self, object: Object) -> Int {
-  if @cuts.at(object.address) == 0 {
+  if @cuts.of(object.address) == 0 {
     object.shape.data_size
   } else {
     @shape_at(object.address).data_size
@@ -81,8 +81,8 @@ spec fn ObjectHeap.frees_all_but_objects(self) -> Bool {
 
 spec fn ObjectHeap.has_trimmed_only_objects(self) -> Bool {
   every object: Size {
-    if object % word_size == 0 and @cuts.at(object) != 0 {
-      @objects.has(object) and @shape_at(object).data_size + @cuts.at(object) < 1 << 32
+    if object % word_size == 0 and @cuts.of(object) != 0 {
+      @objects.has(object) and @shape_at(object).data_size + @cuts.of(object) < 1 << 32
     }
   }
 }
@@ -242,7 +242,7 @@ proof fn allocation_keeps_intact(
     if before.owns(other) { before.end_of(other) <= address or end <= other.address }
   }
 
-  claim after.cuts.at(address) == 0
+  claim after.cuts.of(address) == 0
 
   allocator_keeps_objects(before, after)
   shape_is_header(after.layout(), address, shape)
@@ -372,11 +372,11 @@ proof fn trim_keeps_intact(before: ObjectHeap, after: ObjectHeap, object: Object
   }
 
   require every other: Size {
-    after.cuts.at(other)
+    after.cuts.of(other)
       == if other / word_size == address / word_size {
         object.shape.data_size - data_size
       } else {
-        before.cuts.at(other)
+        before.cuts.of(other)
       }
   }
 
