@@ -1,7 +1,11 @@
 # Notes
 
 ## Open questions about the spec
-None.
+- Does a package that imports this one count as a program that never trims? I took it that it doesn't,
+  since its own importers might trim. Released on its own with `must only panic explicitly`, it can't
+  prove an object's size past a write to the heap, as it could before trimming. A test in every
+  `allocate` would mend that, except for roots after a collection, but README.md's first example then
+  ran 6% to 22% more instructions, where a tenth is allowed.
 
 ## Rules that must always hold
 1. An object that I can still reach is never freed or changed by a collection, and is never moved by
@@ -25,6 +29,10 @@ None.
 13. Trimming keeps an object's address, its links, and the data that I asked to keep.
 14. After the next collection, a trimmed object takes no more room than one that was allocated at that
     size.
+15. A program that never trims builds as it did before trimming, and is about as fast.
+16. No trim takes longer because the heap is larger, or because I've trimmed more.
+17. Unless it switches, a collection's time depends on its survivors, and not on dead objects, trimmed
+    or not.
 
 ## Other rules
 - The workspace is sized in stretches, and has filled when it holds that many and a split needs one
@@ -53,5 +61,6 @@ None.
   next collection.
 - Trimming expires nothing. Every Object for a trimmed object has the new size, whenever I got it,
   and they're all still equal.
-- A trim's time doesn't grow with the heap or its free list, and programs that never trim don't pay
-  for it in speed. It may take a little memory outside the heap, until the next collection.
+- A program never trims if it has no call of `trim`. One that has a call that never runs pays a
+  little for it, which is 18% more instructions in README.md's first example.
+- A trim's time doesn't grow with the free list either.

@@ -131,11 +131,23 @@ The object keeps its address and its references, and from then on takes as many 
 
 The *newest* object is one that no successful allocation and no collection has followed. Its spare bytes are free at once, and allocation goes on as if you'd asked for the smaller size. Any other object's are free after the next collection.
 
-Until that collection, each object that you've trimmed takes about 25 bytes in a table outside the heap. While there are any, `bytes` reads the object's header, and `reference` looks in the table.
+**Trims take memory outside the heap, up to 60% of its size.** How much depends on the smallest size that you leave a trimmed object with, counting its header and references. The memory is kept for later trims, so these limits hold however often you fill the heap and collect.
+
+| Trimmed objects are left with | Plan for this share of the heap | The most that was measured |
+|-|-:|-:|
+| 32 bytes or more | 20% | 16% |
+| 16 bytes or more | 35% | 32% |
+| Any size | 60% | 57% |
+
+Larger or fewer objects take less. Each 32 KiB of the heap that has a trim takes about 700 bytes, and 4 to 8 more for each trimmed object there, and the limits leave room for what the system's allocator wastes. A heap of 4 GiB that's filled with objects trimmed from 80 bytes to 40 peaks at 4,748 MiB, against 4,102 MiB with no trims. Every heap also has 1/4,096 of its size for finding them.
+
+**A program that has no call of `trim` is built without it.** It runs as fast, and can prove as much about its objects' sizes, as if the package couldn't trim. Two kinds of code don't get that:
+- A program that calls `trim` anywhere, even if that call never runs. The first example above then runs 18% more instructions. Using objects is slower still from a heap's first trim until its next collection. Under `must only panic explicitly`, the prover knows an object's size from `allocate` until you trim or collect. After that, test `bytes(object).size` just before you write.
+- A package of yours that's released on its own, since its importers might trim. There the prover knows an object's size only until the next write to the heap, so test it in the same way.
 
 ## Speed
 - **Allocating** takes bytes from a small zeroed buffer, and prefetches the ones after it. A heap's pages take memory only once the allocator nears them, and past the first 16 MiB all the cores map them, 16 MiB at a time.
-- **Trimming** writes a header, zeroes at most 8 KiB and adds to a hash table, which comes to about 60 ns for a small object, whatever the heap and its free list. Now and then one call has to enlarge the table, which took up to 33 ms among four million trims with no collection. A program that never trims only tests that the table is empty, in `bytes`, `reference` and `collect`.
+- **Trimming** writes a header, zeroes at most 8 KiB and adds to a list of at most 16 KiB, which comes to about 25 ns for a small object, whatever the heap, its free list and the trims before. The slowest is one for which the system has to map more memory, and that took up to 2.5 ms in heaps from 256 MiB to 16 GiB. A collection reads each root's header again if there were trims, and does nothing else for them.
 - **Finding a stretch** that's large enough, or that there's none, stays fast in a fragmented heap, since a search remembers which parts of the free list have only small ones.
 - **Splitting** keeps the stretches in a B+ tree, with a cursor on the last one that was carved, so a survivor's neighbor needs no search. They also serve as the marks, so a collection writes nothing to the heap.
 - **Scattered survivors** are followed along 32 paths at once, so that their cache misses overlap. That's done only where the order can't change the report: when they're too few to fill the workspace, and after it has filled. One long list is still one miss after another.
@@ -221,15 +233,17 @@ The proofs cover heaps and workspaces of every size, and every sequence of calls
 - That a call changes nothing before it panics is proved only in part. The checks come before `set_reference` touches the heap's bytes, and before the main work of collecting, sliding or trimming begins. That `trim` and `collect` change nothing else before their checks isn't proved.
 - That two heaps' stamps differ is chance, and isn't proved. The figure of 1 in 2^62 assumes that the system's random numbers are uniform and independent, which a fake `Random` that repeats itself isn't. An `Object` from another heap whose stamp did match would get through, and could corrupt this one. So if you give a heap such Objects, all that's proved of its contents rests on that chance.
 - Collecting and sliding reach the heap's bytes through six one-line functions in gc/memory.stet and gc/movable.stet. The rules on what they read trust those to touch only the addresses that they're given. The compiler checks that neither collecting nor sliding uses the allocator's way to the bytes, and that carving out a survivor never allocates memory, so the workspace can't grow.
-- They assume Stet's own library, and that a parallel loop gives a plain loop's result.
+- They assume Stet's own library, that a parallel loop gives a plain loop's result, and that the functions that gc/cuts.stet stores return.
 
 **Only tested,** against plain models on random graphs and random programs, in heaps of up to 73 MiB:
 - Marking goes in the order that NOTES.md gives, so a collection switches exactly when that order needs one more stretch than the workspace holds. A script checks each side of the default limit, in a heap of over 4 GiB.
 - A new object goes where a plain next fit puts it, also after survivors have moved or objects have been trimmed. A script checks that this stays fast among 200,000 holes.
 - Among several heaps that are made, moved, replaced and collected, an `Object` is usable in just the one that gave it. The lowest and highest draws give the same answers.
-- Unless it switches, a collection's work depends on its survivors, and not on the heap's size. So does a slide's. Those tests have no trimmed objects, which do add to a collection's time, as REVIEWS.md shows.
+- Unless it switches, a collection's work depends on its survivors, and not on the heap's size. So does a slide's. A script checks that a heap full of trimmed objects is collected about as fast as one with none.
 - A script makes room and compacts in a heap of 4 GiB, and with three million roots, under a time limit. The times and the extra memory given above are only measured.
-- A script trims 100,000 objects of 64 KiB in a heap of 1 GiB, and the largest object that there can be. It also trims after each refusal among a million holes, under a time limit. A trim's own time and memory, and the speed of programs that never trim, are only measured.
+- A script trims 100,000 objects of 64 KiB in a heap of 1 GiB, and the largest object that there can be. It also trims after each refusal among a million holes, under a time limit.
+- test/trimming_costs.stet fills a heap of 256 MiB with trimmed objects of many sizes, and checks the limits on memory above, and that no trim stalls. slow/full_of_trims.stet does that for three loads in 4 GiB, which takes two minutes, so the gate leaves it out.
+- A script releases programs that say `must only panic explicitly`, and write to an object after each of the other calls. Another counts the instructions of programs that never trim, which have to be within a tenth of those from before the package could.
 - A script adds the package to a new project, gives it just the grant above, and checks what each example prints.
 - test/short_fillings.stet runs the three analyses, with ten fillings of a 256 MiB heap, and compares the totals of their addresses, survivors and free bytes with an earlier version's. slow/ten_fillings.stet does the same at 4 GiB, which takes over a minute, so the gate leaves it out.
 

@@ -73,3 +73,6 @@ The ticket says, "Programs that never trim compile unchanged, get the same answe
 ### For the owner to decide
 - **Trimming and making room, each used as README.md shows, take minutes together where compacting takes seconds.** In a heap of 256 MiB, do this 2.5 million times: allocate an object with one reference and 65,536 bytes of data, trim it to 200, and keep one in 100 as a root. On a refusal, make room for the size that it gives, and retry. That took 179 s and 238,914 collections, since each made room for only about five more lists. Calling `compact` on a refusal took 1.6 s and 2 collections. With 1 GiB and 10 million lists, I stopped it after 400 s, against 6 s. Every call does what its ticket asks, so I don't count it as a bug. But this is the load that trimming was added for, and README.md gives no warning.
 - **With many small survivors, a slide takes nearly as much memory as a second heap.** Fill 2 GiB with objects of 24 bytes, and keep every second one in a list. The program peaked at 2,053 MiB before collecting, at 2,793 MiB with `collect`, and at 4,020 MiB with `compact`, or with a `make_room` that moved just 48 bytes. That's within README.md's figures for each stretch, but NOTES.md says that neither may need a second heap.
+
+## Since those reviews
+All four bugs above have been mended, and so has the memory that trims take. README.md has today's figures.
