@@ -147,7 +147,7 @@ Larger or fewer objects take less. Each 32 KiB of the heap that has a trim takes
 
 ## Speed
 - **Allocating** takes bytes from a small zeroed buffer, and prefetches the ones after it. A heap's pages take memory only once the allocator nears them, and past the first 16 MiB all the cores map them, 16 MiB at a time.
-- **Trimming** writes a header, zeroes at most 8 KiB and adds to a list of at most 16 KiB, which comes to about 25 ns for a small object, whatever the heap, its free list and the trims before. The slowest is one for which the system has to map more memory, and that took up to 2.5 ms in heaps from 256 MiB to 16 GiB. A collection reads each root's header again if there were trims, and does nothing else for them.
+- **Trimming** writes a header, zeroes at most 8 KiB and adds to a list of at most 16 KiB, which comes to about 25 ns for a small object, whatever the heap, its free list and the trims before. The slowest is one for which the system has to map more memory, and that took under 3 ms in heaps from 256 MiB to 16 GiB. A collection reads each root's header again if there were trims, and does nothing else for them.
 - **Finding a stretch** that's large enough, or that there's none, stays fast in a fragmented heap, since a search remembers which parts of the free list have only small ones.
 - **Splitting** keeps the stretches in a B+ tree, with a cursor on the last one that was carved, so a survivor's neighbor needs no search. They also serve as the marks, so a collection writes nothing to the heap.
 - **Scattered survivors** are followed along 32 paths at once, so that their cache misses overlap. That's done only where the order can't change the report: when they're too few to fill the workspace, and after it has filled. One long list is still one miss after another.
