@@ -243,7 +243,7 @@ The proofs cover heaps and workspaces of every size, and every sequence of calls
 - A script makes room and compacts in a heap of 4 GiB, and with three million roots, under a time limit. The times and the extra memory given above are only measured.
 - A script trims 100,000 objects of 64 KiB in a heap of 1 GiB, and the largest object that there can be. It also trims after each refusal among a million holes, under a time limit.
 - test/trimming_costs.stet fills a heap of 256 MiB with trimmed objects of many sizes, and checks the limits on memory above, and that no trim stalls. slow/full_of_trims.stet does that for three loads in 4 GiB, which takes two minutes, so the gate leaves it out.
-- A script releases programs that say `must only panic explicitly`, and write to an object after each of the other calls. Another counts the instructions of programs that never trim, which have to be within a tenth of those from before the package could.
+- A script releases programs that say `must only panic explicitly`, and write to an object after each of the other calls. A second checks that a write to trimmed bytes is refused. A third counts the instructions of programs that never trim, which have to be within a tenth of those from before the package could.
 - A script adds the package to a new project, gives it just the grant above, and checks what each example prints.
 - test/short_fillings.stet runs the three analyses, with ten fillings of a 256 MiB heap, and compares the totals of their addresses, survivors and free bytes with an earlier version's. slow/ten_fillings.stet does the same at 4 GiB, which takes over a minute, so the gate leaves it out.
 

@@ -50,17 +50,6 @@ release '  heap.trim(heap.allocate(0, 8), 4)
   for i in 0..100 { heap.bytes(sample).store_le64(8 * i, reading) }
   heap.trim(sample, 8)'
 
-# A write to bytes that were trimmed off is refused.
-if release '  sample = heap.allocate(1, 8)
-  heap.set_reference(sample, 0, none)
-  heap.trim(sample, 4)
-  heap.bytes(sample).store_le64(0, reading)' > refusal.txt 2>&1; then
-  echo 'a write past the trimmed size was released'
-  exit 1
-fi
-
-grep 'src/main.stet:9:3: error: unproved' refusal.txt
-
 # No call but `trim` may make the prover forget an object's size. So this program has a function for
 # each call, and for each way to make it between allocating an object and writing to it.
 cat > src/main.stet <<'END'
