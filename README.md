@@ -63,7 +63,7 @@ free: 8952..1048576
 
 That rests on chance. A heap draws one of 2^62 *stamps* when it's made, adds one at each collection, and accepts only Objects that carry its current stamp. So one use of another heap's `Object` gets through with a chance of at most 1 in 2^62, which is less than 1 in 4 × 10^18, whatever the heaps' sizes, contents and numbers of collections. The same goes for one comparison. Chance decides no address, report or free list, and a heap always refuses its own expired Objects.
 
-Only `make_room` and `compact` move objects. Each object takes 8 bytes for a header, 8 for each reference, and its data rounded up to 8. An `Object` that you hold takes 24.
+Only `make_room` and `compact` move objects. Each object takes 8 bytes for a header, 8 for each reference, and its data rounded up to 8. An `Object` that you hold takes 24. An object has fewer than 2^32 references and fewer than 2^32 bytes of data, and asking for more panics.
 
 demo/main.stet analyzes three wafers, and draws what each leaves in the heap. Build it with `stet build demo/main.stet -o tmp/demo`, and run `tmp/demo`.
 
