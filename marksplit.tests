@@ -1,6 +1,5 @@
-import sim
-import tasks
 import ./gc/plain { stretches }
+import ./tests/helpers { expect_panic, not_usable }
 
 test "what a root reaches is kept, and the rest is freed" {
   var heap = ObjectHeap.new(1024)
@@ -41,7 +40,13 @@ test "the extreme sizes" {
   expect small.allocate(0xffff_ffff, 0xffff_ffff) fails NoRoom { size: 0x9_0000_0000 }
 }
 
-type Misuse = read_expired | store_expired | expired_root | index_too_high | index_too_low
+table Misuse     | message: Str {
+  read_expired   | not_usable
+  store_expired  | not_usable
+  expired_root   | not_usable
+  index_too_high | "no reference at that index"
+  index_too_low  | "no reference at that index"
+}
 
 fn misuse_a_heap(misuse: Misuse?) {
   var heap = ObjectHeap.new(64)
@@ -66,8 +71,7 @@ fn misuse_a_heap(misuse: Misuse?) {
 test "a caller's mistake panics before it can corrupt the heap" {
   misuse_a_heap(none)
   misuse = each(Misuse.all)
-  sim.allow_panics(1)
-  expect tasks.isolated(() => misuse_a_heap(misuse)) fails tasks.StopReport { .. }
+  expect_panic(misuse.message, () => misuse_a_heap(misuse))
 }
 
 test "each of a first stamp's 62 bits is set for about half of all heaps" {

@@ -3,10 +3,8 @@
 import marksplit {
   CompactReport, Method, NoRoom, Object, ObjectHeap, RoomReport, default_workspace,
 }
-import runtime
-import sim
-import tasks
 import ../gc/plain { stretches }
+import ./helpers { expect_panic, expect_zeros_at, not_usable, workspace_for }
 
 type Sample { heap: ObjectHeap, a: Object, b: Object, d: Object }
 
@@ -53,17 +51,6 @@ fn addresses(heap: ObjectHeap, a: Object) -> List<Int> {
   expect heap.bytes(b) == numbers.flat_map(number => number.le_bytes().list())
   expect heap.bytes(c) == [1, 2, 3, 4, 5]
   [a, b, c, d].map(object => Int(object.address))
-}
-
-// A workspace of one stretch always fills here.
-fn workspace_for(method: Method) -> Int {
-  if method is :bitmap { 1 } else { default_workspace }
-}
-
-fn expect_zeros_at(edit heap: ObjectHeap, address: Int, data_size: Int) -> Object {
-  object = heap.allocate(0, data_size)
-  expect object.address == address and heap.bytes(object) == List.filled(data_size, u8(0))
-  object
 }
 
 test "an ordinary collection moves nothing" {
@@ -203,14 +190,11 @@ test "a heap of no bytes" {
 
 test "a root that's expired, or another heap's, panics" {
   (is_expired, compacts) = (each(true, false), each(true, false))
-  sim.allow_panics(1)
-  expect tasks.isolated(() => {
+  expect_panic(not_usable, () => {
     var Sample { heap, a, b, .. } = sample()
     var kept = [a]
     _ = heap.collect(edit kept)
     var roots = [kept[0], if is_expired { b } else { sample().b }]
     if compacts { _ = heap.compact(edit roots) } else { _ = heap.make_room(edit roots, 48) }
-  }) fails tasks.StopReport { .. }
-
-  expect runtime.last_stop() is some(stop) and stop.message.contains("another heap, or expired")
+  })
 }

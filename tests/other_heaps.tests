@@ -1,17 +1,8 @@
 // A heap refuses every Object that came from another heap.
 
 import marksplit { Object, ObjectHeap }
-import runtime
-import sim
-import tasks
 import ../gc/plain { stretches }
-
-// Expects the calls to panic, with a message that names another heap as a possible cause.
-fn expect_refusal(calls: concurrent fn()) {
-  sim.allow_panics(1)
-  expect tasks.isolated(calls) fails tasks.StopReport { .. }
-  expect runtime.last_stop() is some(stop) and stop.message.contains("another heap")
-}
+import ./helpers { expect_panic, not_usable }
 
 test "another heap's Object can't overwrite this heap's readings" {
   var a = ObjectHeap.new(1024), b = ObjectHeap.new(1024)
@@ -20,7 +11,7 @@ test "another heap's Object can't overwrite this heap's readings" {
   b.bytes(roots[0]).store_le64(0, 11)
   b.bytes(roots[1]).store_le64(0, 22)
   expect a.is_usable(x) and not b.is_usable(x)
-  expect_refusal(() => { _ = b.bytes(x).size })
+  expect_panic(not_usable, () => { _ = b.bytes(x).size })
 
   expect b.collect(edit roots).survivors == 2 and b.free_list() == stretches([(32, 1024)])
   expect roots.map(root => b.bytes(root).load_le64(0)) == [11, 22]
@@ -51,7 +42,7 @@ type Call =
 test "every call panics on another heap's Object" {
   call = each(Call.all)
   (_, p) = heap_with_object()
-  expect_refusal(() => {
+  expect_panic(not_usable, () => {
     var (b, q) = heap_with_object()
     match call {
       :reference_count => _ = b.reference_count(p)
@@ -76,7 +67,7 @@ test "an Object that's found by a reference belongs to that heap alone" {
 }
 
 test "a heap refuses a root from the heap that it replaced" {
-  expect_refusal(() => {
+  expect_panic(not_usable, () => {
     var heap = ObjectHeap.new(1024)
     _ = heap.allocate(0, 88)
     root = heap.allocate(0, 8)

@@ -3,10 +3,8 @@
 import marksplit {
   CompactReport, Method, NoRoom, Object, ObjectHeap, Report, RoomReport, default_workspace,
 }
-import runtime
-import sim
-import tasks
 import ../gc/plain { stretches }
+import ./helpers { expect_panic, expect_zeros_at, not_usable, workspace_for }
 
 fn counting(first: Int, last: Int) -> List<u8> {
   List.filled_by(last + 1 - first, i => u8(first + i))
@@ -28,18 +26,13 @@ fn add_b(edit heap: ObjectHeap, a: Object) -> Object {
   b
 }
 
-fn expect_zeros_at(edit heap: ObjectHeap, address: Int, data_size: Int) {
-  object = heap.allocate(0, data_size)
-  expect object.address == address and heap.bytes(object) == List.filled(data_size, u8(0))
-}
-
 test "the newest object's spare bytes are free at once" {
   var (heap, a) = with_a()
   heap.trim(a, 20)
   expect a.address == 0 and heap.reference_count(a) == 1 and heap.bytes(a) == counting(1, 20)
   expect heap.free_list() == stretches([(40, 256)]) and heap.free_bytes() == 216
   expect heap.collections == 0
-  expect_zeros_at(edit heap, 40, 72)
+  _ = expect_zeros_at(edit heap, 40, 72)
 }
 
 test "a trimmed object's data is padded to a whole word" {
@@ -59,7 +52,7 @@ test "an object can be trimmed again" {
 
 test "an older object's spare bytes are free after a collection, by either method" {
   method = each(Method.all)
-  var (heap, a) = with_a(workspace: if method is :bitmap { 1 } else { default_workspace })
+  var (heap, a) = with_a(workspace: workspace_for(method))
   b = add_b(edit heap, a)
   heap.trim(a, 20)
   expect heap.free_list() == stretches([(136, 256)])
@@ -68,7 +61,7 @@ test "an older object's spare bytes are free after a collection, by either metho
   var roots = [a]
   expect heap.collect(edit roots) == Report { method, survivors: 2 }
   expect heap.free_list() == stretches([(40, 120), (136, 256)])
-  expect_zeros_at(edit heap, 40, 72)
+  _ = expect_zeros_at(edit heap, 40, 72)
   expect heap.bytes(roots[0]) == counting(1, 20)
 }
 
@@ -117,7 +110,7 @@ test "an object is still the newest after a refusal" {
   expect heap.allocate(0, 8) fails NoRoom { size: 16 }
   heap.trim(a, 20)
   expect heap.free_list() == stretches([(40, 128)])
-  expect_zeros_at(edit heap, 40, 80)
+  _ = expect_zeros_at(edit heap, 40, 80)
   expect heap.free_list().is_empty()
 }
 
@@ -185,14 +178,13 @@ test "an object that refers to itself stays one key, and so does the next at its
 table Misuse         | message: Str {
   larger             | "more than its size"
   larger_than_before | "more than its size"
-  expired            | "another heap, or expired"
-  from_another_heap  | "another heap, or expired"
+  expired            | not_usable
+  from_another_heap  | not_usable
 }
 
 test "a larger size panics, and so does an Object that isn't usable" {
   misuse = each(Misuse.all)
-  sim.allow_panics(1)
-  expect tasks.isolated(() => {
+  expect_panic(misuse.message, () => {
     var (heap, a) = with_a()
     match misuse {
       :larger => heap.trim(a, 101)
@@ -207,7 +199,5 @@ test "a larger size panics, and so does an Object that isn't usable" {
       }
       :from_another_heap => heap.trim(with_a().1, 20)
     }
-  }) fails tasks.StopReport { .. }
-
-  expect runtime.last_stop() is some(stop) and stop.message.contains(misuse.message)
+  })
 }
