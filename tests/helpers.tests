@@ -8,11 +8,12 @@ import tasks
 // What a heap says of an Object that isn't usable.
 pub const not_usable = "another heap, or expired"
 
-// Expects the calls to panic, with a message that has these words.
+// Expects the calls to panic, with a message that has these words. A guard has no message, so for
+// one of those, give its kind, such as "Index".
 pub fn expect_panic(words: Str, calls: concurrent fn()) {
   sim.allow_panics(1)
   expect tasks.isolated(calls) fails tasks.StopReport { .. }
-  expect runtime.last_stop() is some(stop) and stop.message.contains(words)
+  expect runtime.last_stop() is some(stop) and (stop.message.contains(words) or stop.kind == words)
 }
 
 // Allocates an object with no references, and expects it to be at this address and zeroed.

@@ -201,3 +201,81 @@ test "a larger size panics, and so does an Object that isn't usable" {
     }
   })
 }
+
+test "a trim in one heap does nothing to another" {
+  var first = ObjectHeap.new(256), second = ObjectHeap.new(256)
+  (trimmed, whole) = (first.allocate(0, 100), second.allocate(0, 100))
+  first.trim(trimmed, 20)
+  expect first.bytes(trimmed).size == 20 and first.free_list() == stretches([(32, 256)])
+  expect second.bytes(whole).size == 100 and second.free_list() == stretches([(112, 256)])
+}
+
+test "a survivor that slides to a trimmed object's address has nothing of its trim" {
+  var (heap, a) = with_a()
+  var roots = [heap.allocate(1, 60)]
+  heap.set_reference(roots[0], 0, roots[0])
+  heap.trim(a, 20)
+  expect heap.compact(edit roots).moved_bytes == 80 and roots[0].address == 0
+
+  heap.trim(expect_zeros_at(edit heap, 80, 8), 0)
+  followed = try heap.reference(roots[0], 0)
+  expect followed == roots[0] and heap.bytes(followed).size == 60
+  expect heap.free_list() == stretches([(88, 256)])
+}
+
+// Returns the objects in a list that runs from the last to the first, in order from the first.
+fn chain(heap: ObjectHeap, last: Object) -> List<Object> {
+  var found = [last].list()
+  while heap.reference(found[found.size - 1], 0) is some(next) { found.push(next) }
+  found.reversed()
+}
+
+test "each object in a full heap keeps the size that it was trimmed to" {
+  var heap = ObjectHeap.new(65_536), roots = List<Object>()
+  for _ in 0..2048 {
+    object = heap.allocate(1, 16)
+    heap.set_reference(object, 0, roots.pop())
+    roots.push(object)
+  }
+
+  sizes = List.filled_by(2048, number => number % 17)
+  for number, object in reverse chain(heap, roots[0]) { heap.trim(object, sizes[number]) }
+  expect heap.free_list() == stretches([(65_528, 65_536)])
+  expect chain(heap, roots[0]).map(object => Int(heap.bytes(object).size)) == sizes
+
+  _ = heap.collect(edit roots)
+  expect heap.free_bytes() == 9672 and heap.free_list().size == 1088
+  expect chain(heap, roots[0]).map(object => Int(heap.bytes(object).size)) == sizes
+
+  _ = heap.compact(edit roots)
+  expect heap.free_list() == stretches([(55_864, 65_536)])
+  expect chain(heap, roots[0]).map(object => Int(heap.bytes(object).size)) == sizes
+}
+
+table Remedy                | collections: Int {
+  room_for_the_refused_size | 2918
+  room_for_a_quarter        | 17
+  compacting                | 4
+}
+
+test "a long run collects far less often if it makes more room than was refused" {
+  set_time_limit(120s)
+  remedy = each(Remedy.all)
+  var heap = ObjectHeap.new(1 << 20), roots = List<Object>()
+  for number in 0..20_000 {
+    object = heap.allocate(1, 65_536) catch NoRoom { size } {
+      match remedy {
+        :room_for_the_refused_size => _ = heap.make_room(edit roots, size)
+        :room_for_a_quarter => _ = heap.make_room(edit roots, 262_144)
+        :compacting => _ = heap.compact(edit roots)
+      }
+
+      heap.allocate(1, 65_536)
+    }
+
+    heap.trim(object, 200)
+    if number % 100 == 0 { roots.push(object) }
+  }
+
+  expect heap.collections == remedy.collections
+}
