@@ -1,7 +1,7 @@
 // Fills a heap of 4 GiB with trimmed objects again and again, in under 5 GiB.
 
 import marksplit { ObjectHeap, Stretch }
-import ../bench/trims { Load, check_costs, spare_halves }
+import ../test/helpers/trims { Load, check_costs, spare_halves }
 
 const size = 4 << 30
 const limit = 5 << 30

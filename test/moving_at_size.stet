@@ -3,16 +3,13 @@
 
 import marksplit { CompactReport, NoRoom, Object, ObjectHeap, RoomReport, Stretch }
 import random
+import ./helpers/check { check }
 
 const heap_size = 4 << 30
 const wafer_map_size = 16 << 20
 
 // Each call takes under a second, and would take hours if it looked at every stretch for each root.
 const time_limit = 20s
-
-fn check(is_right: Bool, what: Str) {
-  if not is_right { panic("wrong: {what}") }
-}
 
 // Fills the heap with objects of 64 bytes, and keeps every 65,536th in a list. Returns its head.
 fn scatter(edit heap: ObjectHeap) -> List<Object> {

@@ -3,48 +3,22 @@
 # stays within the size that was allocated has to be proved.
 set -eu
 
-package=$PWD
-project=$(mktemp -d)
-trap 'rm -rf "$project"' EXIT
+. test/helpers/importer.sh
 
-cd "$project"
-stet new . tool empty
-stet add "$package" plant/marksplit
-echo '  may use Random' >> package.stet
-
-# Releases a program whose function `record` has this body.
-release() {
-  cat > src/main.stet <<END
-must only panic explicitly
-
-import plant/marksplit { ObjectHeap }
-
-fn record(edit heap: ObjectHeap, reading: u64) {
-$1
-}
-
-fn main() {
-  var heap = ObjectHeap.new(1 << 20)
-  record(edit heap, 7)
-}
-END
-  stet release --no-tests
-}
-
-release '  sample = heap.allocate(1, 8)
+release_record '  sample = heap.allocate(1, 8)
   heap.set_reference(sample, 0, none)
   heap.bytes(sample).store_le64(0, reading)'
 
-release '  first = heap.allocate(0, 8)
+release_record '  first = heap.allocate(0, 8)
   second = heap.allocate(0, 8)
   heap.bytes(first).store_le64(0, reading)
   heap.bytes(second).store_le64(0, reading)'
 
-release '  sample = heap.allocate(0, 800)
+release_record '  sample = heap.allocate(0, 800)
   for i in 0..100 { heap.bytes(sample).store_le64(8 * i, reading) }'
 
 # A program that does trim knows the size of an object that it hasn't trimmed since allocating it.
-release '  heap.trim(heap.allocate(0, 8), 4)
+release_record '  heap.trim(heap.allocate(0, 8), 4)
   sample = heap.allocate(1, 800)
   heap.set_reference(sample, 0, none)
   for i in 0..100 { heap.bytes(sample).store_le64(8 * i, reading) }

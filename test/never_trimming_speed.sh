@@ -8,14 +8,7 @@ if [ "$(uname -m)" != x86_64 ] || ! command -v valgrind > /dev/null; then
   exit 0
 fi
 
-package=$PWD
-project=$(mktemp -d)
-trap 'rm -rf "$project"' EXIT
-
-cd "$project"
-stet new . tool empty
-stet add "$package" plant/marksplit
-echo '  may use Random' >> package.stet
+. test/helpers/importer.sh
 : > too_slow.txt
 
 # Takes a name and the old count in millions, and reads the program.
@@ -86,8 +79,7 @@ fn main() {
 }
 END
 
-awk '$0 == "```" { inside = 0 } inside; $0 == "```stet" { inside = ++seen == 1 }' "$package/README.md" |
-  sed 's/0\.\.1_000_000/0..25_000_000/' > example.txt
+readme_block stet 1 | sed 's/0\.\.1_000_000/0..25_000_000/' > example.txt
 grep -q 25_000_000 example.txt
 count "README.md's first example" 604 < example.txt
 

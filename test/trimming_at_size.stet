@@ -2,14 +2,11 @@
 // a great many holes.
 
 import marksplit { NoRoom, Object, ObjectHeap, Stretch }
+import ./helpers/check { check }
 
 // The holes take under a second, and would take minutes if each trim made a search look at them
 // all.
 const time_limit = 20s
-
-fn check(is_right: Bool, what: Str) {
-  if not is_right { panic("wrong: {what}") }
-}
 
 // Untrimmed, a sixth of these would fill the heap.
 fn keep_defect_lists() {

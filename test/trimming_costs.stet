@@ -3,7 +3,7 @@
 
 import marksplit { ObjectHeap, Stretch }
 import random
-import ../bench/trims { Load, Order, check_costs, spare_halves }
+import ./helpers/trims { Load, Order, check_costs, spare_halves }
 
 const size = 256 << 20
 

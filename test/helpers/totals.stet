@@ -1,13 +1,13 @@
 // Checks a yield analysis against the totals that an earlier version of the package gave.
 
 import marksplit { Method, ObjectHeap }
-import ./analysis { Survivors, analyze }
+import ../../bench/analysis { Survivors, analyze }
 
 // Each is a sum over all the fillings.
 pub data Totals { addresses: Int, survivors: Int, free_bytes: Int }
 
 // Panics unless the analysis gives these totals, and every collection finishes by this method.
-pub fn check(take heap: ObjectHeap, survivors: Survivors, method: Method, expected: Totals) {
+pub fn check_totals(take heap: ObjectHeap, survivors: Survivors, method: Method, expected: Totals) {
   fillings = analyze(edit heap, survivors).fillings
   totals = Totals {
     addresses: fillings.sum(filling => Int(filling.address_sum)),
