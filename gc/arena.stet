@@ -3,6 +3,9 @@
 // Objects come from a buffer of zeroed bytes, which is borrowed from the start of a free stretch,
 // so most take one comparison and one addition. What's left of a buffer goes back before the next
 // is borrowed, so each object lands just where next fit would put it.
+//
+//   loan_start                next             limit
+//   | objects from this loan  | the buffer     | the rest of the stretch, in the free list
 
 import ./collector { Report, is_outcome }
 import ./free_list { FreeList }
@@ -40,7 +43,7 @@ pub unique type Arena {
   last_survivors: Size = 0,
 }
   // The buffer is the last of the bytes that the free list lent.
-  claim @memory.limit - @memory.next <= @free.lent
+  claim @loan_start() <= @memory.next
   claim @free.lent == 0 or @free.stretches[@free.cursor].start == @memory.limit
 
   // Every object comes from below `mapped`, and stays below it.
@@ -49,19 +52,30 @@ pub unique type Arena {
     @mapped >= old @mapped and @memory.size() == (old @memory).size()
   }
 
-// The free stretches, with what's left of the buffer. Those that have been used up are empty.
-pub spec fn Arena.stretches(self) -> [Stretch] { @free.with_unused(@memory.limit - @memory.next) }
+// The bytes that have been borrowed from the free list, and haven't been handed out yet.
+pub spec fn Arena.buffer(self) -> Stretch { Stretch { start: @memory.next, end: @memory.limit } }
 
-pub spec fn Arena.has_no_buffer(self) -> Bool { @memory.next == @memory.limit and @free.lent == 0 }
+// Where the bytes that were last borrowed begin. A collection takes back the whole loan.
+pub spec fn Arena.loan_start(self) -> Int { @memory.limit - @free.lent }
+
+// The free stretches, with the buffer. Those that have been used up are empty.
+pub spec fn Arena.stretches(self) -> [Stretch] { @free.with_unused(@buffer().size()) }
+
+pub spec fn Arena.has_no_buffer(self) -> Bool { @buffer().size() == 0 and @free.lent == 0 }
 
 // These bytes were the last to be handed out, and there's been no collection since.
 pub spec fn Arena.is_newest(self, start: Int, end: Int) -> Bool {
-  end == @memory.next and start >= @memory.limit - @free.lent
+  end == @memory.next and start >= @loan_start()
 }
 
 pub spec fn Arena.has_newest_of(self, earlier: Arena) -> Bool {
-  @memory.next == earlier.memory.next
-    and @memory.limit - @free.lent == earlier.memory.limit - earlier.free.lent
+  @memory.next == earlier.memory.next and @loan_start() == earlier.loan_start()
+}
+
+// No byte of the header at this address is in the buffer.
+pub spec fn Arena.is_outside_buffer(self, header: Int) -> Bool {
+  Stretch { start, end } = @buffer()
+  header + word_size <= start or header >= end or start == end
 }
 
 // Only a write through another heap's Object, whose stamp matched by chance, could make this false.
@@ -161,18 +175,13 @@ pub fn Arena.trim(edit self, address: Size, before: Shape, after: Shape) {
       or @memory.contents()[at] == byte
   }
 
-  claim if (old self).is_buffer_zeroed()
-      and (address + word_size <= (old @memory).next
-        or address >= (old @memory).limit
-        or (old @memory).next == (old @memory).limit) {
+  claim if (old self).is_buffer_zeroed() and (old self).is_outside_buffer(address) {
     @is_buffer_zeroed()
   }
 
   @memory.all().store_le64(address, after.header())
-
-  // A collection takes back all that was lent, and a refusal leaves `next` where it was.
   end = address + before.size()
-  if end != @memory.next or @memory.limit - address > @free.lent { return }
+  if not @was_handed_out_last(address, end) { return }
 
   // The buffer now starts where the object ends. It stays small, so there's little to zero.
   next = address + after.size()
@@ -187,13 +196,13 @@ pub fn Arena.bytes(self) -> edit [u8] { @memory.all() }
 pub fn Arena.free_list(self) -> List<Stretch> {
   claim result == @stretches().filter(stretch => stretch.start < stretch.end)
 
-  @free.list(@memory.limit - @memory.next)
+  @free.list(@memory.unused())
 }
 
 pub fn Arena.free_bytes(self) -> Size {
   claim result == @stretches().sum(stretch => stretch.end - stretch.start)
 
-  @free.bytes + (@memory.limit - @memory.next)
+  @free.bytes + @memory.unused()
 }
 
 // Makes the free list anew, from all that the roots don't reach.
@@ -254,6 +263,15 @@ pub fn Arena.slide(edit self, plan: Slide) -> Moved {
   plan.run(edit @memory)
 }
 
+// Says whether these bytes are the newest object's, which is the one in this loan that ends where
+// the buffer starts. A refusal moves neither, and after a collection no object is in the loan.
+fn Arena.was_handed_out_last(self, start: Size, end: Int) -> Bool {
+  claim result == @is_newest(start, end)
+
+  loan_start = @memory.limit - @free.lent
+  end == @memory.next and start >= loan_start
+}
+
 // Gets a buffer of at least `size` bytes, or returns false if no stretch is that large. It's
 // `simd` only to keep it from being inlined, where it would take registers from the caller's loop.
 simd fn Arena.refill(edit self, size: Size) -> Bool {
@@ -263,7 +281,7 @@ simd fn Arena.refill(edit self, size: Size) -> Bool {
   claim @keeps_objects_of(old self)
   claim if (old self).is_buffer_zeroed() { @is_buffer_zeroed() }
 
-  unused = @memory.limit - @memory.next
+  unused = @memory.unused()
   @memory.limit = @memory.next
   @free.give_back(unused)
   buffer = @free.borrow(size, buffer_size) else return false

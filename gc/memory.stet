@@ -16,6 +16,9 @@ pub fn HeapBytes.new(size: Size) -> HeapBytes { HeapBytes { bytes: List.filled(s
 
 pub fn HeapBytes.size(self) -> Size { @bytes.size }
 
+// Returns how many bytes are left in the allocator's buffer.
+pub fn HeapBytes.unused(self) -> Size { @limit - @next }
+
 pub spec fn HeapBytes.contents(self) -> [u8] { @bytes }
 
 pub fn HeapBytes.all(self) -> edit [u8] {

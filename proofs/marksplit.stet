@@ -89,7 +89,7 @@ spec fn ObjectHeap.has_trimmed_only_objects(self) -> Bool {
 
 // So trimming can't make an older object look like the newest.
 spec fn ObjectHeap.buffer_cuts_no_object(self) -> Bool {
-  every object in @arena.memory.limit - @arena.free.lent..@arena.memory.next {
+  every object in @arena.loan_start()..@arena.memory.next {
     if @objects.has(object) { @layout().end(object) <= @arena.memory.next }
   }
 }
@@ -334,15 +334,14 @@ pub proof fn data_keeps_intact(before: ObjectHeap, after: ObjectHeap, object: Ob
 }
 
 proof fn header_is_outside_buffer(heap: ObjectHeap, object: Size) {
-  spec next = heap.arena.memory.next
-  spec limit = heap.arena.memory.limit
+  spec buffer = heap.arena.buffer()
 
   require heap.is_intact(), heap.objects.has(object)
 
-  claim object + word_size <= next or object >= limit or next == limit
+  claim heap.arena.is_outside_buffer(object)
 
-  if next < limit and next < object + word_size and object < limit {
-    prove heap.is_free(max(object, next)) and heap.is_in_object(max(object, next))
+  if not heap.arena.is_outside_buffer(object) {
+    prove heap.is_free(max(object, buffer.start)) and heap.is_in_object(max(object, buffer.start))
   }
 }
 
