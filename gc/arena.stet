@@ -1,4 +1,5 @@
-// The heap's bytes, and the allocator that hands them out.
+// The allocator, which owns the heap's bytes and hands out the free ones. gc/reclaim.stet gets them
+// back for it.
 //
 // Objects come from a buffer of zeroed bytes, which is borrowed from the start of a free stretch,
 // so most take one comparison and one addition. What's left of a buffer goes back before the next
@@ -7,16 +8,12 @@
 //   loan_start                next             limit
 //   | objects from this loan  | the buffer     | the rest of the stretch, in the free list
 
-import ./collector { Report, is_outcome }
+part reclaim
+
 import ./free_list { FreeList }
-import ./graph { Graph }
 import ./layout { Shape }
 import ./memory { HeapBytes }
-import ./move { Move }
-import ./room { cheapest_run, free_in, is_choice }
-import ./slide { Moved, Slide }
-import ./stretch { Stretch, are_apart, covers, no_bytes, word_size }
-import ./workspace { Workspace }
+import ./stretch { Stretch, covers, word_size }
 
 // A buffer is small enough to be in the first-level cache still when its objects are written.
 const buffer_size = 8 << 10
@@ -25,9 +22,6 @@ const buffer_size = 8 << 10
 // the caller works. Prefetching them all at a refill would make the two take turns. The last offset
 // covers lines that a large object makes the first two skip.
 const prefetch_offsets = [0, 64, 2048]
-
-// A heap of up to this size stays in a core's cache, so its collections have no misses to overlap.
-const cache_size = 1 << 20
 
 // The system has to find and clear each page at its first use, which can take as long as ten
 // fillings do. Past the first `mapping_step` bytes, all the cores do that a step at a time.
@@ -40,6 +34,7 @@ pub unique type Arena {
   pub readonly free: FreeList,
   // No byte from here up has been used yet.
   pub readonly mapped: Size = mapping_step,
+  // Only gc/reclaim.stet uses this.
   last_survivors: Size = 0,
 }
   // The buffer is the last of the bytes that the free list lent.
@@ -203,64 +198,6 @@ pub fn Arena.free_bytes(self) -> Size {
   claim result == @stretches().sum(stretch => stretch.end - stretch.start)
 
   @free.bytes + @memory.unused()
-}
-
-// Makes the free list anew, from all that the roots don't reach.
-pub fn Arena.collect(edit self, roots: [u64], edit workspace: Workspace) -> Report {
-  spec graph = Graph { bytes: (old @memory).contents(), roots }
-  proved require workspace.heap_size() == @memory.size()
-  claim if graph.is_sound() { is_outcome(graph, result, @stretches()) }
-  claim @memory.contents() == graph.bytes and @is_buffer_zeroed() and @has_no_buffer()
-
-  @memory.limit = @memory.next
-  var memory = @memory.for_tracing(roots), free = replace(edit @free, FreeList.new())
-  free.clear()
-  expects_few = @last_survivors < workspace.capacity and @memory.size() > cache_size
-  report = collector.collect(edit memory, roots, edit workspace, expects_few, edit free)
-  @free = free
-  @last_survivors = report.survivors
-  report
-}
-
-// This and the next two are for just after a collection, when there's no buffer and all that isn't
-// free is live.
-pub fn Arena.cheapest_run(self, size: Int) -> Stretch? {
-  spec free = @stretches()
-  proved require @has_no_buffer()
-  claim (result is none) == (free.size == 0 or free_in(free, free.size) < size)
-  claim is_choice(free, size, result else no_bytes)
-
-  cheapest_run(@free.stretches, size)
-}
-
-// Plans to slide the survivors in a region, or returns none if they're in place already.
-pub fn Arena.plan_slide(self, region: Stretch, graph: ProofOnly<Graph>) -> Slide? {
-  spec move = Move { graph, region }
-  spec is_fair = move.is_fair() and graph.garbage().is_listed_by(@stretches())
-  proved require @has_no_buffer() and graph.bytes.size == @memory.size()
-  claim if result is some(plan) {
-    identical(plan.move(), move) and (not is_fair or plan.is_right())
-  }
-
-  claim if is_fair and result is none { move.stays_put() }
-
-  Slide.plan(@free.stretches, @memory.size(), region, graph)
-}
-
-// Moves the survivors, and makes the free list anew.
-pub fn Arena.slide(edit self, plan: Slide) -> Moved {
-  spec move = plan.move()
-  proved require @has_no_buffer()
-  claim @has_no_buffer() and every stretch in @stretches() { stretch.start < stretch.end }
-  claim if plan.is_right() and (old @memory).contents() == move.graph.bytes {
-    move.carries_all(@memory.contents())
-      and move.moves(result.objects, result.bytes)
-      and every at: Int { covers(@stretches(), at) == move.leaves_free(at) }
-  }
-
-  @free.clear()
-  plan.list_free(edit @free)
-  plan.run(edit @memory)
 }
 
 // Says whether these bytes are the newest object's, which is the one in this loan that ends where

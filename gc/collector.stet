@@ -9,6 +9,9 @@ import ./tracer { Tracer, rest_is_midway }
 import ./wide_tracer { WideTracer }
 import ./workspace { Workspace }
 
+// A heap of up to this size stays in a core's cache, so its collections have no misses to overlap.
+const cache_size = 1 << 20
+
 // How a collection finished. It's `bitmap` if the workspace filled.
 pub type Method = splitting | bitmap
 
@@ -17,6 +20,11 @@ pub data Report { method: Method, survivors: Size }
 // The stretches cover exactly the bytes outside the live objects, and no two touch.
 pub spec fn is_outcome(graph: Graph, report: Report, stretches: [Stretch]) -> Bool {
   graph.garbage().is_listed_by(stretches) and report.survivors == graph.live_count()
+}
+
+// Guesses from the last collection whether the wide tracer would finish the next one sooner.
+pub fn is_wide_worth_trying(workspace: Workspace, last_survivors: Size) -> Bool {
+  last_survivors < workspace.capacity and workspace.heap_size() > cache_size
 }
 
 // Adds to an empty list each stretch that's outside all that some references reach. Whether it
