@@ -233,7 +233,7 @@ The proofs cover heaps and workspaces of every size, and every sequence of calls
 - That a call changes nothing before it panics is proved only in part. The checks come before `set_reference` touches the heap's bytes, and before the main work of collecting, sliding or trimming begins. That `trim` and `collect` change nothing else before their checks isn't proved.
 - That two heaps' stamps differ is chance, and isn't proved. The figure of 1 in 2^62 assumes that the system's random numbers are uniform and independent, which a fake `Random` that repeats itself isn't. An `Object` from another heap whose stamp did match would get through, and could corrupt this one. So if you give a heap such Objects, all that's proved of its contents rests on that chance.
 - Collecting and sliding reach the heap's bytes through six one-line functions in gc/memory.stet and gc/movable.stet. The rules on what they read trust those to touch only the addresses that they're given. The compiler checks that neither collecting nor sliding uses the allocator's way to the bytes, and that carving out a survivor never allocates memory, so the workspace can't grow.
-- They assume Stet's own library, that a parallel loop gives a plain loop's result, and that the functions that gc/cuts.stet stores return.
+- They assume Stet's own library, that a parallel loop gives a plain loop's result, and that the functions that gc/trims.stet stores return.
 
 **Only tested,** against plain models on random graphs and random programs, in heaps of up to 73 MiB:
 - Marking goes in the order that NOTES.md gives, so a collection switches exactly when that order needs one more stretch than the workspace holds. A script checks each side of the default limit, in a heap of over 4 GiB.

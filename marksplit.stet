@@ -11,7 +11,7 @@ import ./gc/arena { Arena }
 import ./gc/bitmap { Bitmap }
 import ./gc/byte_set { ByteSet }
 import ./gc/collector { is_outcome }
-import ./gc/cuts { Cuts }
+import ./gc/trims { Trims }
 import ./gc/graph as graphs { Graph, word_at }
 import ./gc/layout { Shape, decode_reference, encode_reference, no_reference }
 import ./gc/memory { HeapBytes, Memory }
@@ -84,11 +84,11 @@ pub unique type ObjectHeap {
   pub readonly collections: Size = 0,
   stamp: Stamp,
   // How much more data each object's Objects say that it has than it does.
-  cuts: Cuts,
+  trims: Trims,
   // The addresses of the objects that haven't been freed.
   objects: ProofOnly<ByteSet> = proof_only(ByteSet.empty()),
   // The bytes that were trimmed from them, and that won't be free until the next collection.
-  spare: ProofOnly<ByteSet> = proof_only(ByteSet.empty()),
+  unfreed: ProofOnly<ByteSet> = proof_only(ByteSet.empty()),
 }
   claim @workspace.heap_size() == @arena.memory.size()
   claim every pub method except [bytes] { @workspace.capacity == (old @workspace).capacity }
@@ -115,7 +115,7 @@ pub spec fn ObjectHeap.is_intact(self) -> Bool {
     and @frees_all_but_objects()
     and @arena.is_buffer_zeroed()
     and @has_trimmed_only_objects()
-    and @buffer_cuts_no_object()
+    and @has_loan_below_buffer()
 }
 
 // The Object stands for one of this heap's. That's so of each that a call returns or renews, and
@@ -124,7 +124,7 @@ pub spec fn ObjectHeap.owns(self, object: Object) -> Bool {
   header = @shape_at(object.address)
   @objects.has(object.address)
     and object.shape.references == header.references
-    and object.shape.data_size == header.data_size + @cuts.of(object.address)
+    and object.shape.data_size == header.data_size + @trims.amount(object.address)
 }
 
 // No successful allocation and no collection has followed the object. The claims on those calls say
@@ -178,7 +178,7 @@ pub fn ObjectHeap.new(size: HeapSize, workspace: Capacity = default_workspace) -
     arena: Arena.new(size),
     workspace: Workspace.new(size, capacity),
     stamp,
-    cuts: Cuts.new(size),
+    trims: Trims.new(size),
   }
 }
 
@@ -247,13 +247,13 @@ pub inline fn ObjectHeap.allocate(edit self, references: Count, data_size: Count
   proof if (old self).is_intact() { allocation_keeps_intact(old self, self, address, shape) }
 
   // With this test here, a caller can prove how much data the object has, even if it trims others.
-  if @cuts.at(address) != 0 { panic("a new object hasn't been trimmed") }
+  if @trims.look_up(address) != 0 { panic("a new object hasn't been trimmed") }
   Object { address, stamp: @stamp, shape }
 }
 
 // Cuts an object's data down to its first `data_size` bytes. If no successful allocation and no
-// collection has followed the object, its spare bytes are free at once, and otherwise after the
-// next collection. No Object expires.
+// collection has followed the object, the bytes that it gives up are free at once, and otherwise
+// after the next collection. No Object expires.
 pub fn ObjectHeap.trim(edit self, object: Object, data_size: Count) {
   spec is_fair = (old self).is_intact() and (old self).owns(object)
   spec data_start = object.address + word_size * (1 + Int(object.shape.references))
@@ -273,7 +273,7 @@ pub fn ObjectHeap.trim(edit self, object: Object, data_size: Count) {
       and @end_of(object) == end
   }
 
-  // Only its header and its spare bytes change, and those are now outside every object.
+  // Only its header and the bytes that it gives up change, and those are now outside every object.
   claim if is_fair {
     every at, byte in (old self).contents() {
       0 <= at - object.address < word_size or end <= at < old_end or @contents()[at] == byte
@@ -312,11 +312,11 @@ pub fn ObjectHeap.trim(edit self, object: Object, data_size: Count) {
   }
 
   @arena.trim(object.address, before, Shape { ..before, data_size: u32(data_size) })
-  @cuts.put(object.address, object.shape.data_size - u32(data_size))
-  @spare = proof_only(
+  @trims.put(object.address, object.shape.data_size - u32(data_size))
+  @unfreed = proof_only(
     ByteSet.below(
       @contents().size,
-      at => @spare.has(at) or (end <= at < old_end and not (old self).is_newest(object)),
+      at => @unfreed.has(at) or (end <= at < old_end and not (old self).is_newest(object)),
     )
   )
   proof if is_fair { trim_keeps_intact(old self, self, object, u32(data_size)) }
@@ -355,7 +355,7 @@ pub fn ObjectHeap.collect(edit self, edit roots: [Object]) -> Report {
   // No byte changes and no object moves. The roots stay usable, and no other Object does.
   claim @contents() == graph.bytes and @collections == old @collections + 1
   claim every i, root in roots {
-    shape = if (old @cuts).is_empty() { (old roots)[i].shape } else { @shape_at(root.address) }
+    shape = if (old @trims).is_empty() { (old roots)[i].shape } else { @shape_at(root.address) }
 
     root == Object { address: (old roots)[i].address, stamp: @stamp, shape }
   }
@@ -379,19 +379,19 @@ pub fn ObjectHeap.collect(edit self, edit roots: [Object]) -> Report {
   proof if is_fair { intact_is_sound(self, roots) }
   report = @arena.collect(references, edit @workspace)
   @objects = proof_only(ByteSet.below(graph.bytes.size, at => graph.is_live(at)))
-  @spare = proof_only(ByteSet.empty())
+  @unfreed = proof_only(ByteSet.empty())
 
   // Every older Object expires, so the roots can now carry their trimmed sizes.
-  if not @cuts.is_empty() {
+  if not @trims.is_empty() {
     var memory = @arena.memory.for_tracing(references)
     proof if graph.is_sound() { graphs.roots_are_live(graph) }
     for i, edit root in roots {
       invariant every k in 0..i { roots[k].shape == @shape_at(roots[k].address) }
 
-      @cuts.apply(edit root.shape, memory.header(root.address))
+      @trims.renew(edit root.shape, memory.header(root.address))
     }
 
-    @cuts.clear()
+    @trims.clear()
   }
 
   proof if is_fair { collection_keeps_intact(old self, self, graph) }
@@ -518,7 +518,7 @@ pub fn ObjectHeap.reference(self, object: Object, index: Int) -> Object? {
 
   // The claim above shows that this doesn't wrap. A guard would keep the compiler from dropping the
   // lookup in a caller that doesn't use the size.
-  shape.data_size +%= @cuts.at(address)
+  shape.data_size +%= @trims.look_up(address)
   Object { address, stamp: @stamp, shape }
 }
 
@@ -558,7 +558,7 @@ pub fn ObjectHeap.bytes(self, object: Object) -> edit [u8] {
 
   // Reading the header every time would be several times slower, and a caller's proof would forget
   // the size at each write to the heap.
-  shape = if @cuts.at(object.address) == 0 { object.shape } else { @header(object.address) }
+  shape = if @trims.look_up(object.address) == 0 { object.shape } else { @header(object.address) }
   @arena.bytes()[start..start + shape.data_size]
 }
 

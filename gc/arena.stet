@@ -147,27 +147,25 @@ pub inline fn Arena.allocate(edit self, shape: Shape) -> Size? {
   address
 }
 
-// Gives the object at an address a smaller shape. If it's the newest, its spare bytes are free at
-// once.
+// Gives the object at an address a smaller shape. If it's the newest, the bytes that it gives up
+// are free at once.
 pub fn Arena.trim(edit self, address: Size, before: Shape, after: Shape) {
   require after.size() <= before.size()
 
   spec was_newest = (old self).is_newest(address, address + before.size())
-  spec spare_start = address + after.size()
-  spec spare_end = address + before.size()
+  spec new_end = address + after.size()
+  spec old_end = address + before.size()
   claim every at: Int {
     covers(@stretches(), at)
-      == (covers((old self).stretches(), at) or (was_newest and spare_start <= at < spare_end))
+      == (covers((old self).stretches(), at) or (was_newest and new_end <= at < old_end))
   }
 
-  claim if was_newest { @is_newest(address, spare_start) } else { @has_newest_of(old self) }
+  claim if was_newest { @is_newest(address, new_end) } else { @has_newest_of(old self) }
 
-  // It changes only the header and the spare bytes.
+  // It changes only the header and the bytes that are given up.
   claim @memory.contents().load_le64(address) == after.header()
   claim every at, byte in (old @memory).contents() {
-    address <= at < address + word_size
-      or spare_start <= at < spare_end
-      or @memory.contents()[at] == byte
+    address <= at < address + word_size or new_end <= at < old_end or @memory.contents()[at] == byte
   }
 
   claim if (old self).is_buffer_zeroed() and (old self).is_outside_buffer(address) {

@@ -17,7 +17,7 @@ spec fn ObjectHeap.shape_at(self, object: Int) -> Shape {
 
 // How many bytes of data an object has now. If the heap owns it, the two cases agree.
 spec fn ObjectHeap.data_size(self, object: Object) -> Int {
-  if @cuts.of(object.address) == 0 {
+  if @trims.amount(object.address) == 0 {
     object.shape.data_size
   } else {
     @shape_at(object.address).data_size
@@ -68,38 +68,39 @@ spec fn ObjectHeap.frees_all_but_objects(self) -> Bool {
   })
     and (every at: Int {
       covers(@arena.stretches(), at)
-        == (0 <= at < @contents().size and not @is_in_object(at) and not @spare.has(at))
+        == (0 <= at < @contents().size and not @is_in_object(at) and not @unfreed.has(at))
     })
     and every at: Int {
-      if @spare.has(at) {
+      if @unfreed.has(at) {
         0 <= at < @contents().size
           and not @is_in_object(at)
-          and (@spare.has(at + 1) or (at + 1) % word_size == 0)
+          and (@unfreed.has(at + 1) or (at + 1) % word_size == 0)
       }
     }
 }
 
 spec fn ObjectHeap.has_trimmed_only_objects(self) -> Bool {
   every object: Size {
-    if object % word_size == 0 and @cuts.of(object) != 0 {
-      @objects.has(object) and @shape_at(object).data_size + @cuts.of(object) < 1 << 32
+    if object % word_size == 0 and @trims.amount(object) != 0 {
+      @objects.has(object) and @shape_at(object).data_size + @trims.amount(object) < 1 << 32
     }
   }
 }
 
-// So trimming can't make an older object look like the newest.
-spec fn ObjectHeap.buffer_cuts_no_object(self) -> Bool {
+// Each object in the current loan ends at or before the buffer. So trimming can't make an older
+// object look like the newest.
+spec fn ObjectHeap.has_loan_below_buffer(self) -> Bool {
   every object in @arena.loan_start()..@arena.memory.next {
     if @objects.has(object) { @layout().end(object) <= @arena.memory.next }
   }
 }
 
 spec fn ObjectHeap.has_no_trims(self) -> Bool {
-  @cuts.is_empty() and every at: Int { not @spare.has(at) }
+  @trims.is_empty() and every at: Int { not @unfreed.has(at) }
 }
 
 spec fn ObjectHeap.has_trims_of(self, earlier: ObjectHeap) -> Bool {
-  identical(@cuts, earlier.cuts) and identical(@spare, earlier.spare)
+  identical(@trims, earlier.trims) and identical(@unfreed, earlier.unfreed)
 }
 
 pub spec fn ObjectHeap.has_newest_of(self, earlier: ObjectHeap) -> Bool {
@@ -242,7 +243,7 @@ proof fn allocation_keeps_intact(
     if before.owns(other) { before.end_of(other) <= address or end <= other.address }
   }
 
-  claim after.cuts.of(address) == 0
+  claim after.trims.amount(address) == 0
 
   allocator_keeps_objects(before, after)
   shape_is_header(after.layout(), address, shape)
@@ -365,17 +366,17 @@ proof fn trim_keeps_intact(before: ObjectHeap, after: ObjectHeap, object: Object
   }
 
   require every at: Int {
-    after.spare.has(at)
+    after.unfreed.has(at)
       == (0 <= at < before.contents().size
-        and (before.spare.has(at) or (not was_newest and end <= at < old_end)))
+        and (before.unfreed.has(at) or (not was_newest and end <= at < old_end)))
   }
 
   require every other: Size {
-    after.cuts.of(other)
+    after.trims.amount(other)
       == if other / word_size == address / word_size {
         object.shape.data_size - data_size
       } else {
-        before.cuts.of(other)
+        before.trims.amount(other)
       }
   }
 

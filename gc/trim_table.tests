@@ -1,17 +1,19 @@
 import random
 
-test "a table agrees with a Map, however dense its cuts are and whenever it's cleared" (seed: u32) {
+test "a table agrees with a Map, however dense its trims are and whenever it's cleared" (
+  seed: u32,
+) {
   var rng = random.new(seed), plain = Map<Int, u32>()
   words = 1 + rng.below(3 * page_words)
-  var table = CutTable.new(word_size * words)
+  var table = TrimTable.new(word_size * words)
   for _ in 0..3 {
     start = rng.below(words)
     span = 1 + rng.below(min(words - start, 1 << rng.below(15)))
     for _ in 0..rng.below(300) {
       word = start + rng.below(span)
-      cut = u32(rng.below(1 << rng.below(33)))
-      table.put(word_size * word, cut)
-      plain[word] = cut
+      amount = u32(rng.below(1 << rng.below(33)))
+      table.put(word_size * word, amount)
+      plain[word] = amount
     }
 
     for word in 0..words {
@@ -25,9 +27,9 @@ test "a table agrees with a Map, however dense its cuts are and whenever it's cl
   }
 }
 
-test "a page holds a cut for every word, even if they come last to first" {
+test "a page holds an amount for every word, even if they come last to first" {
   words = page_words + 1
-  var table = CutTable.new(word_size * words)
+  var table = TrimTable.new(word_size * words)
   for word in reverse 0..words { table.put(word_size * word, u32(0xffff_ffff - word)) }
   for word in 0..words { expect table.get(word_size * word) == 0xffff_ffff - word }
 }

@@ -1,10 +1,12 @@
-// Holds the cuts of trimmed objects, in about four bytes each. Once the table is made, no call's
-// work grows with the heap or with the number of cuts, since each touches one page at most.
+// Holds the amount that has been trimmed from each object, in about four bytes each. Once the table
+// is made, no call's work grows with the heap or with the number of trims, since each touches one
+// page at most.
 //
-// A page is for 32 KiB of the heap. It has a bit for each word there, and a list of the cuts whose
-// bits are set, in order of address. So a cut's position is the number of set bits below its own.
+// A page is for 32 KiB of the heap. It has a bit for each word there, and a list of the amounts
+// whose bits are set, in order of address. So an amount's position is the number of set bits below
+// its own.
 
-part proofs/cut_table
+part proofs/trim_table
 
 import ./stretch { word_size }
 
@@ -12,7 +14,7 @@ const block_words = 64
 const page_blocks = 64
 const page_words = page_blocks * block_words
 
-pub type CutTable {
+pub type TrimTable {
   pages: List<Box<Page>?>,
   // A page from an earlier round counts as empty, so clearing the table visits none.
   round: Size = 0,
@@ -26,10 +28,10 @@ type Page {
   marks: [u64; page_blocks] = [0; page_blocks],
   // How many bits are set in the blocks before each.
   starts: [u16; page_blocks] = [0; page_blocks],
-  cuts: List<u32> = [],
+  amounts: List<u32> = [],
 }
   claim every block in 0..page_blocks {
-    @starts[block] + @marks[block].count_ones() <= @cuts.size
+    @starts[block] + @marks[block].count_ones() <= @amounts.size
       and every later in block + 1..page_blocks {
         @starts[block] + @marks[block].count_ones() <= @starts[later]
       }
@@ -38,12 +40,12 @@ type Page {
 type Word = Int where 0 <= it < page_words
 type Bit = Int where 0 <= it < block_words
 
-pub fn CutTable.new(heap_size: Size) -> CutTable {
-  CutTable { pages: List.filled((heap_size / word_size).ceil_div(page_words), none) }
+pub fn TrimTable.new(heap_size: Size) -> TrimTable {
+  TrimTable { pages: List.filled((heap_size / word_size).ceil_div(page_words), none) }
 }
 
 // Returns 0 if nothing has been put there.
-pub fn CutTable.get(self, address: Size) -> u32 {
+pub fn TrimTable.get(self, address: Size) -> u32 {
   word = address / word_size
   if @pages.get(word / page_words) is some(some(page)) and page.round == @round {
     page.get(word % page_words)
@@ -52,20 +54,20 @@ pub fn CutTable.get(self, address: Size) -> u32 {
   }
 }
 
-pub fn CutTable.put(edit self, address: Size, cut: u32) {
+pub fn TrimTable.put(edit self, address: Size, amount: u32) {
   claim every other: Size {
     @get(other)
-      == if other / word_size == address / word_size { cut } else { (old self).get(other) }
+      == if other / word_size == address / word_size { amount } else { (old self).get(other) }
   }
 
   word = address / word_size
   edit place = @pages[word / page_words]
   if place?.round != @round { place = Box.of(Page { round: @round }) }
   edit page = place else never
-  page.put(word % page_words, cut)
+  page.put(word % page_words, amount)
 }
 
-pub fn CutTable.clear(edit self) {
+pub fn TrimTable.clear(edit self) {
   claim every address: Size { @get(address) == 0 }
   claim never frees
 
@@ -73,20 +75,20 @@ pub fn CutTable.clear(edit self) {
 }
 
 fn Page.get(self, word: Word) -> u32 {
-  claim result == if @has(word) { @cuts[@position(word)] } else { 0 }
+  claim result == if @has(word) { @amounts[@position(word)] } else { 0 }
 
   // The position is always in range. With no guard, the compiler can drop a lookup that's unused.
   proof positions_rise(self, word, word)
-  if @has(word) { @cuts.get(@position(word)) else 0 } else { 0 }
+  if @has(word) { @amounts.get(@position(word)) else 0 } else { 0 }
 }
 
-fn Page.put(edit self, word: Word, cut: u32) {
+fn Page.put(edit self, word: Word, amount: u32) {
   claim every other: Word {
-    @get(other) == if other == word { cut } else { (old self).get(other) }
+    @get(other) == if other == word { amount } else { (old self).get(other) }
   }
 
   prove every other: Word {
-    if @has(other) { @position(other) < @cuts.size }
+    if @has(other) { @position(other) < @amounts.size }
       and if other < word { @position(other) + Int(@has(other)) <= @position(word) }
       and if word < other { @position(word) + Int(@has(word)) <= @position(other) }
   } by {
@@ -95,12 +97,12 @@ fn Page.put(edit self, word: Word, cut: u32) {
   }
 
   if @has(word) {
-    @cuts[@position(word)] = cut
+    @amounts[@position(word)] = amount
     return
   }
 
   block = word / block_words
-  @cuts.insert(@position(word), cut)
+  @amounts.insert(@position(word), amount)
   @marks[block] = with_bit(@marks[block], word % block_words)
   for later in block + 1..page_blocks {
     invariant every i in 0..page_blocks { @starts[i] == (old @starts)[i] + Int(block < i < later) }

@@ -1,6 +1,6 @@
-// Why each cut in a page has a position of its own.
+// Why each amount in a page has a position of its own.
 
-part of cut_table
+part of trim_table
 
 proof fn counts_rise(bits: u64, bit: Bit, later: Bit) {
   spec next = count_below(bits, bit) + Int(has_bit(bits, bit))
@@ -22,7 +22,7 @@ proof fn adding_a_bit(bits: u64, bit: Bit, other: Bit) {
 proof fn positions_rise(page: Page, word: Word, later: Word) {
   spec next = page.position(word) + Int(page.has(word))
 
-  claim next <= page.cuts.size
+  claim next <= page.amounts.size
   claim if word < later { next <= page.position(later) }
 
   counts_rise(page.marks[word / block_words], word % block_words, later % block_words)
