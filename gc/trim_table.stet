@@ -40,7 +40,13 @@ type Page {
 type Word = Int where 0 <= it < page_words
 type Bit = Int where 0 <= it < block_words
 
+pub spec fn TrimTable.is_empty(self) -> Bool {
+  every address: Size { @get(address) == 0 }
+}
+
 pub fn TrimTable.new(heap_size: Size) -> TrimTable {
+  claim result.is_empty()
+
   TrimTable { pages: List.filled((heap_size / word_size).ceil_div(page_words), none) }
 }
 
@@ -68,7 +74,7 @@ pub fn TrimTable.put(edit self, address: Size, amount: u32) {
 }
 
 pub fn TrimTable.clear(edit self) {
-  claim every address: Size { @get(address) == 0 }
+  claim @is_empty()
   claim never frees
 
   @round += 1

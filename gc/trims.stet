@@ -9,8 +9,9 @@ import ./trim_table { TrimTable }
 import ./layout { Shape }
 import ./stretch { word_size }
 
-pub type Trims { table: TrimTable, has_trims: Bool = false, mode: Mode = without_trims }
-  claim if @has_trims { @mode.has_effect() } else { @mode == without_trims }
+// The mode alone says whether there are any.
+pub type Trims { table: TrimTable, mode: Mode = without_trims }
+  claim if @mode == without_trims { @table.is_empty() } else { @mode.has_effect() }
 
 data Mode { look_up: fn(TrimTable, Size) -> u32, renew: fn(edit Shape, Shape) }
 
@@ -22,13 +23,11 @@ pub fn Trims.new(heap_size: Size) -> Trims {
   Trims { table: TrimTable.new(heap_size) }
 }
 
-pub fn Trims.is_empty(self) -> Bool { not @has_trims }
+pub fn Trims.is_empty(self) -> Bool { @mode == without_trims }
 
 // How much has been trimmed from the object at an address, which is 0 if nothing has. This is for
 // claims, which would have to assume that a stored function returns if they used `look_up`.
-pub spec fn Trims.amount(self, address: Size) -> u32 {
-  if @is_empty() { 0 } else { @table.get(address) }
-}
+pub spec fn Trims.amount(self, address: Size) -> u32 { @table.get(address) }
 
 // Returns that amount. Code uses this, so that it's built without the table if it never trims.
 pub fn Trims.look_up(self, address: Size) -> u32 {
@@ -43,10 +42,7 @@ pub fn Trims.put(edit self, address: Size, amount: u32) {
       == if other / word_size == address / word_size { amount } else { (old self).amount(other) }
   }
 
-  // The table may still have the amounts from before the last `clear`.
-  if @is_empty() { @table.clear() }
   @table.put(address, amount)
-  @has_trims = true
 
   // Make this nowhere else. In a constant or a claim, it would count as stored by every program.
   @mode = Mode { look_up: TrimTable.get, renew: replace_shape }
@@ -62,7 +58,7 @@ pub fn Trims.renew(self, edit shape: Shape, header: Shape) {
 pub fn Trims.clear(edit self) {
   claim @is_empty()
 
-  @has_trims = false
+  @table.clear()
   @mode = without_trims
 }
 
