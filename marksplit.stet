@@ -50,9 +50,9 @@ pub type Object {
   pub readonly address: Size,
   // Its heap's, when it was given out or renewed.
   stamp: Stamp,
-  // A copy of its header, so that using the object doesn't have to wait for that. It leaves out any
-  // trim since the last collection, so that all the Objects for one object are equal.
-  shape: Shape,
+  references: u32,
+  // Its bytes of data, before any trim since the last collection. gc/trims.stet says why.
+  untrimmed_size: u32,
 }
 
 Object is Equal
@@ -83,11 +83,10 @@ pub unique type ObjectHeap {
   workspace: Workspace,
   pub readonly collections: Size = 0,
   stamp: Stamp,
-  // How much more data each object's Objects say that it has than it does.
   trims: Trims,
   // The addresses of the objects that haven't been freed.
   objects: ProofOnly<ByteSet> = proof_only(ByteSet.empty()),
-  // The bytes that were trimmed from them, and that won't be free until the next collection.
+  // The bytes that trims have given up, and that won't be free until the next collection.
   unfreed: ProofOnly<ByteSet> = proof_only(ByteSet.empty()),
 }
   claim @workspace.heap_size() == @arena.memory.size()
@@ -123,8 +122,8 @@ pub spec fn ObjectHeap.is_intact(self) -> Bool {
 pub spec fn ObjectHeap.owns(self, object: Object) -> Bool {
   header = @shape_at(object.address)
   @objects.has(object.address)
-    and object.shape.references == header.references
-    and object.shape.data_size == header.data_size + @trims.amount(object.address)
+    and object.references == header.references
+    and object.untrimmed_size == header.data_size + @trims.amount(object.address)
 }
 
 // No successful allocation and no collection has followed the object. The claims on those calls say
@@ -194,9 +193,7 @@ pub inline fn ObjectHeap.allocate(edit self, references: Count, data_size: Count
   claim if fails { @arena.stretches() == before }
 
   claim if succeeds {
-    @is_usable(result)
-      and result.shape.references == references
-      and result.shape.data_size == data_size
+    @is_usable(result) and result.references == references and result.untrimmed_size == data_size
   }
 
   // Its bytes were free and no longer are, and no others are taken or freed.
@@ -248,7 +245,7 @@ pub inline fn ObjectHeap.allocate(edit self, references: Count, data_size: Count
 
   // With this test here, a caller can prove how much data the object has, even if it trims others.
   if @trims.look_up(address) != 0 { panic("a new object hasn't been trimmed") }
-  Object { address, stamp: @stamp, shape }
+  Object { address, stamp: @stamp, references: shape.references, untrimmed_size: shape.data_size }
 }
 
 // Cuts an object's data down to its first `data_size` bytes. If no successful allocation and no
@@ -256,7 +253,7 @@ pub inline fn ObjectHeap.allocate(edit self, references: Count, data_size: Count
 // after the next collection. No Object expires.
 pub fn ObjectHeap.trim(edit self, object: Object, data_size: Count) {
   spec is_fair = (old self).is_intact() and (old self).owns(object)
-  spec data_start = object.address + word_size * (1 + Int(object.shape.references))
+  spec data_start = object.address + word_size * (1 + Int(object.references))
   spec end = data_start + word_size * data_size.ceil_div(word_size)
   spec old_end = (old self).end_of(object)
 
@@ -269,7 +266,7 @@ pub fn ObjectHeap.trim(edit self, object: Object, data_size: Count) {
   // Every Object still stands for what it did. This one ends where a new one of that size would.
   claim if is_fair { @is_intact() and @owns_all_of(old self) }
   claim if is_fair {
-    @shape_at(object.address) == Shape { ..object.shape, data_size: u32(data_size) }
+    @shape_at(object.address) == Shape { references: object.references, data_size: u32(data_size) }
       and @end_of(object) == end
   }
 
@@ -312,7 +309,7 @@ pub fn ObjectHeap.trim(edit self, object: Object, data_size: Count) {
   }
 
   @arena.trim(object.address, before, Shape { ..before, data_size: u32(data_size) })
-  @trims.put(object.address, object.shape.data_size - u32(data_size))
+  @trims.put(object.address, object.untrimmed_size - u32(data_size))
   @unfreed = proof_only(
     ByteSet.below(
       @contents().size,
@@ -355,9 +352,14 @@ pub fn ObjectHeap.collect(edit self, edit roots: [Object]) -> Report {
   // No byte changes and no object moves. The roots stay usable, and no other Object does.
   claim @contents() == graph.bytes and @collections == old @collections + 1
   claim every i, root in roots {
-    shape = if (old @trims).is_empty() { (old roots)[i].shape } else { @shape_at(root.address) }
+    given = (old roots)[i]
+    untrimmed_size = if (old @trims).is_empty() {
+      given.untrimmed_size
+    } else {
+      @shape_at(root.address).data_size
+    }
 
-    root == Object { address: (old roots)[i].address, stamp: @stamp, shape }
+    root == Object { ..given, stamp: @stamp, untrimmed_size }
   }
 
   claim if is_fair {
@@ -386,9 +388,11 @@ pub fn ObjectHeap.collect(edit self, edit roots: [Object]) -> Report {
     var memory = @arena.memory.for_tracing(references)
     proof if graph.is_sound() { graphs.roots_are_live(graph) }
     for i, edit root in roots {
-      invariant every k in 0..i { roots[k].shape == @shape_at(roots[k].address) }
+      invariant every k in 0..i {
+        roots[k].untrimmed_size == @shape_at(roots[k].address).data_size
+      }
 
-      @trims.renew(edit root.shape, memory.header(root.address))
+      @trims.renew(edit root.untrimmed_size, memory.header(root.address).data_size)
     }
 
     @trims.clear()
@@ -497,33 +501,30 @@ pub fn ObjectHeap.make_room(edit self, edit roots: [Object], size: RoomSize) -> 
 pub fn ObjectHeap.is_usable(self, object: Object) -> Bool { object.stamp == @stamp }
 
 pub fn ObjectHeap.reference_count(self, object: Object) -> Count {
-  claim @is_usable(object) and result == object.shape.references
+  claim @is_usable(object) and result == object.references
 
   @check(object)
-  object.shape.references
+  object.references
 }
 
 pub fn ObjectHeap.reference(self, object: Object, index: Int) -> Object? {
-  claim @is_usable(object) and 0 <= index < object.shape.references
+  claim @is_usable(object) and 0 <= index < object.references
   claim if result is some(found) { @is_usable(found) }
   claim if @is_intact() and @owns(object) { @owns_any(result) }
 
-  proof if @is_intact() and @owns(object) {
-    shape_is_header(@layout(), object.address, @shape_at(object.address))
-  }
-
-  address = try decode_reference(@arena.bytes().load_le64(@slot(object, index)))
-  prove if @is_intact() and @owns(object) { @objects.has(address) }
-  var shape = @header(address)
+  slot = @slot(object, index)
+  proof if @is_intact() and @owns(object) { slot_leads_to_object(self, object, index) }
+  address = try decode_reference(@arena.bytes().load_le64(slot))
+  header = @header(address)
 
   // The claim above shows that this doesn't wrap. A guard would keep the compiler from dropping the
   // lookup in a caller that doesn't use the size.
-  shape.data_size +%= @trims.look_up(address)
-  Object { address, stamp: @stamp, shape }
+  untrimmed_size = header.data_size +% @trims.look_up(address)
+  Object { address, stamp: @stamp, references: header.references, untrimmed_size }
 }
 
 pub fn ObjectHeap.set_reference(edit self, object: Object, index: Int, target: Object?) {
-  claim @is_usable(object) and 0 <= index < object.shape.references
+  claim @is_usable(object) and 0 <= index < object.references
   claim if target is some(given) { @is_usable(given) }
 
   // It doesn't touch the heap's bytes until it has checked both.
@@ -554,12 +555,10 @@ pub fn ObjectHeap.set_reference(edit self, object: Object, index: Int, target: O
 
 // Returns an object's data, which can be changed in place.
 pub fn ObjectHeap.bytes(self, object: Object) -> edit [u8] {
-  start = @address_of(object) + word_size * (1 + Int(object.shape.references))
-
-  // Reading the header every time would be several times slower, and a caller's proof would forget
-  // the size at each write to the heap.
-  shape = if @trims.look_up(object.address) == 0 { object.shape } else { @header(object.address) }
-  @arena.bytes()[start..start + shape.data_size]
+  start = @address_of(object) + word_size * (1 + Int(object.references))
+  is_trimmed = @trims.look_up(object.address) != 0
+  size = if is_trimmed { @header(object.address).data_size } else { object.untrimmed_size }
+  @arena.bytes()[start..start + size]
 }
 
 // Returns the free stretches in order of address.
@@ -624,14 +623,14 @@ fn ObjectHeap.header(self, address: Size) -> Shape {
 fn ObjectHeap.reference_to(self, object: Object) -> u64 {
   claim @is_usable(object)
 
-  encode_reference(@address_of(object), object.shape.references)
+  encode_reference(@address_of(object), object.references)
 }
 
 // Returns the address of one of an object's references.
 fn ObjectHeap.slot(self, object: Object, index: Int) -> Int {
-  claim @is_usable(object) and 0 <= index < object.shape.references
+  claim @is_usable(object) and 0 <= index < object.references
 
   address = @address_of(object)
-  if not 0 <= index < object.shape.references { panic("the object has no reference at that index") }
+  if not 0 <= index < object.references { panic("the object has no reference at that index") }
   address + word_size * (1 + index)
 }

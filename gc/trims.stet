@@ -1,21 +1,35 @@
 // How many bytes of data have been trimmed from each object since the last collection.
 //
+// A trimmed object's size is in three places, and `untrimmed_size == data_size + amount` always:
+//
+// - Its header, in the heap, has the `data_size` that it has now. A trim writes that at once, and
+//   collections and slides read nothing else.
+// - Each Object for it has its `untrimmed_size`, which is what it had when it was allocated, or at
+//   the last collection if that came later. `bytes` uses this while the amount is 0, since reading
+//   the header every time is several times slower, and a caller's proof would forget the size at
+//   each write to the heap. A trim can't reach the Objects that callers hold, so it stays as it
+//   was.
+// - Trims has the `amount` between the two. That tells `bytes` when it has to read the header. It
+//   also lets `reference` make an Object that's equal to the ones from before the trim. Giving
+//   Object an `equals` that ignores the size would stop it being a key.
+//
+// A collection expires every Object, so it gives the roots their headers' sizes, and clears this.
+//
 // A program that never trims mustn't pay for this, in speed or in what it can prove. So trims take
 // effect only through stored functions, which do nothing until `put` replaces them. The compiler
 // and the prover consider just the functions that a program can store. If it never calls `put`,
 // they both see that every amount is 0, and that `renew` changes nothing.
 
-import ./trim_table { TrimTable }
-import ./layout { Shape }
 import ./stretch { word_size }
+import ./trim_table { TrimTable }
 
 // The mode alone says whether there are any.
 pub type Trims { table: TrimTable, mode: Mode = without_trims }
   claim if @mode == without_trims { @table.is_empty() } else { @mode.has_effect() }
 
-data Mode { look_up: fn(TrimTable, Size) -> u32, renew: fn(edit Shape, Shape) }
+data Mode { look_up: fn(TrimTable, Size) -> u32, renew: fn(edit u32, u32) }
 
-const without_trims = Mode { look_up: no_amount, renew: keep_shape }
+const without_trims = Mode { look_up: no_amount, renew: keep_size }
 
 pub fn Trims.new(heap_size: Size) -> Trims {
   claim result.is_empty()
@@ -45,14 +59,14 @@ pub fn Trims.put(edit self, address: Size, amount: u32) {
   @table.put(address, amount)
 
   // Make this nowhere else. In a constant or a claim, it would count as stored by every program.
-  @mode = Mode { look_up: TrimTable.get, renew: replace_shape }
+  @mode = Mode { look_up: TrimTable.get, renew: replace_size }
 }
 
-// Brings an Object's copy of a header up to date. With no trims, it is already.
-pub fn Trims.renew(self, edit shape: Shape, header: Shape) {
-  claim shape == if @is_empty() { old shape } else { header }
+// Sets a root's untrimmed size to the one in its header. With no trims, it's that already.
+pub fn Trims.renew(self, edit untrimmed_size: u32, data_size: u32) {
+  claim untrimmed_size == if @is_empty() { old untrimmed_size } else { data_size }
 
-  @mode.renew(edit shape, header)
+  @mode.renew(edit untrimmed_size, data_size)
 }
 
 pub fn Trims.clear(edit self) {
@@ -64,19 +78,19 @@ pub fn Trims.clear(edit self) {
 
 fn no_amount(_table: TrimTable, _address: Size) -> u32 { 0 }
 
-fn keep_shape(edit _shape: Shape, _header: Shape) {}
+fn keep_size(edit _size: u32, _new_size: u32) {}
 
-fn replace_shape(edit shape: Shape, header: Shape) { shape = header }
+fn replace_size(edit size: u32, new_size: u32) { size = new_size }
 
 // Its functions do what those that `put` stores do.
 spec fn Mode.has_effect(self) -> Bool {
   (every table: TrimTable, address: Size { @look_up(table, address) == table.get(address) })
-    and every shape: Shape, header: Shape { @renewed(shape, header) == header }
+    and every size: u32, new_size: u32 { @renewed(size, new_size) == new_size }
 }
 
 // This is for that claim, which can't make a call that edits.
-fn Mode.renewed(self, shape: Shape, header: Shape) -> Shape {
-  var edited = shape
-  @renew(edit edited, header)
+fn Mode.renewed(self, size: u32, new_size: u32) -> u32 {
+  var edited = size
+  @renew(edit edited, new_size)
   edited
 }

@@ -18,7 +18,7 @@ spec fn ObjectHeap.shape_at(self, object: Int) -> Shape {
 // How many bytes of data an object has now. If the heap owns it, the two cases agree.
 spec fn ObjectHeap.data_size(self, object: Object) -> Int {
   if @trims.amount(object.address) == 0 {
-    object.shape.data_size
+    object.untrimmed_size
   } else {
     @shape_at(object.address).data_size
   }
@@ -29,11 +29,7 @@ pub spec fn ObjectHeap.end_of(self, object: Object) -> Int { @layout().end(objec
 pub spec fn ObjectHeap.is_free(self, at: Int) -> Bool { covers(@arena.stretches(), at) }
 
 spec fn word_for(object: Object) -> u64 {
-  if object.address < 1 << 56 {
-    encode_reference(object.address, object.shape.references)
-  } else {
-    0
-  }
+  if object.address < 1 << 56 { encode_reference(object.address, object.references) } else { 0 }
 }
 
 spec fn is_reference_to(layout: Graph, objects: ByteSet, reference: u64) -> Bool {
@@ -142,14 +138,14 @@ spec fn ObjectHeap.has_allocator_of(self, earlier: ObjectHeap) -> Bool {
 }
 
 pub spec fn ObjectHeap.changes_only_data_of(self, earlier: ObjectHeap, object: Object) -> Bool {
-  start = object.address + word_size * (1 + Int(object.shape.references))
+  start = object.address + word_size * (1 + Int(object.references))
   @has_allocator_of(earlier)
     and changes_only(earlier.contents(), @contents(), start, earlier.data_size(object))
 }
 
 // The heap holds these bytes as the whole of an object's data.
 pub spec fn ObjectHeap.has_data(self, object: Object, data: [u8]) -> Bool {
-  start = object.address + word_size * (1 + Int(object.shape.references))
+  start = object.address + word_size * (1 + Int(object.references))
   data.size == @data_size(object)
     and every i in 0..data.size { @contents().get(start + i) == data[i] }
 }
@@ -159,6 +155,20 @@ proof fn shape_is_header(layout: Graph, object: Int, shape: Shape) {
   claim layout.end(object) == object + shape.size()
   claim layout.reference_count(object) == shape.references
   claim layout.slots_end(object) + shape.data_size <= layout.end(object)
+}
+
+proof fn slot_leads_to_object(heap: ObjectHeap, object: Object, index: Int) {
+  spec slot = object.address + word_size * (1 + index)
+  spec word = heap.layout().word(slot)
+
+  require heap.is_intact(), heap.owns(object), 0 <= index < object.references
+
+  claim word == 0 or heap.objects.has(graphs.target(word))
+
+  // The slot is one of those that an intact heap's rule on references covers.
+  prove slot % word_size == 0 and slot < heap.layout().slots_end(object.address) by {
+    shape_is_header(heap.layout(), object.address, heap.shape_at(object.address))
+  }
 }
 
 // Each object of an earlier heap has its header still, and its references are as good.
@@ -308,7 +318,7 @@ proof fn store_keeps_intact(
 ) {
   require after.has_allocator_of(before),
     changes_only(before.contents(), after.contents(), slot, word_size)
-  require 1 <= (slot - object.address) / word_size <= object.shape.references,
+  require 1 <= (slot - object.address) / word_size <= object.references,
     (slot - object.address) % word_size == 0
   require after.layout().word(slot) == if target is some(given) { word_for(given) } else { 0 }
   claim if before.is_intact() and before.owns(object) and before.owns_any(target) {
@@ -348,7 +358,7 @@ proof fn header_is_outside_buffer(heap: ObjectHeap, object: Size) {
 
 proof fn trim_keeps_intact(before: ObjectHeap, after: ObjectHeap, object: Object, data_size: u32) {
   spec address = object.address
-  spec shape = Shape { ..object.shape, data_size }
+  spec shape = Shape { references: object.references, data_size }
   spec end = address + shape.size()
   spec old_end = before.end_of(object)
   spec was_newest = before.is_newest(object)
@@ -374,7 +384,7 @@ proof fn trim_keeps_intact(before: ObjectHeap, after: ObjectHeap, object: Object
   require every other: Size {
     after.trims.amount(other)
       == if other / word_size == address / word_size {
-        object.shape.data_size - data_size
+        object.untrimmed_size - data_size
       } else {
         before.trims.amount(other)
       }
@@ -437,7 +447,7 @@ pub proof fn trim_keeps_data(
   data: [u8],
   kept: Int,
 ) {
-  spec start = seen.address + word_size * (1 + Int(seen.shape.references))
+  spec start = seen.address + word_size * (1 + Int(seen.references))
 
   require before.is_intact(), before.owns(seen), after.owns(seen), before.has_data(seen, data)
   require if seen.address == trimmed.address {
@@ -509,7 +519,7 @@ proof fn collecting_keeps_graph(
   require before.is_intact(), every root in given { before.owns(root) }
   require after.contents() == before.contents(), roots.size == given.size
   require every i, root in roots {
-    root.address == given[i].address and root.shape.references == given[i].shape.references
+    root.address == given[i].address and root.references == given[i].references
   }
 
   claim identical(after.graph(roots), before.graph(given)) and before.graph(given).is_sound()
@@ -576,7 +586,8 @@ proof fn slide_keeps_intact(
     after.has_no_trims()
   require roots.size == given.size,
     every i, root in roots {
-      root.address == move.new_address(given[i].address) and root.shape == given[i].shape
+      root == Object { ..given[i], address: root.address }
+        and root.address == move.new_address(given[i].address)
     }
 
   require every at: Int {
@@ -591,7 +602,8 @@ proof fn slide_keeps_intact(
   prove every i in 0..roots.size {
     move.follows(move.graph.roots[i], graph.roots[i])
       and move.is_new_address(roots[i].address)
-      and Shape.from_header(after.layout().word(roots[i].address)) == roots[i].shape
+      and after.shape_at(roots[i].address)
+        == Shape { references: roots[i].references, data_size: roots[i].untrimmed_size }
   }
 
   moves.moving_keeps_graph(move, graph)
