@@ -1,10 +1,12 @@
 // A heap with a mark-split garbage collector. A collection starts by assuming that the whole heap
 // is free and carves each survivor out, so dead objects are never visited, and its cost depends on
 // what's kept and not on the heap's size.
+//
+// terms.stet defines the words that the claims use, such as `is_intact` and `owns`.
 
 pub module
 
-part proofs/marksplit
+part terms, proofs/marksplit
 
 import clock { random_id }
 import ./gc/arena { Arena }
@@ -102,61 +104,6 @@ pub unique type ObjectHeap {
   claim every pub method except [collect, compact, make_room, set_reference, trim, bytes] {
     if (old self).is_intact() { @is_intact() }
   }
-
-// The stamp that it drew when it was made.
-pub spec fn ObjectHeap.first_stamp(self) -> Int { @stamp - @collections }
-
-// Its objects lie apart and refer only to each other, and the free stretches cover just the other
-// bytes, apart from trimmed ones that wait for a collection. Every call keeps that true, if the
-// heap `owns` the Objects that it's given.
-pub spec fn ObjectHeap.is_intact(self) -> Bool {
-  are_well_formed(@layout(), @objects)
-    and @frees_all_but_objects()
-    and @arena.is_buffer_zeroed()
-    and @has_trimmed_only_objects()
-    and @has_loan_below_buffer()
-}
-
-// The Object stands for one of this heap's. That's so of each that a call returns or renews, and
-// only a collection can end it.
-pub spec fn ObjectHeap.owns(self, object: Object) -> Bool {
-  header = @shape_at(object.address)
-  @objects.has(object.address)
-    and object.references == header.references
-    and object.untrimmed_size == header.data_size + @trims.amount(object.address)
-}
-
-// No successful allocation and no collection has followed the object. The claims on those calls say
-// just when that changes.
-pub spec fn ObjectHeap.is_newest(self, object: Object) -> Bool {
-  @arena.is_newest(object.address, @end_of(object))
-}
-
-// Only addresses have changed, and as the move says. The heap is intact, with just the objects that
-// the roots reach, and the region's free bytes are together at its end.
-spec fn ObjectHeap.has_made(
-  self,
-  move: Move,
-  roots: [Object],
-  moved_objects: Int,
-  moved_bytes: Int,
-) -> Bool {
-  @is_collected(roots)
-    and move.gives(@graph(roots))
-    and move.moves(moved_objects, moved_bytes)
-    and every at: Int { covers(@arena.stretches(), at) == move.leaves_free(at) }
-}
-
-// It's intact and owns the roots. Its objects are those that they reach, and the free stretches
-// cover exactly the other bytes.
-spec fn ObjectHeap.is_collected(self, roots: [Object]) -> Bool {
-  graph = @graph(roots)
-  @is_intact()
-    and @has_no_trims()
-    and (every root in roots { @owns(root) })
-    and (every at: Int { @objects.has(at) == graph.is_live(at) })
-    and graph.garbage().is_listed_by(@arena.stretches())
-}
 
 // Makes a heap of `size` bytes. A collection switches to a bitmap if it needs more than `workspace`
 // free stretches at once.

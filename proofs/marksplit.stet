@@ -2,154 +2,6 @@
 
 part of marksplit
 
-spec fn ObjectHeap.contents(self) -> [u8] { @arena.memory.contents() }
-
-// This is for reading headers and references, which doesn't depend on the roots.
-spec fn ObjectHeap.layout(self) -> Graph { Graph { bytes: @contents(), roots: [] } }
-
-spec fn ObjectHeap.graph(self, roots: [Object]) -> Graph {
-  Graph { bytes: @contents(), roots: roots.map(root => word_for(root)) }
-}
-
-spec fn ObjectHeap.shape_at(self, object: Int) -> Shape {
-  Shape.from_header(@layout().word(object))
-}
-
-// How many bytes of data an object has now. If the heap owns it, the two cases agree.
-spec fn ObjectHeap.data_size(self, object: Object) -> Int {
-  if @trims.amount(object.address) == 0 {
-    object.untrimmed_size
-  } else {
-    @shape_at(object.address).data_size
-  }
-}
-
-pub spec fn ObjectHeap.end_of(self, object: Object) -> Int { @layout().end(object.address) }
-
-pub spec fn ObjectHeap.is_free(self, at: Int) -> Bool { covers(@arena.stretches(), at) }
-
-spec fn word_for(object: Object) -> u64 {
-  if object.address < 1 << 56 { encode_reference(object.address, object.references) } else { 0 }
-}
-
-spec fn is_reference_to(layout: Graph, objects: ByteSet, reference: u64) -> Bool {
-  objects.has(graphs.target(reference)) and layout.is_exact(reference)
-}
-
-spec fn are_well_formed(layout: Graph, objects: ByteSet) -> Bool {
-  layout.bytes.size % word_size == 0 and every object: Int {
-    if objects.has(object) {
-      object >= 0
-        and object % word_size == 0
-        and layout.end(object) <= layout.bytes.size
-        and (every other in object + 1..layout.end(object) { not objects.has(other) })
-        and every at in object + word_size..layout.slots_end(object) {
-          if at % word_size == 0 and layout.word(at) != 0 {
-            is_reference_to(layout, objects, layout.word(at))
-          }
-        }
-    }
-  }
-}
-
-pub spec fn ObjectHeap.is_in_object(self, at: Int) -> Bool {
-  any object: Int {
-    @objects.has(object) and object <= at < @layout().end(object)
-  }
-}
-
-spec fn ObjectHeap.frees_all_but_objects(self) -> Bool {
-  (every object: Int {
-    if @objects.has(object) { @layout().end(object) <= @arena.mapped }
-  })
-    and (every at: Int {
-      covers(@arena.stretches(), at)
-        == (0 <= at < @contents().size and not @is_in_object(at) and not @unfreed.has(at))
-    })
-    and every at: Int {
-      if @unfreed.has(at) {
-        0 <= at < @contents().size
-          and not @is_in_object(at)
-          and (@unfreed.has(at + 1) or (at + 1) % word_size == 0)
-      }
-    }
-}
-
-spec fn ObjectHeap.has_trimmed_only_objects(self) -> Bool {
-  every object: Size {
-    if object % word_size == 0 and @trims.amount(object) != 0 {
-      @objects.has(object) and @shape_at(object).data_size + @trims.amount(object) < 1 << 32
-    }
-  }
-}
-
-// Each object in the current loan ends at or before the buffer. So trimming can't make an older
-// object look like the newest.
-spec fn ObjectHeap.has_loan_below_buffer(self) -> Bool {
-  every object in @arena.loan_start()..@arena.memory.next {
-    if @objects.has(object) { @layout().end(object) <= @arena.memory.next }
-  }
-}
-
-spec fn ObjectHeap.has_no_trims(self) -> Bool {
-  @trims.is_empty() and every at: Int { not @unfreed.has(at) }
-}
-
-spec fn ObjectHeap.has_trims_of(self, earlier: ObjectHeap) -> Bool {
-  identical(@trims, earlier.trims) and identical(@unfreed, earlier.unfreed)
-}
-
-pub spec fn ObjectHeap.has_newest_of(self, earlier: ObjectHeap) -> Bool {
-  every object: Object {
-    if earlier.owns(object) { @is_newest(object) == earlier.is_newest(object) }
-  }
-}
-
-spec fn ObjectHeap.owns_any(self, object: Object?) -> Bool {
-  if object is some(given) { @owns(given) } else { true }
-}
-
-pub spec fn ObjectHeap.owns_all_of(self, earlier: ObjectHeap) -> Bool {
-  every object: Object {
-    if earlier.owns(object) { @owns(object) }
-  }
-}
-
-// An object's bytes are what they were in an earlier heap.
-spec fn ObjectHeap.has_bytes_of(self, earlier: ObjectHeap, object: Int) -> Bool {
-  every at in object..earlier.layout().end(object) {
-    @contents().get(at) == earlier.contents().get(at)
-  }
-}
-
-spec fn changes_only(before: [u8], after: [u8], start: Int, size: Int) -> Bool {
-  after.size == before.size
-    and every at in 0..before.size { start <= at < start + size or after[at] == before[at] }
-}
-
-spec fn ObjectHeap.has_allocator_of(self, earlier: ObjectHeap) -> Bool {
-  identical(@objects, earlier.objects)
-    and @arena.stretches() == earlier.arena.stretches()
-    and @arena.mapped == earlier.arena.mapped
-    and @arena.memory.next == earlier.arena.memory.next
-    and @arena.memory.limit == earlier.arena.memory.limit
-    and @arena.has_newest_of(earlier.arena)
-    and @has_trims_of(earlier)
-}
-
-pub spec fn ObjectHeap.changes_only_data_of(self, earlier: ObjectHeap, object: Object) -> Bool {
-  start = object.address + word_size * (1 + Int(object.references))
-  @has_allocator_of(earlier)
-    and changes_only(earlier.contents(), @contents(), start, earlier.data_size(object))
-}
-
-// The heap holds these bytes as the whole of an object's data.
-pub spec fn ObjectHeap.has_data(self, object: Object, data: [u8]) -> Bool {
-  start = object.address + word_size * (1 + Int(object.references))
-  data.size == @data_size(object)
-    and every i in 0..data.size { @contents().get(start + i) == data[i] }
-}
-
 proof fn shape_is_header(layout: Graph, object: Int, shape: Shape) {
   require Shape.from_header(layout.word(object)) == shape
   claim layout.end(object) == object + shape.size()
