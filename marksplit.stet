@@ -199,7 +199,7 @@ pub inline fn ObjectHeap.allocate(edit self, references: Count, data_size: Count
 // collection has followed the object, the bytes that it gives up are free at once, and otherwise
 // after the next collection. No Object expires.
 pub fn ObjectHeap.trim(edit self, object: Object, data_size: Count) {
-  spec is_fair = (old self).is_intact() and (old self).owns(object)
+  spec has_own_object = (old self).is_intact() and (old self).owns(object)
   spec data_start = object.address + word_size * (1 + Int(object.references))
   spec end = data_start + word_size * data_size.ceil_div(word_size)
   spec old_end = (old self).end_of(object)
@@ -211,24 +211,24 @@ pub fn ObjectHeap.trim(edit self, object: Object, data_size: Count) {
   claim before Arena.trim(_, _, _, _) { is_allowed }
 
   // Every Object still stands for what it did. This one ends where a new one of that size would.
-  claim if is_fair { @is_intact() and @owns_all_of(old self) }
-  claim if is_fair {
+  claim if has_own_object { @is_intact() and @owns_all_of(old self) }
+  claim if has_own_object {
     @shape_at(object.address) == Shape { references: object.references, data_size: u32(data_size) }
       and @end_of(object) == end
   }
 
   // Only its header and the bytes that it gives up change, and those are now outside every object.
-  claim if is_fair {
+  claim if has_own_object {
     every at, byte in (old self).contents() {
       0 <= at - object.address < word_size or end <= at < old_end or @contents()[at] == byte
     }
   }
 
-  claim if is_fair {
+  claim if has_own_object {
     every at in end..old_end { 0 <= at < @contents().size and not @is_in_object(at) }
   }
 
-  claim if is_fair {
+  claim if has_own_object {
     every other: Object {
       if (old self).owns(other) and other.address != object.address {
         @has_bytes_of(old self, other.address)
@@ -237,20 +237,20 @@ pub fn ObjectHeap.trim(edit self, object: Object, data_size: Count) {
   }
 
   // They're free at once just if it's the newest, and no others are taken or freed.
-  claim if is_fair {
+  claim if has_own_object {
     every at: Int {
       @is_free(at)
         == ((old self).is_free(at) or ((old self).is_newest(object) and end <= at < old_end))
     }
   }
 
-  claim if is_fair { @has_newest_of(old self) }
+  claim if has_own_object { @has_newest_of(old self) }
 
-  proof if is_fair { header_is_outside_buffer(self, object.address) }
+  proof if has_own_object { header_is_outside_buffer(self, object.address) }
   before = @header(@address_of(object))
   if data_size > before.data_size { panic("an object can't be trimmed to more than its size") }
   if data_size == before.data_size { return }
-  prove if is_fair {
+  prove if has_own_object {
     object.address + before.size() == old_end
       and object.address + Shape { ..before, data_size: u32(data_size) }.size() == end
   }
@@ -263,7 +263,7 @@ pub fn ObjectHeap.trim(edit self, object: Object, data_size: Count) {
       at => @unfreed.has(at) or (end <= at < old_end and not (old self).is_newest(object)),
     )
   )
-  proof if is_fair { trim_keeps_intact(old self, self, object, u32(data_size)) }
+  proof if has_own_object { trim_keeps_intact(old self, self, object, u32(data_size)) }
 }
 
 // Frees everything that the roots don't reach, and renews the roots. Every other Object expires.
@@ -272,7 +272,7 @@ pub fn ObjectHeap.collect(edit self, edit roots: [Object]) -> Report {
   claim never uses memory.direct_access
 
   spec graph = (old self).graph(old roots)
-  spec is_fair = (old self).is_intact() and every root in old roots { (old self).owns(root) }
+  spec has_own_roots = (old self).is_intact_with(old roots)
 
   // It starts to collect, and returns, only if every root was usable.
   spec has_usable_roots = every root in old roots { (old self).is_usable(root) }
@@ -281,19 +281,22 @@ pub fn ObjectHeap.collect(edit self, edit roots: [Object]) -> Report {
 
   // The tracers start from these roots on a sound heap, so they touch only live objects.
   claim before HeapBytes.for_tracing(heap, given) {
-    heap.contents() == graph.bytes and given == graph.roots and (not is_fair or graph.is_sound())
+    heap.contents() == graph.bytes
+      and given == graph.roots
+      and (not has_own_roots or graph.is_sound())
   }
 
   // The free stretches cover exactly the bytes outside the live objects, and no two touch.
-  claim if is_fair { is_outcome(graph, result, @arena.stretches()) }
-  claim if is_fair {
+  claim if has_own_roots { is_outcome(graph, result, @arena.stretches()) }
+  claim if has_own_roots {
     @is_intact() and every at: Int { @objects.has(at) == graph.is_live(at) }
   }
 
   // It switches only when the workspace is full, and a survivor would split a stretch.
   claim (result.method is :bitmap) == Bitmap.from_workspace called
   claim before Bitmap.from_workspace(full) {
-    full.count == (old @workspace).capacity and (not is_fair or graph.would_split(full.free()))
+    full.count == (old @workspace).capacity
+      and (not has_own_roots or graph.would_split(full.free()))
   }
 
   // No byte changes and no object moves. The roots stay usable, and no other Object does.
@@ -309,13 +312,13 @@ pub fn ObjectHeap.collect(edit self, edit roots: [Object]) -> Report {
     root == Object { ..given, stamp: @stamp, untrimmed_size }
   }
 
-  claim if is_fair {
+  claim if has_own_roots {
     every root in roots { @owns(root) }
   }
 
   // So whatever was trimmed is free now.
   claim @has_no_trims()
-  claim if is_fair {
+  claim if has_own_roots {
     every at in 0..@contents().size { @is_free(at) or (old self).is_in_object(at) }
   }
 
@@ -325,7 +328,7 @@ pub fn ObjectHeap.collect(edit self, edit roots: [Object]) -> Report {
   references = roots.map(root => @reference_to(root))
   prove references == graph.roots
 
-  proof if is_fair { intact_is_sound(self, roots) }
+  proof if has_own_roots { intact_is_sound(self, roots) }
   report = @arena.collect(references, edit @workspace)
   @objects = proof_only(ByteSet.below(graph.bytes.size, at => graph.is_live(at)))
   @unfreed = proof_only(ByteSet.empty())
@@ -345,7 +348,7 @@ pub fn ObjectHeap.collect(edit self, edit roots: [Object]) -> Report {
     @trims.clear()
   }
 
-  proof if is_fair { collection_keeps_intact(old self, self, graph) }
+  proof if has_own_roots { collection_keeps_intact(old self, self, graph) }
 
   @collections += 1
   @stamp += 1
@@ -357,7 +360,7 @@ pub fn ObjectHeap.collect(edit self, edit roots: [Object]) -> Report {
 // are renewed with their new addresses.
 pub fn ObjectHeap.compact(edit self, edit roots: [Object]) -> CompactReport {
   spec graph = (old self).graph(old roots)
-  spec is_fair = (old self).is_intact() and every root in old roots { (old self).owns(root) }
+  spec has_own_roots = (old self).is_intact_with(old roots)
   spec move = Move { graph, region: Stretch { start: 0, end: (old @arena).memory.size() } }
 
   // It's one collection, which checks the roots first, and whose report it passes on.
@@ -370,19 +373,19 @@ pub fn ObjectHeap.compact(edit self, edit roots: [Object]) -> CompactReport {
     and found.survivors == result.survivors
 
   // The whole heap is the region, so all its free bytes end up in one stretch at the top.
-  claim if is_fair {
+  claim if has_own_roots {
     @has_made(move, roots, result.moved_objects, result.moved_bytes)
   }
 
   // The slide reads only survivors' headers and references, and copies only survivors.
   claim never uses memory.direct_access except [movable.load, movable.store, movable.transfer]
-  claim before movable.load(_, at) { not is_fair or graph.may_read(at, word_size) }
+  claim before movable.load(_, at) { not has_own_roots or graph.may_read(at, word_size) }
   claim before movable.transfer(_, from, _, count) {
-    not is_fair or graph.are_live_bytes(from, count)
+    not has_own_roots or graph.are_live_bytes(from, count)
   }
 
   Report { method, survivors } = @collect(edit roots)
-  proof if is_fair { collecting_keeps_graph(old self, old roots, self, roots) }
+  proof if has_own_roots { collecting_keeps_graph(old self, old roots, self, roots) }
   moved = @slide(edit roots, Stretch { start: 0, end: @arena.memory.size() })
   CompactReport { method, survivors, moved_objects: moved.objects, moved_bytes: moved.bytes }
 }
@@ -391,7 +394,7 @@ pub fn ObjectHeap.compact(edit self, edit roots: [Object]) -> CompactReport {
 // bytes. If all the free bytes together are too few, nothing moves.
 pub fn ObjectHeap.make_room(edit self, edit roots: [Object], size: RoomSize) -> RoomReport {
   spec graph = (old self).graph(old roots)
-  spec is_fair = (old self).is_intact() and every root in old roots { (old self).owns(root) }
+  spec has_own_roots = (old self).is_intact_with(old roots)
 
   // It's one collection, which checks the roots first, and whose report it passes on.
   claim every root in old roots { (old self).is_usable(root) }
@@ -403,7 +406,7 @@ pub fn ObjectHeap.make_room(edit self, edit roots: [Object], size: RoomSize) -> 
     and found.survivors == result.survivors
 
   // The region is the cheapest run in the free list that the collection left.
-  claim if is_fair {
+  claim if has_own_roots {
     any free: List<Stretch> {
       graph.garbage().is_listed_by(free) and any region: Stretch {
         is_choice(free, size, region)
@@ -413,29 +416,29 @@ pub fn ObjectHeap.make_room(edit self, edit roots: [Object], size: RoomSize) -> 
   }
 
   // It says that there's room only if there is, and otherwise all the free bytes are too few.
-  claim if is_fair and result.has_room {
+  claim if has_own_roots and result.has_room {
     size == 0 or any stretch in @arena.stretches() { stretch.size() >= size }
   }
 
-  claim if is_fair and not result.has_room {
+  claim if has_own_roots and not result.has_room {
     @arena.stretches().sum(stretch => stretch.end - stretch.start) < size
   }
 
   // The slide reads only survivors' headers and references, and copies only survivors.
   claim never uses memory.direct_access except [movable.load, movable.store, movable.transfer]
-  claim before movable.load(_, at) { not is_fair or graph.may_read(at, word_size) }
+  claim before movable.load(_, at) { not has_own_roots or graph.may_read(at, word_size) }
   claim before movable.transfer(_, from, _, count) {
-    not is_fair or graph.are_live_bytes(from, count)
+    not has_own_roots or graph.are_live_bytes(from, count)
   }
 
   Report { method, survivors } = @collect(edit roots)
-  proof if is_fair { collecting_keeps_graph(old self, old roots, self, roots) }
+  proof if has_own_roots { collecting_keeps_graph(old self, old roots, self, roots) }
   spec free = @arena.free.stretches
   run = @arena.cheapest_run(size)
   region = run else no_bytes
-  proof if is_fair { room.choice_fits(graph.garbage(), free, size, region) }
+  proof if has_own_roots { room.choice_fits(graph.garbage(), free, size, region) }
   moved = @slide(edit roots, region)
-  proof if is_fair {
+  proof if has_own_roots {
     room_is_made(Move { graph, region }, free, @arena.stretches())
   }
 
@@ -525,21 +528,21 @@ pub fn ObjectHeap.free_bytes(self) -> Size {
 // Slides the survivors in a region down to its start, just after a collection from these roots.
 fn ObjectHeap.slide(edit self, edit roots: [Object], region: Stretch) -> Moved {
   spec move = Move { graph: (old self).graph(old roots), region }
-  spec is_fair = (old self).is_collected(old roots) and move.is_fair()
+  spec can_slide = (old self).is_collected(old roots) and move.is_valid()
   proved require @arena.has_no_buffer()
   claim @arena.has_no_buffer()
   claim @stamp == old @stamp and @collections == old @collections and roots.size == (old roots).size
   claim every i, root in roots { root == Object { ..(old roots)[i], address: root.address } }
-  claim if is_fair { @has_made(move, roots, result.objects, result.bytes) }
+  claim if can_slide { @has_made(move, roots, result.objects, result.bytes) }
 
   plan = @arena.plan_slide(region, proof_only(move.graph)) else {
-    proof if is_fair { staying_put_is_a_move(self, roots, region) }
+    proof if can_slide { staying_put_is_a_move(self, roots, region) }
     return Moved {}
   }
 
-  proof if is_fair { roots_are_kept(self, roots, region) }
+  proof if can_slide { roots_are_kept(self, roots, region) }
   for i, edit root in roots {
-    invariant if is_fair {
+    invariant if can_slide {
       every k in 0..i { roots[k].address == move.new_address((old roots)[k].address) }
     }
 
@@ -548,7 +551,7 @@ fn ObjectHeap.slide(edit self, edit roots: [Object], region: Stretch) -> Moved {
 
   moved = @arena.slide(plan)
   @objects = proof_only(ByteSet.below(move.graph.bytes.size, at => move.is_new_address(at)))
-  proof if is_fair { slide_keeps_intact(old self, old roots, self, roots, region) }
+  proof if can_slide { slide_keeps_intact(old self, old roots, self, roots, region) }
   moved
 }
 

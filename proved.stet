@@ -54,8 +54,8 @@ pub fn reading_data_gives_all_of_it(heap: ObjectHeap, object: Object) -> List<u8
 
 // Whatever is stored there becomes that object's data, and changes nothing else.
 pub fn writing_data_harms_nothing(edit heap: ObjectHeap, object: Object, data: [u8]) {
-  spec is_fair = (old heap).is_intact() and (old heap).owns(object)
-  claim if is_fair {
+  spec has_own_object = (old heap).is_intact() and (old heap).owns(object)
+  claim if has_own_object {
     heap.is_intact() and heap.owns_all_of(old heap) and heap.has_newest_of(old heap)
   }
 
@@ -64,7 +64,7 @@ pub fn writing_data_harms_nothing(edit heap: ObjectHeap, object: Object, data: [
   claim heap.first_stamp() == (old heap).first_stamp() and heap.collections == old heap.collections
 
   heap.bytes(object).copy_from(data)
-  proof if is_fair { data_keeps_intact(old heap, heap, object) }
+  proof if has_own_object { data_keeps_intact(old heap, heap, object) }
 }
 
 // However often a heap has collected, at most one of the first stamps that it might have drawn lets
@@ -89,7 +89,7 @@ pub fn making_room_is_enough(
   references: Count,
   data_size: Count,
 ) -> Bool {
-  claim if (old heap).is_intact() and every root in old roots { (old heap).owns(root) } { result }
+  claim if (old heap).is_intact_with(old roots) { result }
 
   size = 8 + 8 * references + data_size.round_up(8)
   _ = heap.make_room(edit roots, size)
@@ -106,13 +106,14 @@ pub fn trimming_keeps_data(
   data_size: Count,
   seen: Object,
 ) -> Bool {
-  spec is_fair = (old heap).is_intact() and (old heap).owns(object) and (old heap).owns(seen)
-  claim if is_fair { result }
+  spec has_own_objects =
+    (old heap).is_intact() and (old heap).owns(object) and (old heap).owns(seen)
+  claim if has_own_objects { result }
 
   data = reading_data_gives_all_of_it(heap, seen)
   heap.trim(object, data_size)
   kept = if seen.address == object.address { data_size } else { data.size }
-  proof if is_fair { trim_keeps_data(old heap, heap, object, seen, data, kept) }
+  proof if has_own_objects { trim_keeps_data(old heap, heap, object, seen, data, kept) }
   kept <= data.size and reading_data_gives_all_of_it(heap, seen) == data[..kept]
 }
 
@@ -144,10 +145,8 @@ pub fn trimming_gives_room_back(
   data_size: Count,
   edit roots: [Object],
 ) -> Int {
-  spec is_fair = (old heap).is_intact()
-    and (old heap).owns(object)
-    and every root in old roots { (old heap).owns(root) }
-  claim if is_fair {
+  spec has_own_objects = (old heap).is_intact_with(old roots) and (old heap).owns(object)
+  claim if has_own_objects {
     every at in result..(old heap).end_of(object) { heap.is_free(at) }
   }
 

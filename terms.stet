@@ -25,6 +25,11 @@ pub spec fn ObjectHeap.owns(self, object: Object) -> Bool {
     and object.untrimmed_size == header.data_size + @trims.amount(object.address)
 }
 
+// It's intact, and owns the roots. That's all that a collection needs.
+pub spec fn ObjectHeap.is_intact_with(self, roots: [Object]) -> Bool {
+  @is_intact() and every root in roots { @owns(root) }
+}
+
 spec fn ObjectHeap.owns_any(self, object: Object?) -> Bool {
   if object is some(given) { @owns(given) } else { true }
 }
@@ -33,9 +38,8 @@ spec fn ObjectHeap.owns_any(self, object: Object?) -> Bool {
 // cover exactly the other bytes.
 spec fn ObjectHeap.is_collected(self, roots: [Object]) -> Bool {
   graph = @graph(roots)
-  @is_intact()
+  @is_intact_with(roots)
     and @has_no_trims()
-    and (every root in roots { @owns(root) })
     and (every at: Int { @objects.has(at) == graph.is_live(at) })
     and graph.garbage().is_listed_by(@arena.stretches())
 }

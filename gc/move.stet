@@ -32,7 +32,7 @@ pub spec fn Move.new_address(self, at: Int) -> Int {
 
 // The heap is sound, and the region is either empty, or starts and ends where a free stretch or the
 // heap does.
-pub spec fn Move.is_fair(self) -> Bool {
+pub spec fn Move.is_valid(self) -> Bool {
   (start, end, free) = (@region.start, @region.end, @graph.garbage())
   @graph.is_sound()
     and end <= @graph.bytes.size

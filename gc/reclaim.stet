@@ -42,13 +42,13 @@ pub fn Arena.cheapest_run(self, size: Int) -> Stretch? {
 // Plans to slide the survivors in a region, or returns none if they're in place already.
 pub fn Arena.plan_slide(self, region: Stretch, graph: ProofOnly<Graph>) -> Slide? {
   spec move = Move { graph, region }
-  spec is_fair = move.is_fair() and graph.garbage().is_listed_by(@stretches())
+  spec can_slide = move.is_valid() and graph.garbage().is_listed_by(@stretches())
   proved require @has_no_buffer() and graph.bytes.size == @memory.size()
   claim if result is some(plan) {
-    identical(plan.move(), move) and (not is_fair or plan.is_right())
+    identical(plan.move(), move) and (not can_slide or plan.is_right())
   }
 
-  claim if is_fair and result is none { move.stays_put() }
+  claim if can_slide and result is none { move.stays_put() }
 
   Slide.plan(@free.stretches, @memory.size(), region, graph)
 }

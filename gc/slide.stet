@@ -43,16 +43,16 @@ pub fn Slide.plan(
   require region.end <= heap_size
 
   spec move = Move { graph, region }
-  spec is_fair = move.is_fair() and graph.garbage().is_listed_by(free)
+  spec can_slide = move.is_valid() and graph.garbage().is_listed_by(free)
   proved require are_apart(free) and heap_size == graph.bytes.size
   claim if result is some(slide) {
-    identical(slide.move(), move) and (not is_fair or slide.is_right())
+    identical(slide.move(), move) and (not can_slide or slide.is_right())
   }
 
-  claim if is_fair and result is none { move.stays_put() }
+  claim if can_slide and result is none { move.stays_put() }
 
   if not free.any(stretch => region.has(stretch.end)) {
-    proof if is_fair { nothing_to_move(move, free) }
+    proof if can_slide { nothing_to_move(move, free) }
     return none
   }
 
@@ -64,20 +64,20 @@ pub fn Slide.plan(
       block.start == block_start(free, k) and block.end == free[k].start
     }
 
-    invariant if is_fair {
+    invariant if can_slide {
       move.new_address(start) == start - distance and every block in blocks {
         move.new_address(block.start) == block.start - block.distance
       }
     }
 
-    proof if is_fair { passing_a_stretch(move, free, i) }
+    proof if can_slide { passing_a_stretch(move, free, i) }
     blocks.push(Block { start, end: stretch.start, distance })
     start = stretch.end
     distance = if region.has(start) { distance + stretch.size() } else { 0 }
   }
 
   blocks.push(Block { start, end: heap_size, distance })
-  proof if is_fair { blocks_are_right(move, free, blocks) }
+  proof if can_slide { blocks_are_right(move, free, blocks) }
   index = BlockIndex.new(blocks, heap_size)
   Slide { region, blocks, index, graph }
 }
@@ -92,15 +92,15 @@ pub fn Slide.new_address(self, address: Size) -> Size {
 
 // Points every survivor's references at their targets' new addresses, and then moves the blocks.
 pub fn Slide.run(self, edit memory: any Movable) -> Moved {
-  spec is_fair = @is_right() and (old memory).all_bytes() == @graph.bytes
-  claim if is_fair {
+  spec fits_heap = @is_right() and (old memory).all_bytes() == @graph.bytes
+  claim if fits_heap {
     @move().carries_all(memory.all_bytes()) and @move().moves(result.objects, result.bytes)
   }
 
   objects = @relink_all(edit memory)
   spec relinked = memory.all_bytes()
   bytes = @move_blocks(edit memory)
-  proof if is_fair { moving_carries_all(@move(), relinked, memory.all_bytes()) }
+  proof if fits_heap { moving_carries_all(@move(), relinked, memory.all_bytes()) }
   Moved { objects, bytes }
 }
 
@@ -134,20 +134,20 @@ pub fn Slide.list_free(self, edit found: FreeList) {
 // Returns how many objects are going to move.
 fn Slide.relink_all(self, edit memory: any Movable) -> Size {
   spec move = @move()
-  spec is_fair = @is_right() and (old memory).all_bytes() == @graph.bytes
-  claim if is_fair {
+  spec fits_heap = @is_right() and (old memory).all_bytes() == @graph.bytes
+  claim if fits_heap {
     is_relinked(move, memory.all_bytes(), @graph.bytes.size)
       and result == move.moved_objects().count(0, @graph.bytes.size)
   }
 
   var moving: Size = 0
   for i, block in @blocks {
-    invariant if is_fair {
+    invariant if fits_heap {
       is_relinked(move, memory.all_bytes(), passed(@blocks, i))
         and moving == move.moved_objects().count(0, passed(@blocks, i))
     }
 
-    proof if is_fair { gap_has_nothing(move, @blocks, i, memory.all_bytes()) }
+    proof if fits_heap { gap_has_nothing(move, @blocks, i, memory.all_bytes()) }
     count = @relink_block(edit memory, block)
     if block.distance > 0 { moving += count }
   }
@@ -158,24 +158,24 @@ fn Slide.relink_all(self, edit memory: any Movable) -> Size {
 // Returns how many objects the block has.
 fn Slide.relink_block(self, edit memory: any Movable, block: Block) -> Size {
   spec move = @move()
-  spec is_fair = @is_right()
+  spec is_next_block = @is_right()
     and is_block(move, block)
     and is_relinked(move, (old memory).all_bytes(), block.start)
-  claim if is_fair {
+  claim if is_next_block {
     is_relinked(move, memory.all_bytes(), block.end) and has_counted(move, block, block.end, result)
   }
 
-  proof if is_fair { block_begins(move, block) }
+  proof if is_next_block { block_begins(move, block) }
   var object = block.start, count: Size = 0
   while object < block.end {
-    invariant if is_fair {
+    invariant if is_next_block {
       block.start <= object <= block.end
         and (object == block.end or @graph.is_live(object))
         and is_relinked(move, memory.all_bytes(), object)
         and has_counted(move, block, object, count)
     }
 
-    proof if is_fair { block_goes_on(move, block, object, count) }
+    proof if is_next_block { block_goes_on(move, block, object, count) }
     object += @relink_object(edit memory, object)
     count += 1
   }
@@ -186,36 +186,36 @@ fn Slide.relink_block(self, edit memory: any Movable, block: Block) -> Size {
 // Returns the object's size.
 inline fn Slide.relink_object(self, edit memory: any Movable, object: Size) -> Size {
   spec move = @move()
-  spec is_fair =
+  spec is_next_object =
     @is_right() and @graph.is_live(object) and is_relinked(move, (old memory).all_bytes(), object)
-  claim if is_fair {
+  claim if is_next_object {
     object + result == @graph.end(object) and is_relinked(move, memory.all_bytes(), object + result)
   }
 
-  proof if is_fair { object_begins(move, memory.all_bytes(), object) }
+  proof if is_next_object { object_begins(move, memory.all_bytes(), object) }
   shape = Shape.from_header(memory.read_word(object))
-  prove if is_fair {
+  prove if is_next_object {
     shape.references == @graph.reference_count(object)
       and object + shape.size() == @graph.end(object)
   }
 
   for i in 0..Int(shape.references) {
-    invariant if is_fair {
+    invariant if is_next_object {
       is_relinked(move, memory.all_bytes(), object + word_size * (1 + i))
     }
 
     slot = object + word_size * (1 + i)
     spec before = memory.all_bytes()
-    proof if is_fair { slot_is_ready(move, before, object, slot) }
+    proof if is_next_object { slot_is_ready(move, before, object, slot) }
     reference = memory.read_word(slot)
     if reference != no_reference and @region.has(target_of(reference)) {
       memory.write_word(slot, retarget(reference, @new_address(target_of(reference))))
     }
 
-    proof if is_fair { slot_is_done(move, before, memory.all_bytes(), object, slot) }
+    proof if is_next_object { slot_is_done(move, before, memory.all_bytes(), object, slot) }
   }
 
-  proof if is_fair { object_ends(move, memory.all_bytes(), object) }
+  proof if is_next_object { object_ends(move, memory.all_bytes(), object) }
   shape.size()
 }
 
@@ -223,15 +223,15 @@ inline fn Slide.relink_object(self, edit memory: any Movable, object: Size) -> S
 fn Slide.move_blocks(self, edit memory: any Movable) -> Size {
   spec move = @move()
   spec before = (old memory).all_bytes()
-  spec is_fair = @is_right() and before.size == @graph.bytes.size
-  claim if is_fair {
+  spec fits_size = @is_right() and before.size == @graph.bytes.size
+  claim if fits_size {
     has_moved(move, before, memory.all_bytes(), before.size)
       and result == move.moved_bytes().count(0, before.size)
   }
 
   var moved: Size = 0
   for i, block in @blocks {
-    invariant if is_fair {
+    invariant if fits_size {
       has_moved(move, before, memory.all_bytes(), passed(@blocks, i))
         and moved == move.moved_bytes().count(0, passed(@blocks, i))
     }
@@ -242,7 +242,7 @@ fn Slide.move_blocks(self, edit memory: any Movable) -> Size {
       moved += block.end - block.start
     }
 
-    proof if is_fair {
+    proof if fits_size {
       block_has_moved(move, @blocks, i, before, earlier, memory.all_bytes())
     }
   }

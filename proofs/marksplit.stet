@@ -318,7 +318,7 @@ pub proof fn trim_keeps_data(
 proof fn intact_is_sound(heap: ObjectHeap, roots: [Object]) {
   spec graph = heap.graph(roots)
 
-  require heap.is_intact(), every root in roots { heap.owns(root) }
+  require heap.is_intact_with(roots)
 
   claim graph.is_sound()
   claim every object: Int {
@@ -368,7 +368,7 @@ proof fn collecting_keeps_graph(
   after: ObjectHeap,
   roots: [Object],
 ) {
-  require before.is_intact(), every root in given { before.owns(root) }
+  require before.is_intact_with(given)
   require after.contents() == before.contents(), roots.size == given.size
   require every i, root in roots {
     root.address == given[i].address and root.references == given[i].references
@@ -382,7 +382,7 @@ proof fn collecting_keeps_graph(
 proof fn roots_are_kept(heap: ObjectHeap, roots: [Object], region: Stretch) {
   spec move = Move { graph: heap.graph(roots), region }
 
-  require heap.is_collected(roots), move.is_fair()
+  require heap.is_collected(roots), move.is_valid()
 
   claim every i in 0..roots.size { move.is_kept(roots[i].address) }
 }
@@ -390,7 +390,7 @@ proof fn roots_are_kept(heap: ObjectHeap, roots: [Object], region: Stretch) {
 proof fn staying_put_is_a_move(heap: ObjectHeap, roots: [Object], region: Stretch) {
   spec move = Move { graph: heap.graph(roots), region }
 
-  require heap.is_collected(roots), move.is_fair(), move.stays_put()
+  require heap.is_collected(roots), move.is_valid(), move.stays_put()
 
   claim heap.has_made(move, roots, 0, 0)
 
@@ -432,7 +432,7 @@ proof fn slide_keeps_intact(
   spec move = Move { graph: before.graph(given), region }
   spec graph = after.graph(roots)
 
-  require before.is_collected(given), move.is_fair(), move.carries_all(after.contents())
+  require before.is_collected(given), move.is_valid(), move.carries_all(after.contents())
   require after.arena.has_no_buffer(),
     after.arena.mapped >= before.arena.mapped,
     after.has_no_trims()

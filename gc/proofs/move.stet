@@ -3,18 +3,18 @@
 part of move
 
 pub proof fn bytes_keep_order(move: Move, low: Int, high: Int) {
-  require move.is_fair(), move.is_kept(low), low < high
+  require move.is_valid(), move.is_kept(low), low < high
   claim move.new_address(low) < move.new_address(high)
 }
 
 pub proof fn object_is_kept(move: Move, object: Int) {
-  require move.is_fair(), move.graph.is_live(object), Int.min_value() <= object <= Int.max_value()
+  require move.is_valid(), move.graph.is_live(object), Int.min_value() <= object <= Int.max_value()
   claim 0 <= object and object % 8 == 0 and move.graph.end(object) <= move.graph.bytes.size
   claim every at in object..move.graph.end(object) { move.is_kept(at) }
 }
 
 pub proof fn object_moves_whole(move: Move, object: Int) {
-  require move.is_fair(), move.graph.is_live(object), Int.min_value() <= object <= Int.max_value()
+  require move.is_valid(), move.graph.is_live(object), Int.min_value() <= object <= Int.max_value()
   claim 0 <= move.new_address(object) <= object and move.new_address(object) % 8 == 0
   claim every at in object..move.graph.end(object) {
     move.new_address(at) == move.new_address(object) + (at - object)
@@ -28,7 +28,7 @@ pub proof fn object_moves_whole(move: Move, object: Int) {
 }
 
 proof fn objects_keep_order(move: Move) {
-  require move.is_fair()
+  require move.is_valid()
   claim move.keeps_order()
 
   prove every low: Int {
@@ -47,7 +47,7 @@ proof fn links_are_kept(move: Move, after: Graph, object: Size) {
   spec graph = move.graph
   spec moved = move.new_address(object)
 
-  require move.is_fair(), graph.is_live(object), move.carries(object, after.bytes)
+  require move.is_valid(), graph.is_live(object), move.carries(object, after.bytes)
 
   claim after.end(moved) - moved == graph.end(object) - object
   claim every reference: u64 {
@@ -77,7 +77,7 @@ proof fn links_are_kept(move: Move, after: Graph, object: Size) {
 
 // Each reference of a carried object leads to where a survivor has gone, and is exact.
 proof fn targets_are_carried(move: Move, after: Graph, object: Size, followed: u64) {
-  require move.is_fair(), move.carries_all(after.bytes), move.graph.is_live(object)
+  require move.is_valid(), move.carries_all(after.bytes), move.graph.is_live(object)
   require after.refers(move.new_address(object), followed)
   claim move.is_new_address(target(followed)) and after.is_exact(followed)
 
@@ -93,7 +93,7 @@ proof fn targets_are_carried(move: Move, after: Graph, object: Size, followed: u
 }
 
 proof fn roots_are_carried(move: Move, after: Graph) {
-  require move.is_fair(), move.carries_all(after.bytes), move.renews(after.roots)
+  require move.is_valid(), move.carries_all(after.bytes), move.renews(after.roots)
   claim every i in 0..after.roots.size {
     move.graph.is_live(target(move.graph.roots[i]))
       and target(after.roots[i]) == move.new_address(target(move.graph.roots[i]))
@@ -102,7 +102,7 @@ proof fn roots_are_carried(move: Move, after: Graph) {
 }
 
 proof fn nothing_is_gained(move: Move, after: Graph) {
-  require move.is_fair(), move.carries_all(after.bytes), move.renews(after.roots)
+  require move.is_valid(), move.carries_all(after.bytes), move.renews(after.roots)
   claim every at: Int {
     if after.is_live(at) { move.is_new_address(at) }
   }
@@ -123,7 +123,7 @@ proof fn nothing_is_gained(move: Move, after: Graph) {
 }
 
 proof fn target_is_reached(move: Move, after: Graph, object: Size, reference: u64) {
-  require move.is_fair(), move.carries_all(after.bytes), move.graph.is_live(object)
+  require move.is_valid(), move.carries_all(after.bytes), move.graph.is_live(object)
   require after.is_live(move.new_address(object)), move.graph.refers(object, reference)
   claim after.is_live(move.new_address(target(reference)))
     and target(reference) < move.graph.bytes.size
@@ -133,7 +133,7 @@ proof fn target_is_reached(move: Move, after: Graph, object: Size, reference: u6
 }
 
 proof fn nothing_is_lost(move: Move, after: Graph) {
-  require move.is_fair(), move.carries_all(after.bytes), move.renews(after.roots)
+  require move.is_valid(), move.carries_all(after.bytes), move.renews(after.roots)
   claim every object: Int {
     if move.graph.is_live(object) { after.is_live(move.new_address(object)) }
   }
@@ -168,7 +168,7 @@ spec fn is_sound_at(graph: Graph, object: Int) -> Bool {
 }
 
 proof fn carried_is_sound(move: Move, after: Graph, object: Int) {
-  require move.is_fair(),
+  require move.is_valid(),
     move.gives(after),
     move.graph.is_live(object),
     Int.min_value() <= object <= Int.max_value()
@@ -184,7 +184,7 @@ proof fn carried_is_sound(move: Move, after: Graph, object: Int) {
 }
 
 pub proof fn moving_keeps_graph(move: Move, after: Graph) {
-  require move.is_fair(), move.carries_all(after.bytes), move.renews(after.roots)
+  require move.is_valid(), move.carries_all(after.bytes), move.renews(after.roots)
   claim move.gives(after) and after.is_sound()
 
   nothing_is_gained(move, after)
@@ -204,7 +204,7 @@ pub spec fn Move.is_filled(self, at: Int) -> Bool {
 }
 
 proof fn packing_leaves_no_gap(move: Move, end: Int, at: Int) {
-  require move.is_fair(), move.region.start <= end <= move.region.end
+  require move.is_valid(), move.region.start <= end <= move.region.end
   require move.region.start <= at < end - move.graph.garbage().count(move.region.start, end)
   decreases end
   claim move.is_filled(at)
@@ -215,7 +215,7 @@ proof fn packing_leaves_no_gap(move: Move, end: Int, at: Int) {
 }
 
 pub proof fn unfilled_is_free(move: Move) {
-  require move.is_fair()
+  require move.is_valid()
   claim every at: Int {
     move.leaves_free(at) == (0 <= at < move.graph.bytes.size and not move.is_filled(at))
   }
@@ -228,7 +228,7 @@ pub proof fn unfilled_is_free(move: Move) {
 pub proof fn garbage_after(move: Move, after: Graph) {
   spec graph = move.graph
 
-  require move.is_fair(), move.gives(after)
+  require move.is_valid(), move.gives(after)
 
   claim every at: Int { after.garbage().has(at) == move.leaves_free(at) }
 
@@ -256,7 +256,7 @@ pub proof fn garbage_after(move: Move, after: Graph) {
 proof fn staying_put_carries(move: Move, object: Int) {
   spec graph = move.graph
 
-  require move.is_fair(),
+  require move.is_valid(),
     move.stays_put(),
     graph.is_live(object),
     Int.min_value() <= object <= Int.max_value()
@@ -270,7 +270,7 @@ proof fn staying_put_carries(move: Move, object: Int) {
 pub proof fn staying_put_changes_nothing(move: Move) {
   spec graph = move.graph
 
-  require move.is_fair(), move.stays_put()
+  require move.is_valid(), move.stays_put()
 
   claim move.gives(graph) and move.moves(0, 0)
   claim every at: Int { graph.garbage().has(at) == move.leaves_free(at) }

@@ -25,7 +25,7 @@ spec fn passed(blocks: [Block], count: Int) -> Int {
 }
 
 spec fn describes(blocks: [Block], move: Move) -> Bool {
-  move.is_fair()
+  move.is_valid()
     and are_in_order(blocks)
     and blocks.size > 0
     and blocks[0].start == 0
@@ -44,7 +44,7 @@ spec fn block_end(move: Move, free: [Stretch], i: Int) -> Int {
 }
 
 proof fn passing_a_stretch(move: Move, free: [Stretch], i: Int) {
-  require move.is_fair(), move.graph.garbage().is_listed_by(free), 0 <= i < free.size
+  require move.is_valid(), move.graph.garbage().is_listed_by(free), 0 <= i < free.size
   claim if move.region.has(free[i].end) {
     free[i].end - move.new_address(free[i].end)
       == block_start(free, i) - move.new_address(block_start(free, i)) + free[i].size()
@@ -60,7 +60,7 @@ proof fn passing_a_stretch(move: Move, free: [Stretch], i: Int) {
 }
 
 proof fn blocks_are_right(move: Move, free: [Stretch], blocks: [Block]) {
-  require move.is_fair(),
+  require move.is_valid(),
     move.graph.garbage().is_listed_by(free),
     blocks.size == free.size + 1,
     are_in_order(blocks)
@@ -74,7 +74,7 @@ proof fn blocks_are_right(move: Move, free: [Stretch], blocks: [Block]) {
 }
 
 proof fn nothing_to_move(move: Move, free: [Stretch]) {
-  require move.is_fair(), move.graph.garbage().is_listed_by(free)
+  require move.is_valid(), move.graph.garbage().is_listed_by(free)
   require every stretch in free { not move.region.has(stretch.end) }
   claim move.stays_put()
 }
@@ -165,14 +165,14 @@ spec fn has_counted(move: Move, block: Block, end: Int, count: Int) -> Bool {
 }
 
 proof fn block_begins(move: Move, block: Block) {
-  require move.is_fair(), is_block(move, block)
+  require move.is_valid(), is_block(move, block)
   claim block.start == block.end or move.graph.is_live(block.start)
 }
 
 proof fn block_goes_on(move: Move, block: Block, object: Size, count: Int) {
   spec end = move.graph.end(object)
 
-  require move.is_fair(), is_block(move, block), block.start <= object < block.end
+  require move.is_valid(), is_block(move, block), block.start <= object < block.end
   require move.graph.is_live(object), has_counted(move, block, object, count)
 
   claim end == block.end or (end < block.end and move.graph.is_live(end))
@@ -185,7 +185,7 @@ proof fn block_goes_on(move: Move, block: Block, object: Size, count: Int) {
 }
 
 proof fn slots_are_apart(move: Move, object: Size) {
-  require move.is_fair(), move.graph.is_live(object)
+  require move.is_valid(), move.graph.is_live(object)
   claim object % 8 == 0 and move.graph.end(object) <= move.graph.bytes.size
   claim every at in object..move.graph.end(object) {
     is_in_slot(move.graph, at) == (object + 8 <= at < move.graph.slots_end(object))
@@ -193,12 +193,12 @@ proof fn slots_are_apart(move: Move, object: Size) {
 }
 
 proof fn object_begins(move: Move, bytes: [u8], object: Size) {
-  require move.is_fair(), move.graph.is_live(object), is_relinked(move, bytes, object)
+  require move.is_valid(), move.graph.is_live(object), is_relinked(move, bytes, object)
   claim word_at(bytes, object) == move.graph.word(object) and is_relinked(move, bytes, object + 8)
 }
 
 proof fn object_ends(move: Move, bytes: [u8], object: Size) {
-  require move.is_fair(),
+  require move.is_valid(),
     move.graph.is_live(object),
     is_relinked(move, bytes, move.graph.slots_end(object))
   claim is_relinked(move, bytes, move.graph.end(object))
@@ -207,7 +207,7 @@ proof fn object_ends(move: Move, bytes: [u8], object: Size) {
 proof fn slot_is_ready(move: Move, bytes: [u8], object: Size, slot: Int) {
   spec reference = move.graph.word(slot)
 
-  require move.is_fair(), move.graph.is_live(object), is_relinked(move, bytes, slot)
+  require move.is_valid(), move.graph.is_live(object), is_relinked(move, bytes, slot)
   require object + 8 <= slot < move.graph.slots_end(object), (slot - object) % 8 == 0
 
   claim word_at(bytes, slot) == reference
@@ -217,7 +217,7 @@ proof fn slot_is_ready(move: Move, bytes: [u8], object: Size, slot: Int) {
 }
 
 proof fn slot_is_done(move: Move, before: [u8], after: [u8], object: Size, slot: Int) {
-  require move.is_fair(), move.graph.is_live(object), is_relinked(move, before, slot)
+  require move.is_valid(), move.graph.is_live(object), is_relinked(move, before, slot)
   require object + 8 <= slot < move.graph.slots_end(object), (slot - object) % 8 == 0
   require after.size == before.size,
     every at, byte in before { slot <= at < slot + 8 or after[at] == byte }
@@ -272,7 +272,7 @@ proof fn block_has_moved(
 }
 
 proof fn moving_carries(move: Move, relinked: [u8], after: [u8], object: Size) {
-  require move.is_fair(),
+  require move.is_valid(),
     is_relinked(move, relinked, relinked.size),
     has_moved(move, relinked, after, relinked.size)
   require move.graph.is_live(object)
@@ -291,7 +291,7 @@ proof fn moving_carries(move: Move, relinked: [u8], after: [u8], object: Size) {
 }
 
 proof fn moving_carries_all(move: Move, relinked: [u8], after: [u8]) {
-  require move.is_fair(),
+  require move.is_valid(),
     is_relinked(move, relinked, relinked.size),
     has_moved(move, relinked, after, relinked.size)
   claim move.carries_all(after)
