@@ -287,10 +287,11 @@ pub fn ObjectHeap.collect(edit self, edit roots: [Object]) -> Report {
   }
 
   // The free stretches cover exactly the bytes outside the live objects, and no two touch.
-  claim if has_own_roots { is_outcome(graph, result, @arena.stretches()) }
   claim if has_own_roots {
-    @is_intact() and every at: Int { @objects.has(at) == graph.is_live(at) }
+    graph.is_sound() and is_outcome(graph, result, @arena.stretches())
   }
+
+  claim if has_own_roots { @is_collected(roots) and identical(@graph(roots), graph) }
 
   // It switches only when the workspace is full, and a survivor would split a stretch.
   claim (result.method is :bitmap) == Bitmap.from_workspace called
@@ -302,18 +303,7 @@ pub fn ObjectHeap.collect(edit self, edit roots: [Object]) -> Report {
   // No byte changes and no object moves. The roots stay usable, and no other Object does.
   claim @contents() == graph.bytes and @collections == old @collections + 1
   claim every i, root in roots {
-    given = (old roots)[i]
-    untrimmed_size = if (old @trims).is_empty() {
-      given.untrimmed_size
-    } else {
-      @shape_at(root.address).data_size
-    }
-
-    root == Object { ..given, stamp: @stamp, untrimmed_size }
-  }
-
-  claim if has_own_roots {
-    every root in roots { @owns(root) }
+    root == Object { ..(old self).settled((old roots)[i]), stamp: @stamp }
   }
 
   // So whatever was trimmed is free now.
@@ -332,27 +322,13 @@ pub fn ObjectHeap.collect(edit self, edit roots: [Object]) -> Report {
   report = @arena.collect(references, edit @workspace)
   @objects = proof_only(ByteSet.below(graph.bytes.size, at => graph.is_live(at)))
   @unfreed = proof_only(ByteSet.empty())
-
-  // Every older Object expires, so the roots can now carry their trimmed sizes.
-  if not @trims.is_empty() {
-    var memory = @arena.memory.for_tracing(references)
-    proof if graph.is_sound() { graphs.roots_are_live(graph) }
-    for i, edit root in roots {
-      invariant every k in 0..i {
-        roots[k].untrimmed_size == @shape_at(roots[k].address).data_size
-      }
-
-      @trims.renew(edit root.untrimmed_size, memory.header(root.address).data_size)
-    }
-
-    @trims.clear()
-  }
-
-  proof if has_own_roots { collection_keeps_intact(old self, self, graph) }
+  @settle_trims(edit roots, references)
+  proof if has_own_roots { sound_is_intact(self, graph) }
 
   @collections += 1
   @stamp += 1
   for edit root in roots { root.stamp = @stamp }
+  proof if has_own_roots { collecting_keeps_graph(old self, old roots, self, roots) }
   report
 }
 
@@ -385,7 +361,6 @@ pub fn ObjectHeap.compact(edit self, edit roots: [Object]) -> CompactReport {
   }
 
   Report { method, survivors } = @collect(edit roots)
-  proof if has_own_roots { collecting_keeps_graph(old self, old roots, self, roots) }
   moved = @slide(edit roots, Stretch { start: 0, end: @arena.memory.size() })
   CompactReport { method, survivors, moved_objects: moved.objects, moved_bytes: moved.bytes }
 }
@@ -432,7 +407,6 @@ pub fn ObjectHeap.make_room(edit self, edit roots: [Object], size: RoomSize) -> 
   }
 
   Report { method, survivors } = @collect(edit roots)
-  proof if has_own_roots { collecting_keeps_graph(old self, old roots, self, roots) }
   spec free = @arena.free.stretches
   run = @arena.cheapest_run(size)
   region = run else no_bytes
@@ -523,6 +497,28 @@ pub fn ObjectHeap.free_bytes(self) -> Size {
   claim result == @arena.stretches().sum(stretch => stretch.end - stretch.start)
 
   @arena.free_bytes()
+}
+
+// Gives the roots their trimmed sizes, and forgets the trims. Only a collection can do that, since
+// it expires every other Object. The references are the ones that it traced from.
+fn ObjectHeap.settle_trims(edit self, edit roots: [Object], references: [u64]) {
+  proved require references == @graph(roots).roots
+  proved require every root in roots { root.address < 1 << 56 }
+  claim @trims.is_empty()
+  claim every i, root in roots { root == (old self).settled((old roots)[i]) }
+
+  if @trims.is_empty() { return }
+  var memory = @arena.memory.for_tracing(references)
+  proof if memory.graph().is_sound() { graphs.roots_are_live(memory.graph()) }
+  for i, edit root in roots {
+    invariant every k in 0..i {
+      roots[k].untrimmed_size == @shape_at(roots[k].address).data_size
+    }
+
+    @trims.renew(edit root.untrimmed_size, memory.header(root.address).data_size)
+  }
+
+  @trims.clear()
 }
 
 // Slides the survivors in a region down to its start, just after a collection from these roots.

@@ -166,6 +166,12 @@ spec fn ObjectHeap.data_size(self, object: Object) -> Int {
   }
 }
 
+// The Object as it would be if its object had always had the size that it has now.
+spec fn ObjectHeap.settled(self, object: Object) -> Object {
+  if @trims.is_empty() { return object }
+  Object { ..object, untrimmed_size: @shape_at(object.address).data_size }
+}
+
 // The heap holds these bytes as the whole of an object's data.
 pub spec fn ObjectHeap.has_data(self, object: Object, data: [u8]) -> Bool {
   start = object.address + word_size * (1 + Int(object.references))

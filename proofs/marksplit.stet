@@ -335,31 +335,29 @@ proof fn intact_is_sound(heap: ObjectHeap, roots: [Object]) {
   graphs.roots_are_live(graph)
 }
 
-proof fn collection_keeps_intact(before: ObjectHeap, after: ObjectHeap, graph: Graph) {
-  require before.is_intact(),
-    graph.bytes == before.contents(),
-    after.contents() == before.contents()
+// A sound heap is intact if it has just the live objects.
+proof fn sound_is_intact(heap: ObjectHeap, graph: Graph) {
+  require graph.is_sound(),
+    graph.bytes == heap.contents(),
+    heap.arena.has_no_buffer(),
+    heap.has_no_trims()
+  require every object: Int { heap.objects.has(object) == graph.is_live(object) }
   require every object: Int {
-    if graph.is_live(object) { before.objects.has(object) }
+    if graph.is_live(object) { graph.end(object) <= heap.arena.mapped }
   }
 
-  require every object: Int { after.objects.has(object) == graph.is_live(object) }
-  require graph.garbage().is_listed_by(after.arena.stretches())
-  require after.arena.mapped >= before.arena.mapped, after.arena.has_no_buffer()
-  require after.has_no_trims()
-  claim after.is_intact()
+  require graph.garbage().is_listed_by(heap.arena.stretches())
+  claim heap.is_intact()
 
   prove every object: Int {
     every at in object + word_size..graph.slots_end(object) {
       if graph.is_live(object) and at % word_size == 0 and graph.word(at) != 0 {
-        graph.is_live(graphs.target(graph.word(at)))
+        graph.is_live_reference(graph.word(at))
       }
     }
   } by {
-    graphs.target_is_live(graph, object, graph.word(at))
+    graphs.live_object_fits(graph, object)
   }
-
-  prove every at: Int { after.is_in_object(at) == graph.is_live_byte(at) }
 }
 
 proof fn collecting_keeps_graph(
@@ -395,31 +393,6 @@ proof fn staying_put_is_a_move(heap: ObjectHeap, roots: [Object], region: Stretc
   claim heap.has_made(move, roots, 0, 0)
 
   moves.staying_put_changes_nothing(move)
-}
-
-// A sound heap is intact if it has just the live objects.
-proof fn sound_is_intact(heap: ObjectHeap, graph: Graph) {
-  require graph.is_sound(),
-    graph.bytes == heap.contents(),
-    heap.arena.has_no_buffer(),
-    heap.has_no_trims()
-  require every object: Int { heap.objects.has(object) == graph.is_live(object) }
-  require every object: Int {
-    if graph.is_live(object) { graph.end(object) <= heap.arena.mapped }
-  }
-
-  require graph.garbage().is_listed_by(heap.arena.stretches())
-  claim heap.is_intact()
-
-  prove every object: Int {
-    every at in object + word_size..graph.slots_end(object) {
-      if graph.is_live(object) and at % word_size == 0 and graph.word(at) != 0 {
-        graph.is_live_reference(graph.word(at))
-      }
-    }
-  } by {
-    graphs.live_object_fits(graph, object)
-  }
 }
 
 proof fn slide_keeps_intact(
