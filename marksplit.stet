@@ -100,6 +100,11 @@ pub unique type ObjectHeap {
     @collections == old @collections
   }
 
+  // A slide works from the free list that a collection in the same call has left.
+  claim every pub method except [bytes] {
+    before ObjectHeap.slide(_, _, _) { ObjectHeap.collect returned _ }
+  }
+
   // Those that are left out take Objects, and do the same if the heap owns those.
   claim every pub method except [collect, compact, make_room, set_reference, trim, bytes] {
     if (old self).is_intact() { @is_intact() }
@@ -339,26 +344,18 @@ pub fn ObjectHeap.compact(edit self, edit roots: [Object]) -> CompactReport {
   spec has_own_roots = (old self).is_intact_with(old roots)
   spec move = Move { graph, region: Stretch { start: 0, end: (old @arena).memory.size() } }
 
-  // It's one collection, which checks the roots first, and whose report it passes on.
-  claim every root in old roots { (old self).is_usable(root) }
-  claim @collections == old @collections + 1 and every root in roots { @is_usable(root) }
-  claim @arena.has_no_buffer()
-  claim before ObjectHeap.slide(_, _, _) { ObjectHeap.collect returned _ }
-  claim last ObjectHeap.collect(_, _) returned found
-    and found.method == result.method
-    and found.survivors == result.survivors
+  claim @is_one_collection_after(old self, old roots, roots)
+  claim passes_on_report(result.method, result.survivors)
 
   // The whole heap is the region, so all its free bytes end up in one stretch at the top.
   claim if has_own_roots {
     @has_made(move, roots, result.moved_objects, result.moved_bytes)
   }
 
-  // The slide reads only survivors' headers and references, and copies only survivors.
+  // It touches no dead object. Stet can't give these rules a name, so `make_room` has them too.
   claim never uses memory.direct_access except [movable.load, movable.store, movable.transfer]
-  claim before movable.load(_, at) { not has_own_roots or graph.may_read(at, word_size) }
-  claim before movable.transfer(_, from, _, count) {
-    not has_own_roots or graph.are_live_bytes(from, count)
-  }
+  claim before movable.load(_, at) { (old self).may_read(old roots, at) }
+  claim before movable.transfer(_, from, _, count) { (old self).may_copy(old roots, from, count) }
 
   Report { method, survivors } = @collect(edit roots)
   moved = @slide(edit roots, Stretch { start: 0, end: @arena.memory.size() })
@@ -371,14 +368,8 @@ pub fn ObjectHeap.make_room(edit self, edit roots: [Object], size: RoomSize) -> 
   spec graph = (old self).graph(old roots)
   spec has_own_roots = (old self).is_intact_with(old roots)
 
-  // It's one collection, which checks the roots first, and whose report it passes on.
-  claim every root in old roots { (old self).is_usable(root) }
-  claim @collections == old @collections + 1 and every root in roots { @is_usable(root) }
-  claim @arena.has_no_buffer()
-  claim before ObjectHeap.slide(_, _, _) { ObjectHeap.collect returned _ }
-  claim last ObjectHeap.collect(_, _) returned found
-    and found.method == result.method
-    and found.survivors == result.survivors
+  claim @is_one_collection_after(old self, old roots, roots)
+  claim passes_on_report(result.method, result.survivors)
 
   // The region is the cheapest run in the free list that the collection left.
   claim if has_own_roots {
@@ -399,12 +390,10 @@ pub fn ObjectHeap.make_room(edit self, edit roots: [Object], size: RoomSize) -> 
     @arena.stretches().sum(stretch => stretch.end - stretch.start) < size
   }
 
-  // The slide reads only survivors' headers and references, and copies only survivors.
+  // It touches no dead object.
   claim never uses memory.direct_access except [movable.load, movable.store, movable.transfer]
-  claim before movable.load(_, at) { not has_own_roots or graph.may_read(at, word_size) }
-  claim before movable.transfer(_, from, _, count) {
-    not has_own_roots or graph.are_live_bytes(from, count)
-  }
+  claim before movable.load(_, at) { (old self).may_read(old roots, at) }
+  claim before movable.transfer(_, from, _, count) { (old self).may_copy(old roots, from, count) }
 
   Report { method, survivors } = @collect(edit roots)
   spec free = @arena.free.stretches

@@ -59,6 +59,37 @@ spec fn ObjectHeap.has_made(
     and every at: Int { covers(@arena.stretches(), at) == move.leaves_free(at) }
 }
 
+// There's been just one collection since an earlier heap. The roots that it was given were usable
+// there, and are now renewed.
+spec fn ObjectHeap.is_one_collection_after(
+  self,
+  earlier: ObjectHeap,
+  given: [Object],
+  roots: [Object],
+) -> Bool {
+  (every root in given { earlier.is_usable(root) })
+    and @collections == earlier.collections + 1
+    and (every root in roots { @is_usable(root) })
+    and @arena.has_no_buffer()
+}
+
+// The call has collected, and these are from that collection's report.
+spec fn passes_on_report(method: Method, survivors: Int) -> Bool {
+  last ObjectHeap.collect(_, _) returned found
+    and found.method == method
+    and found.survivors == survivors
+}
+
+// A slide may read only the words that are survivors' headers and references.
+spec fn ObjectHeap.may_read(self, roots: [Object], at: Int) -> Bool {
+  if @is_intact_with(roots) { @graph(roots).may_read(at, word_size) }
+}
+
+// It may copy only survivors.
+spec fn ObjectHeap.may_copy(self, roots: [Object], from: Int, count: Int) -> Bool {
+  if @is_intact_with(roots) { @graph(roots).are_live_bytes(from, count) }
+}
+
 // No successful allocation and no collection has followed the object. The claims on those calls say
 // just when that changes.
 pub spec fn ObjectHeap.is_newest(self, object: Object) -> Bool {
