@@ -7,7 +7,7 @@ import ./memory { Memory }
 import ./stretch { Stretch }
 import ./tracer { Tracer, rest_is_midway }
 import ./wide_tracer { WideTracer }
-import ./workspace { Workspace }
+import ./workspace { Capacity, Workspace }
 
 // A heap of up to this size stays in a core's cache, so its collections have no misses to overlap.
 const cache_size = 1 << 20
@@ -23,8 +23,8 @@ pub spec fn is_outcome(graph: Graph, report: Report, stretches: [Stretch]) -> Bo
 }
 
 // Guesses from the last collection whether the wide tracer would finish the next one sooner.
-pub fn is_wide_worth_trying(workspace: Workspace, last_survivors: Size) -> Bool {
-  last_survivors < workspace.capacity and workspace.heap_size() > cache_size
+pub fn is_wide_worth_trying(heap_size: Size, capacity: Capacity, last_survivors: Size) -> Bool {
+  last_survivors < capacity and heap_size > cache_size
 }
 
 // Adds to an empty list each stretch that's outside all that some references reach. Whether it

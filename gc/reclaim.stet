@@ -21,7 +21,7 @@ pub fn Arena.collect(edit self, roots: [u64], edit workspace: Workspace) -> Repo
   @memory.limit = @memory.next
   var memory = @memory.for_tracing(roots), free = replace(edit @free, FreeList.new())
   free.clear()
-  expects_few = collector.is_wide_worth_trying(workspace, @last_survivors)
+  expects_few = collector.is_wide_worth_trying(@memory.size(), workspace.capacity, @last_survivors)
   report = collector.collect(edit memory, roots, edit workspace, expects_few, edit free)
   @free = free
   @last_survivors = report.survivors

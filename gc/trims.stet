@@ -25,11 +25,15 @@ import ./trim_table { TrimTable }
 
 // The mode alone says whether there are any.
 pub type Trims { table: TrimTable, mode: Mode = without_trims }
-  claim if @mode == without_trims { @table.is_empty() } else { @mode.has_effect() }
+  claim if @mode.has_trims {
+    @mode.has_effect()
+  } else {
+    @mode == without_trims and @table.is_empty()
+  }
 
-data Mode { look_up: fn(TrimTable, Size) -> u32, renew: fn(edit u32, u32) }
+data Mode { has_trims: Bool, look_up: fn(TrimTable, Size) -> u32, renew: fn(edit u32, u32) }
 
-const without_trims = Mode { look_up: no_amount, renew: keep_size }
+const without_trims = Mode { has_trims: false, look_up: no_amount, renew: keep_size }
 
 pub fn Trims.new(heap_size: Size) -> Trims {
   claim result.is_empty()
@@ -37,7 +41,7 @@ pub fn Trims.new(heap_size: Size) -> Trims {
   Trims { table: TrimTable.new(heap_size) }
 }
 
-pub fn Trims.is_empty(self) -> Bool { @mode == without_trims }
+pub fn Trims.is_empty(self) -> Bool { not @mode.has_trims }
 
 // How much has been trimmed from the object at an address, which is 0 if nothing has. This is for
 // claims, which would have to assume that a stored function returns if they used `look_up`.
@@ -59,7 +63,7 @@ pub fn Trims.put(edit self, address: Size, amount: u32) {
   @table.put(address, amount)
 
   // Make this nowhere else. In a constant or a claim, it would count as stored by every program.
-  @mode = Mode { look_up: TrimTable.get, renew: replace_size }
+  @mode = Mode { has_trims: true, look_up: TrimTable.get, renew: replace_size }
 }
 
 // Sets a root's untrimmed size to the one in its header. With no trims, it's that already.
