@@ -21,6 +21,10 @@ type PartSize = Size where it > 0 and it % group_size == 0
 const default_part_size = 16 << 10
 const parts_at_once = 8
 
+// A prefetch comes before the object's size is known, so it guesses this. That covers a header, a
+// few references and a hundred or so bytes of data, as 98% of bench/analysis.stet's objects have.
+const typical_object_size = 160
+
 type Bit = Int where 0 <= it < 64
 
 pub type Bitmap { pub readonly heap_size: Size, blocks: List<u64> }
@@ -79,7 +83,7 @@ pub fn Bitmap.is_marked(self, address: Size) -> Bool {
 // Starts to fetch the marks for both ends of a typical object.
 pub fn Bitmap.prefetch_marks(self, address: Size) {
   @blocks.prefetch(address / block_bytes)
-  @blocks.prefetch((address + 160) / block_bytes)
+  @blocks.prefetch((address + typical_object_size) / block_bytes)
 }
 
 pub fn Bitmap.mark(edit self, survivor: Stretch) {

@@ -108,10 +108,11 @@ fn SizeIndex.search(
   none
 }
 
-// Returns a size that no stretch in a part exceeds.
+// Returns a size that no stretch in a part exceeds. If no search has set a limit there, that's the
+// largest Size, so the part is never skipped.
 fn SizeIndex.largest(self, part: Size, start: Size, end: Size) -> Size {
   is_known = part < @limits.size and @limits[part].start == start and @limits[part].end == end
-  if is_known { @limits[part].largest } else { 1 << 56 }
+  if is_known { @limits[part].largest } else { Size.largest() }
 }
 
 fn scan(stretches: [Stretch], start: Size, end: Size, size: Size) -> Size? {

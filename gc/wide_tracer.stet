@@ -24,6 +24,11 @@ const few_lanes = 8
 // a lane is idle. Stacking them all could take as much memory as the survivors do.
 const batch_size = 32
 
+// The first survivors say little about whether the rest are neighbors, and those in the lanes are
+// counted before they've added their stretches. So the first attempt is allowed eight full rounds
+// before that's judged, which wastes little if it then gives up. No answer depends on this.
+const trial_survivors = 8 * lane_count
+
 pub trait Marks {
   // Only claims use these.
   spec unmarked(self) -> ByteSet
@@ -57,7 +62,9 @@ pub Workspace is Marks {
 
   // A survivor adds one stretch at most, so these few can't fill the workspace in any order. If
   // they're mostly neighbors, the ordered tracer is faster, since it keeps the cursor on them.
-  fn allows(self, survivors: Int) -> Bool { survivors < @capacity and survivors < 2 * @count + 256 }
+  fn allows(self, survivors: Int) -> Bool {
+    survivors < @capacity and survivors < 2 * @count + trial_survivors
+  }
 
   fn prefetch(self, _address: Size) {}
   fn prepare(edit self, address: Size) { @prefetch_leaf(address) }
