@@ -2,7 +2,7 @@
 // MiB. A workspace of one stretch switches at once, so that column times a plain bitmap and sweep.
 // A second table times making room and compacting.
 
-import marksplit { Object, ObjectHeap, Report, default_workspace }
+import marksplit { Method, Object, ObjectHeap, default_workspace }
 import random
 
 // Each object has two references, and takes 64 bytes.
@@ -36,23 +36,23 @@ fn fill(edit heap: ObjectHeap, workload: Workload) -> Object {
   kept[0]
 }
 
-// Returns the best of several collections.
-fn time(workload: Workload, heap_size: Int, workspace: Int) -> (Duration, Report) {
-  var heap = ObjectHeap.new(heap_size, workspace)
-  var roots = [fill(edit heap, workload)], runs = List<(Duration, Report)>()
-  for _ in 0..5 {
+// Makes a call so many times, and returns the shortest time that it took.
+fn best_of(count: Int, call: fn()) -> Duration {
+  times = List.filled_by(count, _ => {
     start = Clock.monotonic()
-    report = heap.collect(edit roots)
-    runs.push((Clock.monotonic() - start, report))
-  }
+    call()
+    Clock.monotonic() - start
+  })
 
-  runs.min_by(run => run.0) else panic("there were five runs")
+  times.min() else panic("there was at least one call")
 }
 
-fn time_of(call: fn()) -> Duration {
-  start = Clock.monotonic()
-  call()
-  Clock.monotonic() - start
+// Returns the time to collect, and how the collection finished.
+fn time_collecting(workload: Workload, heap_size: Int, workspace: Int) -> (Duration, Method) {
+  var heap = ObjectHeap.new(heap_size, workspace)
+  var roots = [fill(edit heap, workload)], method = Method.splitting
+  time = best_of(5, () => { method = heap.collect(edit roots).method })
+  (time, method)
 }
 
 // Returns the times to make room when nothing has to move, to make room for one word more than the
@@ -60,17 +60,17 @@ fn time_of(call: fn()) -> Duration {
 fn time_moving(workload: Workload, heap_size: Int) -> [Duration; 3] {
   var heap = ObjectHeap.new(heap_size)
   var roots = [fill(edit heap, workload)]
-  in_place = List.filled_by(5, _ => time_of(() => { _ = heap.make_room(edit roots, 8) }))
+  in_place = best_of(5, () => { _ = heap.make_room(edit roots, 8) })
   largest = heap.free_list().map(stretch => stretch.size()).max() else panic("most of it is free")
-  joining = time_of(() => { _ = heap.make_room(edit roots, largest + 8) })
-  compacting = time_of(() => { _ = heap.compact(edit roots) })
-  [in_place.min() else panic("there were five runs"), joining, compacting]
+  joining = best_of(1, () => { _ = heap.make_room(edit roots, largest + 8) })
+  compacting = best_of(1, () => { _ = heap.compact(edit roots) })
+  [in_place, joining, compacting]
 }
 
 fn in_ms(duration: Duration) -> Text { "{(duration.float_seconds() * 1000.0).to_fixed(3)} ms" }
 
-fn print_row(name: Str, cells: [Text]) {
-  Console.print(name.pad_end(32) + cells.map(cell => cell.pad_start(12)).join(""))
+fn print_row(name: Str, cells: [Text], note: Str = "") {
+  Console.print(name.pad_end(32) + cells.map(cell => cell.pad_start(12)).join("") + note)
 }
 
 fn parse_size() -> Int? {
@@ -103,14 +103,11 @@ fn main() -> u8 {
     },
   ]
 
-  Console.print(
-    "{"survivors".pad_end(32)}{"bitmap only".pad_start(12)}{"mark-split".pad_start(12)}"
-  )
+  print_row("survivors", ["bitmap only", "mark-split"])
   for workload in workloads {
-    (swept, _) = time(workload, mib << 20, 1)
-    (split, report) = time(workload, mib << 20, default_workspace)
-    times = in_ms(swept).pad_start(12) + in_ms(split).pad_start(12)
-    Console.print("{workload.name.pad_end(32)}{times}  by {report.method}")
+    (swept, _) = time_collecting(workload, mib << 20, 1)
+    (split, method) = time_collecting(workload, mib << 20, default_workspace)
+    print_row(workload.name, [in_ms(swept), in_ms(split)], "  by {method}")
   }
 
   Console.print("")
