@@ -70,6 +70,8 @@ pub fn Trims.put(edit self, address: Size, amount: u32) {
 pub fn Trims.renew(self, edit untrimmed_size: u32, data_size: u32) {
   claim untrimmed_size == if @is_empty() { old untrimmed_size } else { data_size }
 
+  // The type's claim is about every pair of sizes, and a program that never trims needs this one.
+  prove @is_empty() or @mode.renewed(untrimmed_size, data_size) == data_size
   @mode.renew(edit untrimmed_size, data_size)
 }
 
