@@ -13,7 +13,6 @@ import ./gc/arena { Arena }
 import ./gc/bitmap { Bitmap }
 import ./gc/byte_set { ByteSet }
 import ./gc/collector { is_outcome }
-import ./gc/trims { Trims }
 import ./gc/graph as graphs { Graph, word_at }
 import ./gc/layout { Shape, decode_reference, encode_reference, no_reference }
 import ./gc/memory { HeapBytes, Memory }
@@ -22,6 +21,7 @@ import ./gc/move as moves { Move }
 import ./gc/room { is_choice }
 import ./gc/slide { Moved }
 import ./gc/stretch { are_apart, covers, no_bytes, word_size }
+import ./gc/trims { Trims }
 import ./gc/workspace { Workspace }
 
 pub type Stretch = stretch.Stretch

@@ -1,14 +1,13 @@
 // How many bytes of data have been trimmed from each object since the last collection.
 //
-// A trimmed object's size is in three places, and `untrimmed_size == data_size + amount` always:
+// A trimmed object's size is in three places, which keep `untrimmed_size == data_size + amount`:
 //
 // - Its header, in the heap, has the `data_size` that it has now. A trim writes that at once, and
-//   collections and slides read nothing else.
+//   collections and slides go by it.
 // - Each Object for it has its `untrimmed_size`, which is what it had when it was allocated, or at
 //   the last collection if that came later. `bytes` uses this while the amount is 0, since reading
 //   the header every time is several times slower, and a caller's proof would forget the size at
-//   each write to the heap. A trim can't reach the Objects that callers hold, so it stays as it
-//   was.
+//   each write to the heap. A trim can't change it, since callers hold the Objects.
 // - Trims has the `amount` between the two. That tells `bytes` when it has to read the header. It
 //   also lets `reference` make an Object that's equal to the ones from before the trim. Giving
 //   Object an `equals` that ignores the size would stop it being a key.
@@ -54,6 +53,7 @@ pub fn Trims.look_up(self, address: Size) -> u32 {
   @mode.look_up(@table, address)
 }
 
+// Records all that an object has lost since the last collection, in place of any earlier amount.
 pub fn Trims.put(edit self, address: Size, amount: u32) {
   claim every other: Size {
     @amount(other)
