@@ -18,9 +18,7 @@ proof fn slot_leads_to_object(heap: ObjectHeap, object: Object, index: Int) {
   claim word == 0 or heap.objects.has(graphs.target(word))
 
   // The slot is one of those that an intact heap's rule on references covers.
-  prove slot % word_size == 0 and slot < heap.layout().slots_end(object.address) by {
-    shape_is_header(heap.layout(), object.address, heap.shape_at(object.address))
-  }
+  prove slot % word_size == 0 and slot < heap.layout().slots_end(object.address)
 }
 
 // Each object of an earlier heap has its header still, and its references are as good.
