@@ -6,7 +6,9 @@ import ./gc/collector { collect, collect_few, collect_in_order }
 import ./gc/free_list { FreeList }
 import ./gc/memory { HeapBytes }
 import ./gc/workspace { Workspace }
-import ./marksplit { Count, Object, ObjectHeap, data_keeps_intact, trim_keeps_data }
+import ./marksplit {
+  Count, Object, ObjectHeap, data_keeps_intact, slot_is_unchanged, trim_keeps_data,
+}
 
 // The workspaces may be of any sizes, so one may fill while the other doesn't.
 pub fn free_list_is_the_same_after_a_switch(
@@ -125,10 +127,13 @@ pub fn trimming_keeps_links(
   source: Object,
   index: Int,
 ) -> Bool {
-  claim if (old heap).is_intact() and (old heap).owns(object) and (old heap).owns(source) { result }
+  spec has_own_objects =
+    (old heap).is_intact() and (old heap).owns(object) and (old heap).owns(source)
+  claim if has_own_objects { result }
 
   target = heap.reference(source, index)
   heap.trim(object, data_size)
+  proof if has_own_objects { slot_is_unchanged(old heap, heap, source, index) }
   heap.reference(source, index) == target
 }
 

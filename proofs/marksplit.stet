@@ -313,6 +313,19 @@ pub proof fn trim_keeps_data(
   claim 0 <= kept <= data.size and after.has_data(seen, data[..kept])
 }
 
+// A reference whose bytes are as they were has the same word.
+pub proof fn slot_is_unchanged(before: ObjectHeap, after: ObjectHeap, source: Object, index: Int) {
+  spec slot = source.address + word_size * (1 + index)
+
+  require before.is_intact(), before.owns(source), 0 <= index < source.references
+  require after.contents().size == before.contents().size
+  require every at in slot..slot + word_size {
+    after.contents().get(at) == before.contents().get(at)
+  }
+
+  claim after.layout().word(slot) == before.layout().word(slot)
+}
+
 proof fn intact_is_sound(heap: ObjectHeap, roots: [Object]) {
   spec graph = heap.graph(roots)
 
